@@ -1,0 +1,3 @@
+// Sums of polynomials times exponentials and sinusoids, with delayed starts, in exact closed form.
+
+pub module
