@@ -1,0 +1,182 @@
+// Exact fractions of any size.
+
+import big { Integer }
+import type_parts
+
+// A fraction in lowest terms, so `==` compares values. Where one is expected, a literal such as
+// "3", "-1/2" or "0.25" will do, and is checked when the program is built.
+pub type Fraction { pub readonly numerator: Integer, pub readonly denominator: Integer }
+  claim @denominator.value() > 0
+
+Fraction is Equal
+
+pub fn Fraction.from_int(n: Int) -> Fraction {
+  claim result.is_ratio(n, 1)
+
+  Fraction.from_integer(Integer.from_int(n))
+}
+
+pub fn Fraction.from_integer(take n: Integer) -> Fraction {
+  claim result.is_ratio((old n).value(), 1)
+
+  Fraction { numerator: n, denominator: Integer.from_int(1) }
+}
+
+// Returns `numerator / denominator`. To divide by a number that may be 0, use `div`.
+pub fn Fraction.new(numerator: Int, denominator: Int = 1) -> Fraction {
+  require denominator != 0
+  claim result.is_ratio(numerator, denominator)
+
+  reduced(Integer.from_int(numerator), Integer.from_int(denominator))
+}
+
+// Returns a float's exact value, or none for an infinity or a NaN. The float 0.1 isn't exactly a
+// tenth, so write a rate or a frequency that has to resonate as "0.1".
+pub fn Fraction.from_float(x: F64) -> Fraction? {
+  if not x.is_finite() { return none }
+
+  (mantissa, exponent) = x.frexp()
+  digits = try Integer.from_float(mantissa.ldexp(53))
+  shift = exponent - 53
+  reduced(digits.shl(max(shift, 0)), Integer.from_int(1).shl(max(-shift, 0)))
+}
+
+// Reads a whole number, a ratio or a decimal, such as "3", "-1/2" or "0.25". Returns none for
+// anything else, including a ratio whose denominator is 0.
+pub fn Fraction.parse(text: Str) -> Fraction? {
+  if text.cut('/') is (above, some(below)) {
+    denominator = try big.Nat.parse_decimal(below, below.size)
+    if denominator.is_zero() { return none }
+    return reduced(try Integer.parse_decimal(above, above.size), denominator.to_integer())
+  }
+
+  (whole, after_point) = text.cut('.')
+  places = after_point else ""
+  if not places.bytes.all(byte => byte.is_digit()) { return none }
+  digits = try Integer.parse_decimal(whole + places, text.size)
+  reduced(digits, Integer.from_int(10).pow(places.size))
+}
+
+pub Fraction is FromLiteral<()> {
+  fn plan(pieces: [Str], _known: [type_parts.Nothing?]) -> Text fails Refused {
+    text = pieces.join("")
+    if Fraction.parse(text) is none {
+      fail Refused { message: "a fraction is written like 3, -1/2 or 0.25" }
+    }
+
+    text
+  }
+
+  fn fill(plan: Text, ..holes: ()) -> Fraction {
+    Fraction.parse(plan) else panic("the literal was checked when the program was built")
+  }
+}
+
+Fraction is Shown {
+  fn text(self) -> Text {
+    if @is_whole() { "{@numerator}" } else { "{@numerator}/{@denominator}" }
+  }
+}
+
+// Whether this fraction's value is exactly `above / below`.
+pub spec fn Fraction.is_ratio(self, above: Int, below: Int) -> Bool {
+  @top() * below == above * @bottom()
+}
+
+pub spec fn Fraction.top(self) -> Int { @numerator.value() }
+pub spec fn Fraction.bottom(self) -> Int { @denominator.value() }
+
+pub fn Fraction.is_zero(self) -> Bool { @numerator.is_zero() }
+pub fn Fraction.is_negative(self) -> Bool { @numerator.negative }
+pub fn Fraction.is_whole(self) -> Bool { @denominator.magnitude.to_u64() == 1 }
+
+// Returns -1, 0 or 1, as this fraction is less than, equal to or greater than `other`.
+pub fn Fraction.compare(self, other: Fraction) -> Int {
+  spec left = @top() * other.bottom()
+  spec right = other.top() * @bottom()
+
+  claim result == if left < right { -1 } else if left == right { 0 } else { 1 }
+
+  if @denominator == other.denominator { return @numerator.compare(other.numerator) }
+  @numerator.mul(other.denominator).compare(other.numerator.mul(@denominator))
+}
+
+pub fn Fraction.neg(self) -> Fraction {
+  claim result.top() == -@top() and result.bottom() == @bottom()
+
+  Fraction { numerator: @numerator.neg(), denominator: @denominator }
+}
+
+pub fn Fraction.abs(self) -> Fraction {
+  Fraction { numerator: @numerator.abs(), denominator: @denominator }
+}
+
+pub fn Fraction.add(self, other: Fraction) -> Fraction {
+  claim result.is_ratio(
+    @top() * other.bottom() + other.top() * @bottom(),
+    @bottom() * other.bottom(),
+  )
+
+  if other.is_zero() { return self }
+  if @is_zero() { return other }
+  reduced(
+    @numerator.mul(other.denominator).add(other.numerator.mul(@denominator)),
+    @denominator.mul(other.denominator),
+  )
+}
+
+pub fn Fraction.sub(self, other: Fraction) -> Fraction {
+  claim result.is_ratio(
+    @top() * other.bottom() - other.top() * @bottom(),
+    @bottom() * other.bottom(),
+  )
+
+  @add(other.neg())
+}
+
+pub fn Fraction.mul(self, other: Fraction) -> Fraction {
+  claim result.is_ratio(@top() * other.top(), @bottom() * other.bottom())
+
+  if @is_zero() { return self }
+  if other.is_zero() { return other }
+  reduced(@numerator.mul(other.numerator), @denominator.mul(other.denominator))
+}
+
+// Returns the quotient, or none if `divisor` is 0.
+pub fn Fraction.div(self, divisor: Fraction) -> Fraction? {
+  claim (result is none) == (divisor.top() == 0)
+  claim if result is some(quotient) {
+    quotient.is_ratio(@top() * divisor.bottom(), @bottom() * divisor.top())
+  }
+
+  if divisor.is_zero() { return none }
+  reduced(@numerator.mul(divisor.denominator), @denominator.mul(divisor.numerator))
+}
+
+// Anything to the power 0 is 1.
+pub fn Fraction.pow(self, power: Size) -> Fraction {
+  // Powers of numbers that have no common factor have none either.
+  Fraction { numerator: @numerator.pow(power), denominator: @denominator.pow(power) }
+}
+
+// Returns the nearest float, which is an infinity if the fraction is too large for any other.
+pub fn Fraction.to_float(self) -> F64 {
+  @numerator.divide_to_float(@denominator) else F64.infinity().copysign(F64(@numerator.sign()))
+}
+
+fn reduced(above: Integer, below: Integer) -> Fraction {
+  require not below.is_zero()
+  claim result.is_ratio(above.value(), below.value())
+
+  // The divisor takes the denominator's sign, which leaves the denominator positive.
+  common = Integer.from_sign_and_magnitude(below.negative, above.magnitude.gcd(below.magnitude))
+  Fraction { numerator: divide_exactly(above, common), denominator: divide_exactly(below, common) }
+}
+
+fn divide_exactly(n: Integer, divisor: Integer) -> Integer {
+  claim result.value() * divisor.value() == n.value() and divisor.value() != 0
+
+  division = n.div_rem_truncated(divisor) else panic("a common divisor isn't 0")
+  if not division.remainder.is_zero() { panic("a common divisor leaves no remainder") }
+  division.quotient
+}

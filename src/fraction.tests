@@ -1,0 +1,66 @@
+fn parsed(text: Str) -> Text { Fraction.parse(text).map(found => "{found}") else "refused" }
+
+test parsed {
+  "3"      => "3"
+  "+3"     => "3"
+  "-0"     => "0"
+  "-6/4"   => "-3/2"
+  "0/7"    => "0"
+  "0.25"   => "1/4"
+  "-.5"    => "-1/2"
+  "-1.250" => "-5/4"
+  "2."     => "2"
+  ""       => "refused"
+  "."      => "refused"
+  "-"      => "refused"
+  ".-5"    => "refused"
+  "1/0"    => "refused"
+  "1/-2"   => "refused"
+  "1/2/3"  => "refused"
+  "1.5/2"  => "refused"
+  "1.2.3"  => "refused"
+  " 1"     => "refused"
+  "1e3"    => "refused"
+}
+
+test "a literal is a fraction" {
+  tenth: Fraction = "0.1"
+  expect tenth == Fraction(1, 10) and tenth.add("1/5") == "3/10"
+}
+
+test "fractions outgrow an Int" {
+  expect "{Fraction(Int.min_value(), -1)}" == "9223372036854775808"
+  expect "{Fraction(-2, 3).pow(65)}" == "-36893488147419103232/10301051460877537453973547267843"
+}
+
+test "equal values are equal fractions" (above: Int, below: Int, factor: Int, power: u8) {
+  if below == 0 or factor == 0 { return }
+  common = Integer.from_int(factor).pow(power)
+  expanded = reduced(common.mul_int(above), common.mul_int(below))
+  expect expanded == Fraction(above, below)
+  expect Fraction.parse("{expanded}") == expanded
+}
+
+test "arithmetic agrees with Ints" (a: i16, b: i16, c: i16, d: i16) {
+  if b == 0 or d == 0 { return }
+  (x, y) = (Fraction(a, b), Fraction(c, d))
+  expect x.add(y) == Fraction(Int(a) * d + Int(c) * b, Int(b) * d)
+  expect x.sub(y) == Fraction(Int(a) * d - Int(c) * b, Int(b) * d)
+  expect x.mul(y) == Fraction(Int(a) * c, Int(b) * d)
+  expect x.div(y) == if c == 0 { none } else { some(Fraction(Int(a) * d, Int(b) * c)) }
+  expect x.compare(y) == (Int(a) * d - Int(c) * b).sign() * (Int(b) * d).sign()
+  expect x.pow(3) == x.mul(x).mul(x)
+}
+
+test "a float converts exactly" (x: F64) {
+  expect Fraction.from_float(x).map(exact => exact.to_float())
+    == if x.is_finite() { some(x) } else { none }
+}
+
+test "floats at the ends of their range" {
+  expect Fraction.from_float(0.1) == Fraction(3602879701896397, 36028797018963968)
+  expect Fraction.from_float(5e-324) == Fraction(1, 2).pow(1074)
+  expect Fraction.from_float(F64.nan()) is none
+  expect Fraction(-10).pow(401).to_float() == -F64.infinity()
+  expect Fraction(1, 10).pow(400).to_float() == 0.0
+}
