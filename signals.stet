@@ -2,6 +2,8 @@
 
 pub module
 
+import ./src/constant
 import ./src/fraction
 
 pub type Fraction = fraction.Fraction
+pub type Constant = constant.Constant

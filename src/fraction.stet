@@ -86,8 +86,18 @@ pub spec fn Fraction.is_ratio(self, above: Int, below: Int) -> Bool {
 pub spec fn Fraction.top(self) -> Int { @numerator.value() }
 pub spec fn Fraction.bottom(self) -> Int { @denominator.value() }
 
-pub fn Fraction.is_zero(self) -> Bool { @numerator.is_zero() }
-pub fn Fraction.is_negative(self) -> Bool { @numerator.negative }
+pub fn Fraction.is_zero(self) -> Bool {
+  claim result == (@top() == 0)
+
+  @numerator.is_zero()
+}
+
+pub fn Fraction.is_negative(self) -> Bool {
+  claim result == (@top() < 0)
+
+  @numerator.compare(Integer.from_int(0)) < 0
+}
+
 pub fn Fraction.is_whole(self) -> Bool { @denominator.magnitude.to_u64() == 1 }
 
 // Returns -1, 0 or 1, as this fraction is less than, equal to or greater than `other`.

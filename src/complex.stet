@@ -1,0 +1,32 @@
+// Complex numbers whose parts are fractions. Growth at a rate r and a wave of frequency w are
+// together the one exponential e^((r + iw) t), so each rule of calculus has a single case.
+
+import ./fraction { Fraction }
+
+pub data Complex { real: Fraction = "0", imaginary: Fraction = "0" }
+
+pub fn Complex.is_zero(self) -> Bool { @real.is_zero() and @imaginary.is_zero() }
+
+pub fn Complex.conjugate(self) -> Complex { Complex { real: @real, imaginary: @imaginary.neg() } }
+
+pub fn Complex.add(self, other: Complex) -> Complex {
+  Complex { real: @real.add(other.real), imaginary: @imaginary.add(other.imaginary) }
+}
+
+pub fn Complex.scale(self, factor: Fraction) -> Complex {
+  Complex { real: @real.mul(factor), imaginary: @imaginary.mul(factor) }
+}
+
+pub fn Complex.mul(self, other: Complex) -> Complex {
+  Complex {
+    real: @real.mul(other.real).sub(@imaginary.mul(other.imaginary)),
+    imaginary: @real.mul(other.imaginary).add(@imaginary.mul(other.real)),
+  }
+}
+
+// Orders by the real part, with the largest first, and then by the imaginary part, with the
+// smallest first. As exponents, that puts what lasts longest and turns slowest at the front.
+pub fn Complex.comes_before(self, other: Complex) -> Bool {
+  if @real != other.real { return @real.compare(other.real) > 0 }
+  @imaginary.compare(other.imaginary) < 0
+}
