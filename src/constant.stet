@@ -1,6 +1,7 @@
 // Exact real numbers such as 1 - e^(-2) cos(3). Fractions alone aren't enough for coefficients,
 // since e^(-t) has shrunk to e^(-2) by the time that a step at 2 is multiplied into it.
 
+import ./approximate
 import ./complex { Complex }
 import ./fraction { Fraction }
 
@@ -87,6 +88,13 @@ pub fn Constant.to_fraction(self) -> Fraction? {
     [piece] if piece.exponent.is_zero() => piece.weight.real
     else => none
   }
+}
+
+// Returns one of the two floats on either side of the number, nearly always the nearer, however
+// closely its pieces cancel. That's an infinity if the number is too large for any other float.
+pub fn Constant.to_float(self) -> F64 {
+  if @to_fraction() is some(fraction) { return fraction.to_float() }
+  approximate.sum_to_float(@pieces)
 }
 
 pub fn Constant.add(self, other: Constant) -> Constant {

@@ -1,0 +1,144 @@
+// Turns an exact constant into a float. Near resonance, huge pieces cancel almost entirely, and
+// floats would keep none of what's left. So the sum is taken with more and more bits, until its
+// error is too small to matter.
+
+import big { Integer }
+import ./complex { Complex }
+import ./constant { Piece }
+import ./fraction { Fraction }
+
+// How many bits of a sum have to be right before it's rounded to a float's 53.
+const trusted_bits = 64
+
+// The series for e^x is only used where |x| < 2^-series_bits, so each term adds that many bits.
+const series_bits = 8
+
+// These absorb the errors of rounding, of which there are a few for each term of a series.
+const spare_bits = 32
+
+// Stands for (real + i imaginary) 2^shift. The shift has no limit, so nothing overflows or
+// underflows before the final rounding.
+type Wide { real: Integer, imaginary: Integer, shift: Integer }
+
+// Returns the sum of a Constant's pieces. There has to be at least one, so that the sum isn't 0,
+// which no number of bits would settle.
+pub fn sum_to_float(pieces: [Piece]) -> F64 {
+  require not pieces.is_empty()
+
+  // Each piece is off by less than 4 in the last place of the largest.
+  error_bits = bit_length(Integer.from_int(4 * pieces.size))
+  var bits = 96
+  loop {
+    values = pieces.map(piece => value_of(piece, bits))
+    var shift = copy values[0].shift
+    for value in values {
+      if value.shift.compare(shift) > 0 { shift = value.shift }
+    }
+
+    var total = Integer.from_int(0)
+    for value in values {
+      // A piece that's further below the largest is too small to reach its last place.
+      if shift.sub(value.shift).to_int() is some(gap) and gap <= bits {
+        total = total.add(value.real.shr(gap))
+      }
+    }
+
+    if bit_length(total) > error_bits + trusted_bits { return to_float(total, shift) }
+    bits *= 2
+  }
+}
+
+// Returns `weight * e^exponent` to `bits` bits, off by less than 2 in the last place.
+fn value_of(piece: Piece, bits: Int) -> Wide {
+  width = bits + spare_bits
+  weight = fixed_point(piece.weight, width - size_in_bits(piece.weight))
+  weight.mul(exponential(piece.exponent, width)).with_width(bits)
+}
+
+// Returns e^z as (e^(z / 2^n))^(2^n), which needs no value of pi however large the angle is.
+fn exponential(z: Complex, bits: Int) -> Wide {
+  if z.is_zero() { return one(0) }
+
+  // Each squaring doubles the relative error, and so costs a bit.
+  squarings = max(size_in_bits(z) + series_bits, 0)
+  width = bits + squarings
+  x = Wide { ..fixed_point(z, bits), shift: Integer.from_int(-width) }
+
+  var term = one(width), sum = one(width)
+  for n in 1..=width / series_bits + 1 {
+    term = term.mul(x).shifted(-width).divided(n)
+    if term.width() == 0 { break }
+    sum.real = sum.real.add(term.real)
+    sum.imaginary = sum.imaginary.add(term.imaginary)
+  }
+
+  for _ in 0..squarings { sum = sum.mul(sum).with_width(width) }
+  sum
+}
+
+// Returns an n for which 2^(n - 3) < |z| < 2^n. The number can't be 0.
+fn size_in_bits(z: Complex) -> Int {
+  sizes = [z.real, z.imaginary]
+    .filter(part => not part.is_zero())
+    .map(part => bit_length(part.numerator) - bit_length(part.denominator) + 2)
+  sizes.max() else panic("0 has no size")
+}
+
+fn one(places: Int) -> Wide { fixed_point(Complex { real: "1" }, places) }
+
+// Returns `z` with that many binary places after the point, which may be fewer than none.
+fn fixed_point(z: Complex, places: Int) -> Wide {
+  Wide {
+    real: fixed_part(z.real, places),
+    imaginary: fixed_part(z.imaginary, places),
+    shift: Integer.from_int(-places),
+  }
+}
+
+fn fixed_part(x: Fraction, places: Int) -> Integer {
+  quotient(times_power_of_two(x.numerator, places), x.denominator)
+}
+
+fn Wide.width(self) -> Int { max(bit_length(@real), bit_length(@imaginary)) }
+
+fn Wide.mul(self, other: Wide) -> Wide {
+  Wide {
+    real: @real.mul(other.real).sub(@imaginary.mul(other.imaginary)),
+    imaginary: @real.mul(other.imaginary).add(@imaginary.mul(other.real)),
+    shift: @shift.add(other.shift),
+  }
+}
+
+fn Wide.divided(take self, n: Int) -> Wide {
+  divisor = Integer.from_int(n)
+  Wide { real: quotient(@real, divisor), imaginary: quotient(@imaginary, divisor), shift: @shift }
+}
+
+// Returns the same number with more binary places, or rounded down to fewer.
+fn Wide.shifted(self, places: Int) -> Wide {
+  Wide {
+    real: times_power_of_two(@real, places),
+    imaginary: times_power_of_two(@imaginary, places),
+    shift: @shift.sub_int(places),
+  }
+}
+
+fn Wide.with_width(self, width: Int) -> Wide { @shifted(width - @width()) }
+
+// Returns `digits * 2^shift`, which is an infinity or a zero if it's beyond the range of floats.
+fn to_float(digits: Integer, shift: Integer) -> F64 {
+  length = bit_length(digits)
+  mantissa = digits.divide_to_float(Integer.from_int(1).shl(length)) else panic("it's at most 1")
+  if shift.add_int(length).to_int() is some(exponent) { return mantissa.ldexp(exponent) }
+  mantissa * if shift.negative { 0.0 } else { F64.infinity() }
+}
+
+fn bit_length(n: Integer) -> Int { n.magnitude.bit_length() }
+
+fn times_power_of_two(n: Integer, power: Int) -> Integer {
+  if power >= 0 { n.shl(power) } else { n.shr(-power) }
+}
+
+fn quotient(n: Integer, divisor: Integer) -> Integer {
+  (n.div_rem_truncated(divisor) else panic("every divisor here is positive")).quotient
+}
