@@ -1,9 +1,48 @@
 // Sums of polynomials times exponentials and sinusoids, with delayed starts, in exact closed form.
+//
+// Each signal that's made here is 0 before t = 0, and `delay` moves it. Write a fraction as a
+// literal, such as "3", "-1/2" or "0.25", or compute one, as in `Fraction(n, 10)`.
 
 pub module
 
 import ./src/constant
 import ./src/fraction
+import ./src/signal
+import ./src/term
 
+pub type Signal = signal.Signal
 pub type Fraction = fraction.Fraction
 pub type Constant = constant.Constant
+pub type Term = term.Term
+pub type Shape = term.Shape
+pub type Amplitude = term.Amplitude
+
+// Returns u(t), which is 1 from t = 0 on.
+pub fn step() -> Signal { power(0) }
+
+// Returns a signal that's 1 from t = 0 until just before `width`. For a negative width, it's -1
+// from then until just before 0.
+pub fn pulse(width: Fraction) -> Signal { step().sub(step().delay(width)) }
+
+// Returns t^n.
+pub fn power(n: Size) -> Signal { Signal([cosine_term(Shape { power: n }, "1")]) }
+
+// Returns the polynomial in t that has these coefficients, with the constant first.
+pub fn polynomial(coefficients: [Fraction]) -> Signal {
+  Signal(List.filled_by(coefficients.size, n => cosine_term(Shape { power: n }, coefficients[n])))
+}
+
+// Returns e^(rate t), which decays if the rate is negative.
+pub fn exponential(rate: Fraction) -> Signal { Signal([cosine_term(Shape { rate }, "1")]) }
+
+// Returns cos(frequency t). The frequency is in radians for each unit of time.
+pub fn cosine(frequency: Fraction) -> Signal { Signal([cosine_term(Shape { frequency }, "1")]) }
+
+// Returns sin(frequency t). The frequency is in radians for each unit of time.
+pub fn sine(frequency: Fraction) -> Signal {
+  Signal([Term { shape: Shape { frequency }, amplitude: Amplitude { sine: Constant("1") } }])
+}
+
+fn cosine_term(take shape: Shape, size: Fraction) -> Term {
+  Term { shape, amplitude: Amplitude { cosine: Constant(size) } }
+}

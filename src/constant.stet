@@ -97,7 +97,7 @@ pub fn Constant.to_float(self) -> F64 {
   approximate.sum_to_float(@pieces)
 }
 
-pub fn Constant.add(self, other: Constant) -> Constant {
+pub fn Constant.add(take self, other: Constant) -> Constant {
   if other.is_zero() { return self }
   if @is_zero() { return other }
   merged(@pieces + other.pieces)

@@ -1,0 +1,80 @@
+// A signal is a sum of terms. Every operation hands its terms to a Total, which merges them.
+
+import ./constant { Constant }
+import ./fraction { Fraction }
+import ./term { Amplitude, Shape, Term, is_standard }
+
+// The terms are in order of rising start, then falling rate, rising frequency and falling power. A
+// function of time has only one such list, so `==` says whether two signals are the same function.
+pub type Signal { pub readonly terms: List<Term> }
+  // Terms with the same rate, frequency, power and start are merged, and zero terms vanish.
+  claim @terms.all_distinct(term => term.shape)
+  claim every term in @terms {
+    not term.amplitude.is_zero() and is_standard(term.shape, term.amplitude)
+  }
+
+Signal is Equal
+
+// A sum that's still being added to.
+internal type Total { amplitudes: Map<Shape, Amplitude> = Map() }
+  claim every shape, amplitude in @amplitudes { is_standard(shape, amplitude) }
+
+internal fn Total.new() -> Total { Total {} }
+
+internal fn Total.add(edit self, take term: Term) {
+  Term { shape, amplitude } = term.standard()
+  edit sum = @amplitudes.get_or_insert(shape, Amplitude {})
+  sum = sum.add(amplitude)
+}
+
+internal fn Total.finish(take self) -> Signal {
+  var amplitudes = take @amplitudes
+  amplitudes.retain((_, amplitude) => not amplitude.is_zero())
+  var terms = amplitudes.map((shape, amplitude) => Term { shape, amplitude })
+  terms.sort_with((a, b) => a.shape.comes_before(b.shape))
+  Signal { terms }
+}
+
+// Returns the sum of any terms, in any order.
+pub fn Signal.new(take terms: List<Term>) -> Signal {
+  var total = Total()
+  for term in take terms { total.add(term) }
+  total.finish()
+}
+
+pub fn Signal.zero() -> Signal { Signal { terms: [] } }
+
+// Adds many signals faster than calling `add` for each would.
+pub fn Signal.sum(signals: [Signal]) -> Signal { Signal(signals.flat_map(signal => signal.terms)) }
+
+pub fn Signal.is_zero(self) -> Bool { @terms.is_empty() }
+
+pub fn Signal.add(self, other: Signal) -> Signal { Signal(@terms + other.terms) }
+
+pub fn Signal.sub(self, other: Signal) -> Signal { @add(other.neg()) }
+
+pub fn Signal.neg(self) -> Signal { @scale("-1") }
+
+pub fn Signal.scale(self, factor: Fraction) -> Signal { @mul_constant(Constant(factor)) }
+
+// Scales by a number that needn't be a fraction, such as another signal's exact value.
+pub fn Signal.mul_constant(self, factor: Constant) -> Signal {
+  scale = Amplitude { cosine: factor }
+  Signal(@terms.map(term => Term { shape: term.shape, amplitude: term.amplitude.mul(scale) }))
+}
+
+// Returns the same curve, that much later. A negative delay makes it earlier.
+pub fn Signal.delay(self, by: Fraction) -> Signal {
+  Signal(@terms.map(term => Term {
+    ..term,
+    shape: Shape { ..term.shape, start: term.shape.start.add(by) },
+  }))
+}
+
+// Returns the exact value at that time. At a jump, it's the value just after.
+pub fn Signal.exact_at(self, time: Fraction) -> Constant {
+  Constant.sum(@terms.map(term => term.at(time)))
+}
+
+// Returns the value at that time, rounded as `Constant.to_float` does.
+pub fn Signal.at(self, time: Fraction) -> F64 { @exact_at(time).to_float() }

@@ -1,0 +1,24 @@
+import ./samples { Halves, Quarters, Sample, exact, is_close, model_at, signal_of }
+
+test "sums, multiples and delays agree with the model" (
+  f: Sample,
+  g: Sample,
+  n: Halves,
+  time: Quarters,
+) {
+  (a, b) = (signal_of(f), signal_of(g))
+  (exact_time, t) = (Fraction(time, 4), F64(time) / 4.0)
+  expect is_close(a.at(exact_time), model_at(f, t))
+  expect is_close(a.add(b).at(exact_time), model_at(f, t) + model_at(g, t))
+  expect is_close(a.sub(b).at(exact_time), model_at(f, t) - model_at(g, t))
+  expect is_close(a.scale(exact(n)).at(exact_time), model_at(f, t) * F64(n) / 2.0)
+  expect is_close(a.delay(exact(n)).at(exact_time), model_at(f, t - F64(n) / 2.0))
+  expect is_close(a.mul_constant(Constant.sin("1")).at(exact_time), model_at(f, t) * (1.0).sin())
+}
+
+test "a sum has one form, however it's built" (f: Sample, g: Sample, h: Sample) {
+  (a, b, c) = (signal_of(f), signal_of(g), signal_of(h))
+  expect a.add(b).add(c) == Signal.sum([c, b, a])
+  expect a.add(b).sub(b) == a
+  expect Signal(a.terms.reversed()) == a
+}

@@ -1,0 +1,84 @@
+// The terms that a signal is a sum of.
+
+import ./complex { Complex }
+import ./constant { Constant }
+import ./fraction { Fraction }
+
+// A term is 0 before its start. From then on, with x = t - start, it's
+//
+//     x^power e^(rate x) (cosine cos(frequency x) + sine sin(frequency x))
+pub data Term { shape: Shape, amplitude: Amplitude }
+
+// Everything about a term but its size. The frequency is in radians for each unit of time.
+pub data Shape {
+  rate: Fraction = "0",
+  frequency: Fraction = "0",
+  power: Size = 0,
+  start: Fraction = "0",
+}
+
+// The arithmetic here treats this as the complex number cosine - i sine, so that a term is the real
+// part of amplitude x^power e^(pole x).
+pub data Amplitude { cosine: Constant = Constant.zero(), sine: Constant = Constant.zero() }
+
+// A wave could be written with either sign of frequency, and sin(0) with any amplitude. Only one
+// way is used, so that like terms have equal shapes.
+pub spec fn is_standard(shape: Shape, amplitude: Amplitude) -> Bool {
+  shape.frequency.top() > 0 or (shape.frequency.top() == 0 and amplitude.sine.is_zero())
+}
+
+internal fn Term.standard(take self) -> Term {
+  claim is_standard(result.shape, result.amplitude)
+
+  if @shape.frequency.is_negative() { return @conjugate() }
+  if @shape.frequency.is_zero() {
+    return Term { shape: @shape, amplitude: Amplitude { cosine: @amplitude.cosine } }
+  }
+
+  self
+}
+
+// Returns the same curve, written with the opposite frequency.
+internal fn Term.conjugate(self) -> Term {
+  Term {
+    shape: Shape { ..@shape, frequency: @shape.frequency.neg() },
+    amplitude: Amplitude { cosine: @amplitude.cosine, sine: @amplitude.sine.neg() },
+  }
+}
+
+internal fn Term.at(self, time: Fraction) -> Constant {
+  elapsed = time.sub(@shape.start)
+  if elapsed.is_negative() { return Constant.zero() }
+  @amplitude_after(elapsed).cosine.scale(elapsed.pow(@shape.power))
+}
+
+// Returns the amplitude once it has grown and turned for that long.
+internal fn Term.amplitude_after(self, elapsed: Fraction) -> Amplitude {
+  growth = Constant.exp(@shape.rate.mul(elapsed))
+  angle = @shape.frequency.mul(elapsed)
+  @amplitude.mul(Amplitude {
+    cosine: growth.mul(Constant.cos(angle)),
+    sine: growth.mul(Constant.sin(angle.neg())),
+  })
+}
+
+internal fn Shape.pole(self) -> Complex { Complex { real: @rate, imaginary: @frequency } }
+
+internal fn Shape.comes_before(self, other: Shape) -> Bool {
+  if @start != other.start { return @start.compare(other.start) < 0 }
+  if @rate == other.rate and @frequency == other.frequency { return @power > other.power }
+  @pole().comes_before(other.pole())
+}
+
+pub fn Amplitude.is_zero(self) -> Bool { @cosine.is_zero() and @sine.is_zero() }
+
+internal fn Amplitude.add(take self, other: Amplitude) -> Amplitude {
+  Amplitude { cosine: @cosine.add(other.cosine), sine: @sine.add(other.sine) }
+}
+
+internal fn Amplitude.mul(self, other: Amplitude) -> Amplitude {
+  Amplitude {
+    cosine: @cosine.mul(other.cosine).sub(@sine.mul(other.sine)),
+    sine: @cosine.mul(other.sine).add(@sine.mul(other.cosine)),
+  }
+}
