@@ -3,6 +3,7 @@
 
 import ./approximate
 import ./complex { Complex }
+import ./formula
 import ./fraction { Fraction }
 
 // The real part of `weight * e^exponent`.
@@ -12,13 +13,17 @@ pub data Piece { weight: Complex, exponent: Complex }
 //
 // By the Lindemann-Weierstrass theorem, no sum of such pieces is zero once like ones are merged. So
 // each number has just one form, and `==` and `is_zero` are exact.
-pub type Constant { pieces: List<Piece> }
+pub type Constant { internal readonly pieces: List<Piece> }
   claim @pieces.all_distinct(piece => piece.exponent)
   claim every piece in @pieces {
     not piece.weight.is_zero() and is_standard(piece.exponent, piece.weight)
   }
 
 Constant is Equal
+
+Constant is Shown {
+  fn text(self) -> Text { formula.of_constant(@pieces) }
+}
 
 // A conjugate has the same real part, so only one of each pair is used.
 spec fn is_standard(exponent: Complex, weight: Complex) -> Bool {

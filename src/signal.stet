@@ -1,6 +1,7 @@
 // A signal is a sum of terms. Every operation hands its terms to a Total, which merges them.
 
 import ./constant { Constant }
+import ./formula
 import ./fraction { Fraction }
 import ./term { Amplitude, Shape, Term, is_standard }
 
@@ -14,6 +15,10 @@ pub type Signal { pub readonly terms: List<Term> }
   }
 
 Signal is Equal
+
+Signal is Shown {
+  fn text(self) -> Text { formula.of_signal(@terms) }
+}
 
 // A sum that's still being added to.
 internal type Total { amplitudes: Map<Shape, Amplitude> = Map() }
