@@ -52,3 +52,26 @@ test "constants read as they would on paper" {
   expect "{Constant.exp("2").mul(Constant.sin("-1/2"))}" == "-e^2 sin(1/2)"
   expect "{Constant.cos("1").mul(Constant.cos("1"))}" == "1/2 + (1/2) cos(2)"
 }
+
+test "products follow the identities of waves" {
+  (cos, sin) = (cosine("3"), sine("3"))
+  expect cos.mul(cos).add(sin.mul(sin)) == step()
+  expect "{cosine("2").mul(sin)}" == "((1/2) sin(t) + (1/2) sin(5t)) u(t)"
+  expect "{power(1).mul(exponential("-1")).mul(sin)}" == "t e^(-t) sin(3t) u(t)"
+  expect exponential("1/3").mul(exponential("-1/3")) == step()
+}
+
+test "a product begins at the later start, with exact coefficients" {
+  later = step().delay("2")
+  expect "{power(2).mul(later)}" == "((t - 2)^2 + 4 (t - 2) + 4) u(t - 2)"
+  expect "{exponential("-1").mul(later)}" == "e^(-2) e^(-(t - 2)) u(t - 2)"
+  expect "{sine("1").mul(later)}" == "(sin(2) cos(t - 2) + cos(2) sin(t - 2)) u(t - 2)"
+  expect pulse("2").mul(pulse("2").delay("1")) == pulse("1").delay("1")
+  expect pulse("2").mul(later).is_zero()
+}
+
+test "a signal that's switched off is exactly zero, however fast it was growing" {
+  burst = exponential("50").mul(sine("7")).mul(pulse("1/3"))
+  expect burst.exact_at("1000").is_zero()
+  expect burst.mul(step().delay("1")).is_zero()
+}

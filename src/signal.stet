@@ -32,6 +32,10 @@ internal fn Total.add(edit self, take term: Term) {
   sum = sum.add(amplitude)
 }
 
+internal fn Total.add_all(edit self, take terms: List<Term>) {
+  for term in take terms { @add(term) }
+}
+
 internal fn Total.finish(take self) -> Signal {
   var amplitudes = take @amplitudes
   amplitudes.retain((_, amplitude) => not amplitude.is_zero())
@@ -43,7 +47,7 @@ internal fn Total.finish(take self) -> Signal {
 // Returns the sum of any terms, in any order.
 pub fn Signal.new(take terms: List<Term>) -> Signal {
   var total = Total()
-  for term in take terms { total.add(term) }
+  total.add_all(terms)
   total.finish()
 }
 
@@ -66,6 +70,42 @@ pub fn Signal.scale(self, factor: Fraction) -> Signal { @mul_constant(Constant(f
 pub fn Signal.mul_constant(self, factor: Constant) -> Signal {
   scale = Amplitude { cosine: factor }
   Signal(@terms.map(term => Term { shape: term.shape, amplitude: term.amplitude.mul(scale) }))
+}
+
+// Returns the product at each time. Multiplying by a step or a pulse switches a signal on or off.
+pub fn Signal.mul(self, other: Signal) -> Signal {
+  // The product of two terms begins at the later start. Ties are counted in just one direction.
+  var total = Total()
+  add_products(edit total, @terms, other.terms, includes_ties: true)
+  add_products(edit total, other.terms, @terms, includes_ties: false)
+  total.finish()
+}
+
+// Multiplies each of the `later` terms by those of the `earlier` that have already begun. These are
+// carried forward as one merged sum, so a pulse that has ended costs nothing more.
+fn add_products(edit total: Total, later: [Term], earlier: [Term], includes_ties: Bool) {
+  var begun = List<Term>(), next = 0
+  for run in later.chunks_by(term => term.shape.start) {
+    start = run[0].shape.start
+    while next < earlier.size {
+      order = earlier[next].shape.start.compare(start)
+      if order > 0 or (order == 0 and not includes_ties) { break }
+      begun.push(earlier[next])
+      next += 1
+    }
+
+    begun = restarted(begun, start).terms
+    for term in run {
+      for factor in begun { total.add_all(term.mul(factor)) }
+    }
+  }
+}
+
+// Returns a signal that's 0 before `start` and equals the terms from then on. None may start later.
+fn restarted(terms: [Term], start: Fraction) -> Signal {
+  var total = Total()
+  for term in terms { total.add_all(term.restarted(start)) }
+  total.finish()
 }
 
 // Returns the same curve, that much later. A negative delay makes it earlier.

@@ -22,3 +22,18 @@ test "a sum has one form, however it's built" (f: Sample, g: Sample, h: Sample) 
   expect a.add(b).sub(b) == a
   expect Signal(a.terms.reversed()) == a
 }
+
+test "a product's value is the product of the values" (f: Sample, g: Sample, time: Quarters) {
+  (a, b) = (signal_of(f), signal_of(g))
+  (exact_time, t) = (Fraction(time, 4), F64(time) / 4.0)
+  product = a.mul(b)
+  expect is_close(product.at(exact_time), model_at(f, t) * model_at(g, t))
+  expect product.exact_at(exact_time) == a.exact_at(exact_time).mul(b.exact_at(exact_time))
+}
+
+test "a product has one form, however it's built" (f: Sample, g: Sample, h: Sample) {
+  (a, b, c) = (signal_of(f), signal_of(g), signal_of(h))
+  expect a.mul(b) == b.mul(a)
+  expect a.mul(b).mul(c) == a.mul(b.mul(c))
+  expect a.mul(b.add(c)) == a.mul(b).add(a.mul(c))
+}

@@ -62,6 +62,47 @@ internal fn Term.amplitude_after(self, elapsed: Fraction) -> Amplitude {
   })
 }
 
+// Returns terms that begin at a later start, and from then on add up to this one.
+internal fn Term.restarted(self, start: Fraction) -> List<Term> {
+  require start.compare(@shape.start) >= 0
+
+  elapsed = start.sub(@shape.start)
+  if elapsed.is_zero() { return [self] }
+
+  // The binomial theorem expands (x + elapsed)^power.
+  amplitude = @amplitude_after(elapsed)
+  var terms = List<Term>(), weight = Fraction(1)
+  for power in reverse 0..=@shape.power {
+    terms.push(Term { shape: Shape { ..@shape, power, start }, amplitude: amplitude.scale(weight) })
+    weight = weight.mul(elapsed).mul(Fraction(power, @shape.power - power + 1))
+  }
+
+  terms
+}
+
+// Returns terms that add up to the product of two that start together.
+internal fn Term.mul(self, other: Term) -> List<Term> {
+  require @shape.start == other.shape.start
+
+  other.halves().map(half => Term {
+    shape: Shape {
+      rate: @shape.rate.add(half.shape.rate),
+      frequency: @shape.frequency.add(half.shape.frequency),
+      power: @shape.power + half.shape.power,
+      start: @shape.start,
+    },
+    amplitude: @amplitude.mul(half.amplitude),
+  })
+}
+
+// Returns terms whose sum as complex numbers is this term's real value, with no imaginary part left
+// over. Another term can be multiplied or convolved by each, and its real part taken afterward.
+internal fn Term.halves(self) -> List<Term> {
+  if @shape.frequency.is_zero() { return [@standard()] }
+  half = Term { shape: @shape, amplitude: @amplitude.scale("1/2") }
+  [half.conjugate(), half]
+}
+
 internal fn Shape.pole(self) -> Complex { Complex { real: @rate, imaginary: @frequency } }
 
 internal fn Shape.comes_before(self, other: Shape) -> Bool {
@@ -74,6 +115,10 @@ pub fn Amplitude.is_zero(self) -> Bool { @cosine.is_zero() and @sine.is_zero() }
 
 internal fn Amplitude.add(take self, other: Amplitude) -> Amplitude {
   Amplitude { cosine: @cosine.add(other.cosine), sine: @sine.add(other.sine) }
+}
+
+internal fn Amplitude.scale(self, factor: Fraction) -> Amplitude {
+  Amplitude { cosine: @cosine.scale(factor), sine: @sine.scale(factor) }
 }
 
 internal fn Amplitude.mul(self, other: Amplitude) -> Amplitude {
