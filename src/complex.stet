@@ -13,6 +13,10 @@ pub fn Complex.add(self, other: Complex) -> Complex {
   Complex { real: @real.add(other.real), imaginary: @imaginary.add(other.imaginary) }
 }
 
+pub fn Complex.sub(self, other: Complex) -> Complex {
+  Complex { real: @real.sub(other.real), imaginary: @imaginary.sub(other.imaginary) }
+}
+
 pub fn Complex.scale(self, factor: Fraction) -> Complex {
   Complex { real: @real.mul(factor), imaginary: @imaginary.mul(factor) }
 }
@@ -22,6 +26,15 @@ pub fn Complex.mul(self, other: Complex) -> Complex {
     real: @real.mul(other.real).sub(@imaginary.mul(other.imaginary)),
     imaginary: @real.mul(other.imaginary).add(@imaginary.mul(other.real)),
   }
+}
+
+// Returns 1 divided by this number, or none if it's 0.
+pub fn Complex.inverse(self) -> Complex? {
+  claim (result is none) == @is_zero()
+
+  if @is_zero() { return none }
+  norm = @real.mul(@real).add(@imaginary.mul(@imaginary))
+  @conjugate().scale(Fraction(1).div(norm) else panic("only 0 has a norm of 0"))
 }
 
 // Orders by the real part, with the largest first, and then by the imaginary part, with the

@@ -45,7 +45,8 @@ fn term_products(term: Term) -> List<Product> {
   for (wave, coefficient) in [("cos", amplitude.cosine), ("sin", amplitude.sine)] {
     if coefficient.is_zero() { continue }
     var product = grouped(coefficient.pieces.flat_map(piece => piece_products(piece)))
-    product.factors += envelope + call_of(wave, shape.frequency, x)
+    product.factors.extend(envelope)
+    product.factors += call_of(wave, shape.frequency, x)
     products.push(product)
   }
 

@@ -140,6 +140,7 @@ pub fn Fraction.sub(self, other: Fraction) -> Fraction {
     @top() * other.bottom() - other.top() * @bottom(),
     @bottom() * other.bottom(),
   )
+  claim (result.top() == 0) == @is_ratio(other.top(), other.bottom())
 
   @add(other.neg())
 }

@@ -1,6 +1,7 @@
 // A signal is a sum of terms. Every operation hands its terms to a Total, which merges them.
 
 import ./constant { Constant }
+import ./convolution
 import ./formula
 import ./fraction { Fraction }
 import ./term { Amplitude, Shape, Term, is_standard }
@@ -114,6 +115,27 @@ pub fn Signal.delay(self, by: Fraction) -> Signal {
     ..term,
     shape: Shape { ..term.shape, start: term.shape.start.add(by) },
   }))
+}
+
+// Returns the response to `input` of the system whose impulse response is this signal, which is the
+// integral of self(x) input(t - x) over every x. The order of the two makes no difference.
+//
+// Where both have a term with exactly the same rate and frequency, they resonate, and the response
+// gets a higher power of t.
+pub fn Signal.convolve(self, input: Signal) -> Signal {
+  var total = Total()
+  for driver in input.terms {
+    for half in driver.halves() {
+      for term in @terms { total.add_all(convolution.convolve(term, half)) }
+    }
+  }
+
+  total.finish()
+}
+
+// Returns the area under the signal from before it starts until t.
+pub fn Signal.integral(self) -> Signal {
+  @convolve(Signal([Term { shape: Shape {}, amplitude: Amplitude { cosine: Constant("1") } }]))
 }
 
 // Returns the exact value at that time. At a jump, it's the value just after.

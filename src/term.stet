@@ -111,6 +111,10 @@ internal fn Shape.comes_before(self, other: Shape) -> Bool {
   @pole().comes_before(other.pole())
 }
 
+internal fn Amplitude.of(z: Complex) -> Amplitude {
+  Amplitude { cosine: Constant(z.real), sine: Constant(z.imaginary.neg()) }
+}
+
 pub fn Amplitude.is_zero(self) -> Bool { @cosine.is_zero() and @sine.is_zero() }
 
 internal fn Amplitude.add(take self, other: Amplitude) -> Amplitude {
