@@ -114,3 +114,28 @@ test "integrals begin at 0 and keep their area" {
   expect "{exponential("-1").mul(pulse("3")).integral().exact_at("100")}" == "1 - e^(-3)"
   expect Signal.zero().integral().is_zero() and step().convolve(Signal.zero()).is_zero()
 }
+
+test "derivatives follow the usual rules" {
+  expect polynomial(["7", "1", "3"]).derivative() == polynomial(["1", "6"])
+  expect cosine("3").derivative() == sine("3").scale("-3")
+  expect power(1).delay("2").derivative() == step().delay("2")
+
+  ringing = exponential("-1").mul(sine("2"))
+  expect "{ringing.derivative()}" == "(2 e^(-t) cos(2t) - e^(-t) sin(2t)) u(t)"
+}
+
+test "jumps are kept apart from the slope" {
+  expect pulse("2").derivative().is_zero() and pulse("2").jumps() == pulse("2")
+  expect sine("1").jumps().is_zero() and step().sub(cosine("1")).jumps().is_zero()
+  expect "{exponential("-1").mul(pulse("2")).jumps()}" == "u(t) - e^(-2) u(t - 2)"
+}
+
+test "a response solves its differential equation" {
+  // A damped spring, y'' + 2y' + 5y = x, is pushed at its own rate and frequency for a while.
+  spring = exponential("-1").mul(sine("2")).scale("1/2")
+  x = exponential("-1").mul(cosine("2")).add(power(1)).mul(pulse("3/2").delay("1/3"))
+  y = spring.convolve(x)
+  speed = y.derivative()
+  expect Signal.sum([speed.derivative(), speed.scale("2"), y.scale("5")]) == x
+  expect y.jumps().is_zero() and speed.jumps().is_zero()
+}

@@ -138,6 +138,20 @@ pub fn Signal.integral(self) -> Signal {
   @convolve(Signal([Term { shape: Shape {}, amplitude: Amplitude { cosine: Constant("1") } }]))
 }
 
+// Returns the slope. At a corner or a jump, that's the slope just after it.
+//
+// Careful: a jump doesn't become an impulse, so a step's derivative is 0. See `jumps`.
+pub fn Signal.derivative(self) -> Signal { Signal(@terms.flat_map(term => term.derivative())) }
+
+// Returns a step for each jump, at its time and of its height. These are all that `derivative`
+// leaves out, so `f == f.derivative().integral().add(f.jumps())`.
+pub fn Signal.jumps(self) -> Signal {
+  Signal(@terms.map(term => {
+    start = term.shape.start
+    Term { shape: Shape { start }, amplitude: Amplitude { cosine: term.at(start) } }
+  }))
+}
+
 // Returns the exact value at that time. At a jump, it's the value just after.
 pub fn Signal.exact_at(self, time: Fraction) -> Constant {
   Constant.sum(@terms.map(term => term.at(time)))

@@ -37,3 +37,21 @@ test "a product has one form, however it's built" (f: Sample, g: Sample, h: Samp
   expect a.mul(b).mul(c) == a.mul(b.mul(c))
   expect a.mul(b.add(c)) == a.mul(b).add(a.mul(c))
 }
+
+test "a derivative is the slope just after each time" (f: Sample, time: Quarters) {
+  (signal, t, tiny) = (signal_of(f), Fraction(time, 4), Fraction(1, 10).pow(20))
+  rise = signal.exact_at(t.add(tiny)).sub(signal.exact_at(t))
+  expect is_close(signal.derivative().at(t), rise.to_float() * 1e20)
+}
+
+test "derivatives and integrals undo each other" (f: Sample, g: Sample) {
+  signal = each(signal_of(f), signal_of(f).mul(signal_of(g)))
+  expect signal.integral().derivative() == signal
+  expect signal.integral().jumps().is_zero()
+  expect signal.derivative().integral().add(signal.jumps()) == signal
+}
+
+test "derivatives follow the product rule" (f: Sample, g: Sample) {
+  (a, b) = (signal_of(f), signal_of(g))
+  expect a.mul(b).derivative() == a.derivative().mul(b).add(a.mul(b.derivative()))
+}

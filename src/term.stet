@@ -103,6 +103,15 @@ internal fn Term.halves(self) -> List<Term> {
   [half.conjugate(), half]
 }
 
+// Returns terms that add up to this one's slope, from its start on.
+internal fn Term.derivative(self) -> List<Term> {
+  from_exponential = Term { shape: @shape, amplitude: @amplitude.mul(Amplitude.of(@shape.pole())) }
+  if @shape.power == 0 { return [from_exponential] }
+
+  lower = Shape { ..@shape, power: @shape.power - 1 }
+  [from_exponential, Term { shape: lower, amplitude: @amplitude.scale(Fraction(@shape.power)) }]
+}
+
 internal fn Shape.pole(self) -> Complex { Complex { real: @rate, imaginary: @frequency } }
 
 internal fn Shape.comes_before(self, other: Shape) -> Bool {
