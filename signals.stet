@@ -11,6 +11,7 @@ import ./src/signal
 import ./src/term
 
 pub type Signal = signal.Signal
+pub type Split = signal.Split
 pub type Fraction = fraction.Fraction
 pub type Constant = constant.Constant
 pub type Term = term.Term

@@ -139,3 +139,34 @@ test "a response solves its differential equation" {
   expect Signal.sum([speed.derivative(), speed.scale("2"), y.scale("5")]) == x
   expect y.jumps().is_zero() and speed.jumps().is_zero()
 }
+
+test "a response splits into what fades and what persists" {
+  parts = exponential("-1").convolve(sine("1").add(step())).split()
+  expect "{parts.fading}" == "-(1/2) e^(-t) u(t)"
+  expect "{parts.persisting}" == "(1 - (1/2) cos(t) + (1/2) sin(t)) u(t)"
+}
+
+test "growth persists, and the slowest decay fades" {
+  tiny = Fraction(1, 10).pow(40)
+  growing = exponential(tiny).add(power(1).mul(sine("2")).delay("3"))
+  decaying = power(9).mul(exponential(tiny.neg()))
+  expect growing.add(decaying).split() == Split { fading: decaying, persisting: growing }
+}
+
+test "whatever is switched off fades" {
+  burst = each(step(), power(2), sine("3"), exponential("5")).mul(pulse("2"))
+  signal = each(burst, exponential("-1").convolve(burst))
+  expect signal.split() == Split { fading: signal, persisting: Signal.zero() }
+}
+
+test "a level persists from when it's reached" {
+  parts = pulse("2").integral().split()
+  expect parts.persisting == step().scale("2").delay("2")
+  expect parts.fading == power(1).mul(pulse("2"))
+}
+
+test "a spring goes on ringing after it's pushed" {
+  parts = sine("1").convolve(pulse("2")).split()
+  expect "{parts.persisting}" == "((1 - cos(2)) cos(t - 2) + sin(2) sin(t - 2)) u(t - 2)"
+  expect parts.fading == step().sub(cosine("1")).mul(pulse("2"))
+}

@@ -152,6 +152,26 @@ pub fn Signal.jumps(self) -> Signal {
   }))
 }
 
+// Two signals that add up to the one that was split.
+pub data Split { fading: Signal, persisting: Signal }
+
+// Splits the signal into a part that tends to 0, and the levels, waves and growth that remain in
+// the long run. `persisting` is zero exactly when the whole signal tends to 0.
+//
+// Terms that never decay can still cancel, as a pulse's two steps do. So those of one rate and
+// frequency are added up from the last of their starts, and what they do before it counts as
+// fading.
+pub fn Signal.split(self) -> Split {
+  var total = Total()
+  lasting = @terms.filter(term => not term.shape.rate.is_negative())
+  for _, alike in lasting.group_by(term => term.shape.pole()) {
+    total.add_all(restarted(alike, alike[alike.size - 1].shape.start).terms)
+  }
+
+  persisting = total.finish()
+  Split { fading: @sub(persisting), persisting }
+}
+
 // Returns the exact value at that time. At a jump, it's the value just after.
 pub fn Signal.exact_at(self, time: Fraction) -> Constant {
   Constant.sum(@terms.map(term => term.at(time)))

@@ -1,4 +1,4 @@
-import ./samples { Halves, Quarters, Sample, exact, is_close, model_at, signal_of }
+import ./samples { Halves, Quarters, Sample, TermSample, exact, is_close, model_at, signal_of }
 
 test "sums, multiples and delays agree with the model" (
   f: Sample,
@@ -54,4 +54,23 @@ test "derivatives and integrals undo each other" (f: Sample, g: Sample) {
 test "derivatives follow the product rule" (f: Sample, g: Sample) {
   (a, b) = (signal_of(f), signal_of(g))
   expect a.mul(b).derivative() == a.derivative().mul(b).add(a.mul(b.derivative()))
+}
+
+test "a split loses nothing, and puts each term on the right side" (f: Sample, g: Sample) {
+  signal = each(signal_of(f), signal_of(f).mul(signal_of(g)))
+  Split { fading, persisting } = signal.split()
+  expect fading.add(persisting) == signal
+  expect fading.at("1000000") == 0.0
+  expect persisting.terms.all(term => not term.shape.rate.is_negative())
+  expect persisting.is_zero() == (signal.at("1000000") == 0.0)
+  expect fading.split().persisting.is_zero() and persisting.split().fading.is_zero()
+}
+
+test "what happens for a while doesn't change what persists" (f: Sample, g: Sample) {
+  step = signal_of([TermSample { rate: 0, frequency: 0, power: 0, start: 0, cosine: 2, sine: 0 }])
+  burst = signal_of(g).sub(signal_of(g).mul(step.delay("2")))
+  before = signal_of(f).split().persisting
+  after = signal_of(f).add(burst).split().persisting
+  expect burst.split().persisting.is_zero()
+  expect after.mul(step.delay("2")) == before.mul(step.delay("2"))
 }
