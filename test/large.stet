@@ -1,0 +1,68 @@
+// Runs each operation on signals far larger than those in the other tests, and logs the times.
+
+import signals { Fraction, Signal }
+
+data Wrong { what: Text }
+
+fn timed(what: Str, is_right: fn() -> Bool) {
+  began = Clock.monotonic()
+  if not is_right() { fail Wrong { what } }
+  Log.line("{what}: {Clock.monotonic() - began}")
+}
+
+fn pulse_train(count: Int) -> Signal {
+  Signal.sum(List.filled_by(count, n => signals.pulse("1/2").delay(Fraction(n))))
+}
+
+// Returns a sum of ringing terms that all differ in rate and frequency.
+fn chord(count: Int, spacing: Int) -> Signal {
+  Signal.sum(List.filled_by(count, n => {
+    signals.exponential(Fraction(-n - 1, spacing)).mul(signals.sine(Fraction(n + 1, 3)))
+  }))
+}
+
+fn main() {
+  train = pulse_train(10_000)
+  circuit = signals.exponential("-1")
+  response = circuit.convolve(train)
+
+  timed("10,000 pulses times themselves", () => train.mul(train) == train)
+  timed(
+    "10,000 pulses through a circuit",
+    () => circuit.convolve(train).derivative().add(response) == train,
+  )
+  timed("splitting that response", () => response.split().persisting.is_zero())
+  timed("printing it", () => "{response}".count("u(") == 20_000)
+  timed("its last value", () => response.at("10000").is_near(1.0 / ((0.5).exp() + 1.0), 1e-15))
+
+  timed("100 pulses convolved with themselves", () => {
+    pulse_train(100).convolve(pulse_train(100)).at("99.5") == 50.0
+  })
+
+  (a, b) = (chord(100, 7), chord(100, 11))
+  timed(
+    "100 waves times 100 others",
+    () => a.mul(b).exact_at("1") == a.exact_at("1").mul(b.exact_at("1")),
+  )
+  timed("100 waves convolved with 100 others, both ways", () => a.convolve(b) == b.convolve(a))
+
+  timed("100 different lags in a row", () => {
+    var chain = copy circuit
+    for n in 2..=100 {
+      chain = chain.convolve(signals.exponential(Fraction(-n))).scale(Fraction(n))
+    }
+
+    // The step response is (1 - e^(-t))^100, and its terms cancel to over 200 digits.
+    chain.integral().at("0.01").is_near((-(-0.01).expm1()).powi(100), 1e-213)
+  })
+
+  timed("a power of 500", () => {
+    signal = signals.power(500).mul(circuit).mul(signals.cosine("2"))
+    signal.integral().derivative() == signal
+  })
+
+  timed("10,000 values of a ringing", () => {
+    ringing = chord(1, 7).convolve(signals.step())
+    List.filled_by(10_000, n => ringing.at(Fraction(n, 100))).all(value => value >= 0.0)
+  })
+}
