@@ -19,3 +19,15 @@
 6. What fades and what persists add up to the signal. The first tends to zero, and the second is zero
    if the signal tends to zero.
 7. The printed formula means the signal that it was printed from.
+
+## Other rules
+- Every signal has a start, which may be negative. There's no wave that has been going forever.
+- In a split, the terms of one rate and frequency that don't decay persist from the last of their
+  starts. So `u(t) + u(t - 1)` is `2 u(t - 1)` and a pulse that fades.
+- A value that's too large for a float is an infinity of the right sign, and one that's too small is
+  0. `exact_at` has it either way.
+- A pulse of negative width is -1 from that time until 0.
+- `Fraction.parse` refuses spaces, exponents such as `1e3`, and a sign on a denominator. A literal that
+  it would refuse stops the build.
+- A power of t is at most 2^56, and an operation that would pass that panics. Nothing else has a limit
+  but time and memory.
