@@ -5,7 +5,11 @@ import ./fraction { Fraction }
 
 pub data Complex { real: Fraction = "0", imaginary: Fraction = "0" }
 
-pub fn Complex.is_zero(self) -> Bool { @real.is_zero() and @imaginary.is_zero() }
+pub fn Complex.is_zero(self) -> Bool {
+  claim result == (@real.top() == 0 and @imaginary.top() == 0)
+
+  @real.is_zero() and @imaginary.is_zero()
+}
 
 pub fn Complex.conjugate(self) -> Complex { Complex { real: @real, imaginary: @imaginary.neg() } }
 

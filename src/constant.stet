@@ -84,7 +84,11 @@ pub fn Constant.sum(constants: [Constant]) -> Constant {
   merged(constants.flat_map(constant => constant.pieces))
 }
 
-pub fn Constant.is_zero(self) -> Bool { @pieces.is_empty() }
+pub fn Constant.is_zero(self) -> Bool {
+  claim result == (@pieces.size == 0)
+
+  @pieces.is_empty()
+}
 
 // Returns the number as a fraction, or none if it's irrational.
 pub fn Constant.to_fraction(self) -> Fraction? {

@@ -124,7 +124,11 @@ internal fn Amplitude.of(z: Complex) -> Amplitude {
   Amplitude { cosine: Constant(z.real), sine: Constant(z.imaginary.neg()) }
 }
 
-pub fn Amplitude.is_zero(self) -> Bool { @cosine.is_zero() and @sine.is_zero() }
+pub fn Amplitude.is_zero(self) -> Bool {
+  claim result == (@cosine.pieces.size == 0 and @sine.pieces.size == 0)
+
+  @cosine.is_zero() and @sine.is_zero()
+}
 
 internal fn Amplitude.add(take self, other: Amplitude) -> Amplitude {
   Amplitude { cosine: @cosine.add(other.cosine), sine: @sine.add(other.sine) }
