@@ -1,3 +1,6 @@
+import ./awkward { Awkward, AwkwardTerm, Digits, Number, Short, awkward_signal }
+import ./constant { Constant }
+import ./signal { Signal }
 import ./samples { Halves, Quarters, Sample, exact, is_close, model_at, signal_of }
 
 // Integrates from -1, before which no sample starts. Every jump is at a multiple of 1/4, so within
@@ -36,4 +39,59 @@ test "a convolution has one form, however it's built" (f: Sample, g: Sample, h: 
   expect a.convolve(b).convolve(c) == a.convolve(b.convolve(c))
   expect a.convolve(b.add(c)) == a.convolve(b).add(a.convolve(c))
   expect a.delay(exact(n)).convolve(b) == a.convolve(b).delay(exact(n))
+}
+
+// The Laplace transform, which turns a convolution into a product. No sample has a rate of s.
+fn transform(signal: Signal, s: Fraction) -> Constant {
+  Constant.sum(signal.terms.map(term => {
+    Term { shape, amplitude } = term
+    (x, y) = (s.sub(shape.rate), shape.frequency)
+
+    // t^n e^(rt) times cos(yt) and sin(yt) become the two parts of n! / (x - iy)^(n + 1).
+    var real = Fraction(1), imaginary = Fraction(0)
+    for k in 0..=shape.power {
+      factor = Fraction(max(k, 1)).div(x.mul(x).add(y.mul(y))) else panic("s isn't a rate")
+      next_real = real.mul(x).sub(imaginary.mul(y)).mul(factor)
+      imaginary = real.mul(y).add(imaginary.mul(x)).mul(factor)
+      real = next_real
+    }
+
+    undelayed = amplitude.cosine.scale(real).add(amplitude.sine.scale(imaginary))
+    undelayed.mul(Constant.exp(s.mul(shape.start).neg()))
+  }))
+}
+
+test "an awkward convolution multiplies Laplace transforms, in either order" (
+  f: Awkward,
+  g: AwkwardTerm,
+) {
+  // The second term, if there is one, resonates with f.
+  echo =
+    f.first_items(1).map(term => AwkwardTerm { ..g, rate: term.rate, frequency: term.frequency })
+  (a, b) = (awkward_signal(f), awkward_signal(echo + [g]))
+  response = a.convolve(b)
+  expect transform(response, "41") == transform(a, "41").mul(transform(b, "41"))
+  expect response == b.convolve(a)
+}
+
+test "awkward terms resonate when they match, and not when they just miss" (
+  f: AwkwardTerm,
+  g: AwkwardTerm,
+  digits: Digits,
+) {
+  (own, miss) = (f.exact().shape, Fraction(-1, 10).pow(digits + 40))
+  tuned = Shape { ..g.exact().shape, rate: own.rate, frequency: own.frequency }
+  amplitude = Amplitude { cosine: Constant.exp("1/3"), sine: g.exact().amplitude.sine }
+  system = Signal([Term { shape: own, amplitude }])
+  for shape in [tuned, Shape { ..tuned, frequency: own.frequency.neg() }] {
+    response = system.convolve(Signal([Term { shape, amplitude }]))
+    expect response.terms.map(term => Int(term.shape.power)).max() == f.power + g.power + 1
+  }
+
+  off_rate = Shape { ..tuned, rate: own.rate.add(miss) }
+  for shape in [off_rate, Shape { ..tuned, frequency: own.frequency.add(miss) }] {
+    response = system.convolve(Signal([Term { shape, amplitude }]))
+    expect not response.is_zero()
+    expect response.terms.all(term => term.shape.power <= max(f.power, g.power))
+  }
 }

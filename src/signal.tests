@@ -1,3 +1,4 @@
+import ./awkward { Awkward, AwkwardTerm, Number, Short, awkward_signal }
 import ./samples { Halves, Quarters, Sample, TermSample, exact, is_close, model_at, signal_of }
 
 test "sums, multiples and delays agree with the model" (
@@ -73,4 +74,56 @@ test "what happens for a while doesn't change what persists" (f: Sample, g: Samp
   after = signal_of(f).add(burst).split().persisting
   expect burst.split().persisting.is_zero()
   expect after.mul(step.delay("2")) == before.mul(step.delay("2"))
+}
+
+// The model: a term's value as its definition gives it, with no merging and no complex numbers.
+fn defined_value(term: Term, time: Fraction) -> Constant {
+  Term { shape, amplitude } = term
+  x = time.sub(shape.start)
+  if x.is_negative() { return Constant.zero() }
+  angle = shape.frequency.mul(x)
+  wave = amplitude.cosine.mul(Constant.cos(angle)).add(amplitude.sine.mul(Constant.sin(angle)))
+  wave.mul(Constant.exp(shape.rate.mul(x))).scale(x.pow(shape.power))
+}
+
+test "awkward sums and delays have exactly their terms' values" (
+  f: Awkward,
+  g: Awkward,
+  time: Number,
+  delay: Number,
+) {
+  (a, b, t) = (awkward_signal(f), awkward_signal(g), time.as_time())
+  expect a.exact_at(t) == Constant.sum(f.map(term => defined_value(term.exact(), t)))
+  expect a.sub(b).exact_at(t) == a.exact_at(t).sub(b.exact_at(t))
+  expect a.delay(delay.as_time()).exact_at(t) == a.exact_at(t.sub(delay.as_time()))
+  expect a.add(b) == b.add(a) and a.add(b).sub(b) == a
+}
+
+test "awkward products are exact" (f: Awkward, g: Short, h: AwkwardTerm, time: Number) {
+  (a, b, c, t) = (awkward_signal(f), awkward_signal(g), awkward_signal([h]), time.as_time())
+  product = a.mul(b)
+  expect product.exact_at(t) == a.exact_at(t).mul(b.exact_at(t))
+  expect product == b.mul(a)
+  expect a.mul(b.add(c)) == product.add(a.mul(c))
+  expect product.derivative() == a.derivative().mul(b).add(a.mul(b.derivative()))
+}
+
+test "awkward derivatives and integrals undo each other" (f: Awkward) {
+  signal = awkward_signal(f)
+  integral = signal.integral()
+  expect integral.derivative() == signal and integral.jumps().is_zero()
+  expect signal.derivative().integral().add(signal.jumps()) == signal
+}
+
+test "an awkward split leaves only decay in what fades" (f: Awkward, g: Short) {
+  // Every sample has started by the time of this step, which switches g off.
+  late =
+    Signal([Term { shape: Shape { start: "40" }, amplitude: Amplitude { cosine: Constant("1") } }])
+  burst = awkward_signal(g).sub(awkward_signal(g).mul(late))
+  signal = awkward_signal(f).add(burst)
+  Split { fading, persisting } = signal.split()
+  expect fading.add(persisting) == signal
+  expect fading.mul(late).terms.all(term => term.shape.rate.is_negative())
+  expect persisting.terms.all(term => not term.shape.rate.is_negative())
+  expect persisting.is_zero() == signal.mul(late).terms.all(term => term.shape.rate.is_negative())
 }
