@@ -1,4 +1,5 @@
 import math
+import ./awkward { Number }
 import ./constant { Constant }
 import ./samples { ConstantSample, constant_of }
 
@@ -51,4 +52,49 @@ test "e^x is within a float of std's" (x: F64) {
   expected = x.exp()
   found = Constant.exp(exact).to_float()
   expect expected.nextafter(0.0) <= found <= expected.nextafter(F64.infinity())
+}
+
+// The model works to this many binary places, which leaves over 500 good bits in every sample.
+const places = 1600
+
+// Adds up the terms x^n / n! of a Taylor series, each times its sign in a cycle of four.
+fn series(x: Fraction, signs: [Int; 4]) -> Fraction {
+  unit = Integer.from_int(1).shl(places)
+  var term = copy unit, sum = Integer.from_int(0), n = 0
+  while not term.is_zero() {
+    sum = sum.add(term.mul_int(signs[n % 4]))
+    n += 1
+    division = term.mul(x.numerator).div_rem_truncated(x.denominator.mul_int(n))
+    term = (division else panic("n isn't 0")).quotient
+  }
+
+  Fraction.from_integer(sum).mul(Fraction(1, 2).pow(places))
+}
+
+data AwkwardPiece { size: Number, growth: Number, angle: Number, is_sine: Bool }
+type AwkwardPieces = List<AwkwardPiece> where it.size <= 3
+
+test "a float is right to its last digit, even once the first digits cancel" (
+  sample: AwkwardPieces,
+) {
+  var constant = Constant.zero(), modeled = Fraction(0)
+  for piece in sample {
+    (size, growth, angle) =
+      (piece.size.as_size(), piece.growth.as_rate(), piece.angle.as_frequency())
+    wave = if piece.is_sine { Constant.sin(angle) } else { Constant.cos(angle) }
+    constant = constant.add(Constant.exp(growth).mul(wave).scale(size))
+
+    modeled_wave = series(angle, if piece.is_sine { [0, 1, 0, -1] } else { [1, 0, -1, 0] })
+    modeled = modeled.add(series(growth, [1, 1, 1, 1]).mul(modeled_wave).mul(size))
+  }
+
+  // Each round takes away the float that was found, so 53 more bits cancel in the next.
+  for _ in 0..4 {
+    (found, expected) = (constant.to_float(), modeled.to_float())
+    expect expected.nextafter(-F64.infinity()) <= found <= expected.nextafter(F64.infinity())
+
+    rounded = Fraction.from_float(found) else panic("no sample is too large for a float")
+    constant = constant.sub(Constant(rounded))
+    modeled = modeled.sub(rounded)
+  }
 }
