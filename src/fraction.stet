@@ -2,11 +2,13 @@
 
 import big { Integer }
 import type_parts
+import ./factors { cancel, gcd }
 
 // A fraction in lowest terms, so `==` compares values. Where one is expected, a literal such as
 // "3", "-1/2" or "0.25" will do, and is checked when the program is built.
 pub type Fraction { pub readonly numerator: Integer, pub readonly denominator: Integer }
   claim @denominator.value() > 0
+  claim gcd(@numerator.value(), @denominator.value()) == 1
 
 Fraction is Equal
 
@@ -19,6 +21,7 @@ pub fn Fraction.from_int(n: Int) -> Fraction {
 pub fn Fraction.from_integer(take n: Integer) -> Fraction {
   claim result.is_ratio((old n).value(), 1)
 
+  proof factors.one_is_coprime(n.value())
   Fraction { numerator: n, denominator: Integer.from_int(1) }
 }
 
@@ -86,6 +89,17 @@ pub spec fn Fraction.is_ratio(self, above: Int, below: Int) -> Bool {
 pub spec fn Fraction.top(self) -> Int { @numerator.value() }
 pub spec fn Fraction.bottom(self) -> Int { @denominator.value() }
 
+// Fractions are `==` exactly when their values are equal, so 1/2 and 2/4 can't be told apart.
+pub proof fn Fraction.equals_by_value(self, other: Fraction) {
+  claim (self == other) == @is_ratio(other.top(), other.bottom())
+
+  if @is_ratio(other.top(), other.bottom()) {
+    factors.lowest_terms_are_unique(@top(), @bottom(), other.top(), other.bottom())
+    @numerator.equals_by_value(other.numerator)
+    @denominator.equals_by_value(other.denominator)
+  }
+}
+
 pub fn Fraction.is_zero(self) -> Bool {
   claim result == (@top() == 0)
 
@@ -114,10 +128,14 @@ pub fn Fraction.compare(self, other: Fraction) -> Int {
 pub fn Fraction.neg(self) -> Fraction {
   claim result.top() == -@top() and result.bottom() == @bottom()
 
+  proof factors.signs_keep_gcd(@top(), @bottom())
   Fraction { numerator: @numerator.neg(), denominator: @denominator }
 }
 
 pub fn Fraction.abs(self) -> Fraction {
+  claim result.top() == max(@top(), -@top()) and result.bottom() == @bottom()
+
+  proof factors.signs_keep_gcd(@top(), @bottom())
   Fraction { numerator: @numerator.abs(), denominator: @denominator }
 }
 
@@ -129,10 +147,19 @@ pub fn Fraction.add(self, other: Fraction) -> Fraction {
 
   if other.is_zero() { return self }
   if @is_zero() { return other }
-  reduced(
-    @numerator.mul(other.denominator).add(other.numerator.mul(@denominator)),
-    @denominator.mul(other.denominator),
-  )
+
+  // Only a factor that the denominators share can cancel, and that's often far shorter than the
+  // sum.
+  below = cancel(@denominator, other.denominator)
+  sum = cancel(@numerator.mul(below.second).add(other.numerator.mul(below.first)), below.divisor)
+  proof {
+    (b, d) = (below.first.value(), below.second.value())
+    factors.sum_cancels_only_shared(@top(), b, other.top(), d, below.divisor.value())
+    factors.factors_are_coprime(sum.first.value(), sum.divisor.value(), b * d, 1)
+    factors.coprime_factor_keeps_gcd(sum.first.value(), b * d, sum.second.value())
+  }
+
+  Fraction { numerator: sum.first, denominator: below.first.mul(below.second).mul(sum.second) }
 }
 
 pub fn Fraction.sub(self, other: Fraction) -> Fraction {
@@ -142,7 +169,15 @@ pub fn Fraction.sub(self, other: Fraction) -> Fraction {
   )
   claim (result.top() == 0) == @is_ratio(other.top(), other.bottom())
 
-  @add(other.neg())
+  difference = @add(other.neg())
+  spec above = @top() * other.bottom() - other.top() * @bottom()
+  proof factors.ratios_share_sign(
+    difference.top(),
+    difference.bottom(),
+    above,
+    @bottom() * other.bottom(),
+  )
+  difference
 }
 
 pub fn Fraction.mul(self, other: Fraction) -> Fraction {
@@ -150,7 +185,18 @@ pub fn Fraction.mul(self, other: Fraction) -> Fraction {
 
   if @is_zero() { return self }
   if other.is_zero() { return other }
-  reduced(@numerator.mul(other.numerator), @denominator.mul(other.denominator))
+
+  // Cancelling before multiplying keeps the numbers short.
+  (left, right) = (cancel(@numerator, other.denominator), cancel(other.numerator, @denominator))
+  proof {
+    (a, d, g) = (left.first.value(), left.second.value(), left.divisor.value())
+    (c, b, h) = (right.first.value(), right.second.value(), right.divisor.value())
+    factors.factors_are_coprime(a, g, b, h)
+    factors.factors_are_coprime(c, h, d, g)
+    factors.products_are_coprime(a, c, d, b)
+  }
+
+  Fraction { numerator: left.first.mul(right.first), denominator: left.second.mul(right.second) }
 }
 
 // Returns the quotient, or none if `divisor` is 0.
@@ -166,7 +212,11 @@ pub fn Fraction.div(self, divisor: Fraction) -> Fraction? {
 
 // Anything to the power 0 is 1.
 pub fn Fraction.pow(self, power: Size) -> Fraction {
+  claim result.top() == big.power(@top(), power) and result.bottom() == big.power(@bottom(), power)
+
   // Powers of numbers that have no common factor have none either.
+  proof factors.power_is_coprime(@top(), @bottom(), power)
+  proof factors.power_is_coprime(big.power(@bottom(), power), @top(), power)
   Fraction { numerator: @numerator.pow(power), denominator: @denominator.pow(power) }
 }
 
@@ -176,18 +226,9 @@ pub fn Fraction.to_float(self) -> F64 {
 }
 
 fn reduced(above: Integer, below: Integer) -> Fraction {
-  require not below.is_zero()
+  proved require below.value() != 0
   claim result.is_ratio(above.value(), below.value())
 
-  // The divisor takes the denominator's sign, which leaves the denominator positive.
-  common = Integer.from_sign_and_magnitude(below.negative, above.magnitude.gcd(below.magnitude))
-  Fraction { numerator: divide_exactly(above, common), denominator: divide_exactly(below, common) }
-}
-
-fn divide_exactly(n: Integer, divisor: Integer) -> Integer {
-  claim result.value() * divisor.value() == n.value() and divisor.value() != 0
-
-  division = n.div_rem_truncated(divisor) else panic("a common divisor isn't 0")
-  if not division.remainder.is_zero() { panic("a common divisor leaves no remainder") }
-  division.quotient
+  lowest = if below.negative { cancel(above.neg(), below.neg()) } else { cancel(above, below) }
+  Fraction { numerator: lowest.first, denominator: lowest.second }
 }
