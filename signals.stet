@@ -9,6 +9,9 @@ import ./src/constant
 import ./src/fraction
 import ./src/signal
 import ./src/term
+import ./src/algebra/rational
+
+pub type Rational = rational.Rational
 
 pub type Signal = signal.Signal
 pub type Split = signal.Split

@@ -6,8 +6,7 @@ import ./term { Amplitude, Shape, Term }
 
 // Whether the rates have exactly the same value, and so do the frequencies.
 pub spec fn resonates(a: Shape, b: Shape) -> Bool {
-  a.rate.is_ratio(b.rate.top(), b.rate.bottom())
-    and a.frequency.is_ratio(b.frequency.top(), b.frequency.bottom())
+  a.rate.value() == b.rate.value() and a.frequency.value() == b.frequency.value()
 }
 
 // Returns terms that add up to the convolution. For real terms, pass each of one's `halves`.

@@ -127,12 +127,17 @@ fn bits_from(n: Nat, position: Size) -> Leading {
 // Two numbers with their greatest common divisor taken out.
 pub data Cancelled { first: Integer, second: Integer, divisor: Integer }
 
+pub spec fn Cancelled.comes_from(self, first: Int, second: Int) -> Bool {
+  first == @first.value() * @divisor.value()
+    and second == @second.value() * @divisor.value()
+    and @second.value() > 0
+    and @divisor.value() > 0
+    and gcd(@first.value(), @second.value()) == 1
+}
+
 pub fn cancel(first: Integer, second: Integer) -> Cancelled {
   proved require second.value() > 0
-  claim first.value() == result.first.value() * result.divisor.value()
-  claim second.value() == result.second.value() * result.divisor.value()
-  claim result.second.value() > 0 and result.divisor.value() > 0
-  claim gcd(result.first.value(), result.second.value()) == 1
+  claim result.comes_from(first.value(), second.value())
 
   divisor = greatest(first.magnitude, second.magnitude).to_integer()
   proof signs_keep_gcd(first.value(), second.value())

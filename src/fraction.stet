@@ -1,25 +1,28 @@
 // Exact fractions of any size.
 
+part proofs/fraction
+
 import big { Integer }
 import type_parts
-import ./factors { cancel, gcd }
+import ./algebra/rational { Rational, is_lowest, ratio, ratios_are_equal }
+import ./factors { Cancelled, cancel }
 
 // A fraction in lowest terms, so `==` compares values. Where one is expected, a literal such as
 // "3", "-1/2" or "0.25" will do, and is checked when the program is built.
 pub type Fraction { pub readonly numerator: Integer, pub readonly denominator: Integer }
   claim @denominator.value() > 0
-  claim gcd(@numerator.value(), @denominator.value()) == 1
+  claim is_lowest(@numerator.value(), @denominator.value())
 
 Fraction is Equal
 
 pub fn Fraction.from_int(n: Int) -> Fraction {
-  claim result.is_ratio(n, 1)
+  claim result.value() == ratio(n, 1)
 
   Fraction.from_integer(Integer.from_int(n))
 }
 
 pub fn Fraction.from_integer(take n: Integer) -> Fraction {
-  claim result.is_ratio((old n).value(), 1)
+  claim result.value() == ratio((old n).value(), 1)
 
   proof factors.one_is_coprime(n.value())
   Fraction { numerator: n, denominator: Integer.from_int(1) }
@@ -28,7 +31,7 @@ pub fn Fraction.from_integer(take n: Integer) -> Fraction {
 // Returns `numerator / denominator`. To divide by a number that may be 0, use `div`.
 pub fn Fraction.new(numerator: Int, denominator: Int = 1) -> Fraction {
   require denominator != 0
-  claim result.is_ratio(numerator, denominator)
+  claim result.value() == ratio(numerator, denominator)
 
   reduced(Integer.from_int(numerator), Integer.from_int(denominator))
 }
@@ -81,9 +84,16 @@ Fraction is Shown {
   }
 }
 
-// Whether this fraction's value is exactly `above / below`.
-pub spec fn Fraction.is_ratio(self, above: Int, below: Int) -> Bool {
-  @top() * below == above * @bottom()
+pub spec fn Fraction.value(self) -> Rational {
+  opaque
+
+  claim result.top == @top() and result.bottom == @bottom()
+  claim (result == Rational.zero()) == (@top() == 0)
+
+  proof rational.zero_has_no_top(ratio(@top(), @bottom()))
+  proof rational.lowest_is_kept(@top(), @bottom())
+
+  ratio(@top(), @bottom())
 }
 
 pub spec fn Fraction.top(self) -> Int { @numerator.value() }
@@ -91,13 +101,11 @@ pub spec fn Fraction.bottom(self) -> Int { @denominator.value() }
 
 // Fractions are `==` exactly when their values are equal, so 1/2 and 2/4 can't be told apart.
 pub proof fn Fraction.equals_by_value(self, other: Fraction) {
-  claim (self == other) == @is_ratio(other.top(), other.bottom())
+  about @value(), other.value()
+  claim (self == other) == (@value() == other.value())
 
-  if @is_ratio(other.top(), other.bottom()) {
-    factors.lowest_terms_are_unique(@top(), @bottom(), other.top(), other.bottom())
-    @numerator.equals_by_value(other.numerator)
-    @denominator.equals_by_value(other.denominator)
-  }
+  @numerator.equals_by_value(other.numerator)
+  @denominator.equals_by_value(other.denominator)
 }
 
 pub fn Fraction.is_zero(self) -> Bool {
@@ -116,17 +124,19 @@ pub fn Fraction.is_whole(self) -> Bool { @denominator.magnitude.to_u64() == 1 }
 
 // Returns -1, 0 or 1, as this fraction is less than, equal to or greater than `other`.
 pub fn Fraction.compare(self, other: Fraction) -> Int {
-  spec left = @top() * other.bottom()
-  spec right = other.top() * @bottom()
+  spec x = @value()
+  spec y = other.value()
 
-  claim result == if left < right { -1 } else if left == right { 0 } else { 1 }
+  claim result == if x.is_below(y) { -1 } else if y.is_below(x) { 1 } else { 0 }
 
+  proof unfold x.is_below(y)
+  proof unfold y.is_below(x)
   if @denominator == other.denominator { return @numerator.compare(other.numerator) }
   @numerator.mul(other.denominator).compare(other.numerator.mul(@denominator))
 }
 
 pub fn Fraction.neg(self) -> Fraction {
-  claim result.top() == -@top() and result.bottom() == @bottom()
+  claim result.value() == @value().neg()
 
   proof factors.signs_keep_gcd(@top(), @bottom())
   Fraction { numerator: @numerator.neg(), denominator: @denominator }
@@ -140,10 +150,7 @@ pub fn Fraction.abs(self) -> Fraction {
 }
 
 pub fn Fraction.add(self, other: Fraction) -> Fraction {
-  claim result.is_ratio(
-    @top() * other.bottom() + other.top() * @bottom(),
-    @bottom() * other.bottom(),
-  )
+  claim result.value() == @value().add(other.value())
 
   if other.is_zero() { return self }
   if @is_zero() { return other }
@@ -152,50 +159,27 @@ pub fn Fraction.add(self, other: Fraction) -> Fraction {
   // sum.
   below = cancel(@denominator, other.denominator)
   sum = cancel(@numerator.mul(below.second).add(other.numerator.mul(below.first)), below.divisor)
-  proof {
-    (b, d) = (below.first.value(), below.second.value())
-    factors.sum_cancels_only_shared(@top(), b, other.top(), d, below.divisor.value())
-    factors.factors_are_coprime(sum.first.value(), sum.divisor.value(), b * d, 1)
-    factors.coprime_factor_keeps_gcd(sum.first.value(), b * d, sum.second.value())
-  }
-
+  proof sum_is_exact(@value(), other.value(), below, sum)
   Fraction { numerator: sum.first, denominator: below.first.mul(below.second).mul(sum.second) }
 }
 
 pub fn Fraction.sub(self, other: Fraction) -> Fraction {
-  claim result.is_ratio(
-    @top() * other.bottom() - other.top() * @bottom(),
-    @bottom() * other.bottom(),
-  )
-  claim (result.top() == 0) == @is_ratio(other.top(), other.bottom())
+  claim result.value() == @value().sub(other.value())
+  claim (result.top() == 0) == (@value() == other.value())
 
-  difference = @add(other.neg())
-  spec above = @top() * other.bottom() - other.top() * @bottom()
-  proof factors.ratios_share_sign(
-    difference.top(),
-    difference.bottom(),
-    above,
-    @bottom() * other.bottom(),
-  )
-  difference
+  proof rational.sub_undoes_add(@value(), other.value())
+  @add(other.neg())
 }
 
 pub fn Fraction.mul(self, other: Fraction) -> Fraction {
-  claim result.is_ratio(@top() * other.top(), @bottom() * other.bottom())
+  claim result.value() == @value().mul(other.value())
 
   if @is_zero() { return self }
   if other.is_zero() { return other }
 
   // Cancelling before multiplying keeps the numbers short.
   (left, right) = (cancel(@numerator, other.denominator), cancel(other.numerator, @denominator))
-  proof {
-    (a, d, g) = (left.first.value(), left.second.value(), left.divisor.value())
-    (c, b, h) = (right.first.value(), right.second.value(), right.divisor.value())
-    factors.factors_are_coprime(a, g, b, h)
-    factors.factors_are_coprime(c, h, d, g)
-    factors.products_are_coprime(a, c, d, b)
-  }
-
+  proof product_is_exact(@value(), other.value(), left, right)
   Fraction { numerator: left.first.mul(right.first), denominator: left.second.mul(right.second) }
 }
 
@@ -203,7 +187,7 @@ pub fn Fraction.mul(self, other: Fraction) -> Fraction {
 pub fn Fraction.div(self, divisor: Fraction) -> Fraction? {
   claim (result is none) == (divisor.top() == 0)
   claim if result is some(quotient) {
-    quotient.is_ratio(@top() * divisor.bottom(), @bottom() * divisor.top())
+    quotient.value() == ratio(@top() * divisor.bottom(), @bottom() * divisor.top())
   }
 
   if divisor.is_zero() { return none }
@@ -227,8 +211,9 @@ pub fn Fraction.to_float(self) -> F64 {
 
 fn reduced(above: Integer, below: Integer) -> Fraction {
   proved require below.value() != 0
-  claim result.is_ratio(above.value(), below.value())
+  claim result.value() == ratio(above.value(), below.value())
 
   lowest = if below.negative { cancel(above.neg(), below.neg()) } else { cancel(above, below) }
+  proof ratios_are_equal(lowest.first.value(), lowest.second.value(), above.value(), below.value())
   Fraction { numerator: lowest.first, denominator: lowest.second }
 }

@@ -162,8 +162,3 @@ proof fn multiple_leaves_nothing(n: Int, divisor: Int) {
 
   division_is_unique(max(n, -n) * divisor, divisor, max(n, -n), 0)
 }
-
-pub proof fn ratios_share_sign(a: Int, b: Int, c: Int, d: Int) {
-  require b > 0, d > 0, a * d == c * b
-  claim (a > 0) == (c > 0) and (a < 0) == (c < 0)
-}
