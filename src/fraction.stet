@@ -186,12 +186,21 @@ pub fn Fraction.mul(self, other: Fraction) -> Fraction {
 // Returns the quotient, or none if `divisor` is 0.
 pub fn Fraction.div(self, divisor: Fraction) -> Fraction? {
   claim (result is none) == (divisor.top() == 0)
-  claim if result is some(quotient) {
-    quotient.value() == ratio(@top() * divisor.bottom(), @bottom() * divisor.top())
-  }
+  claim if result is some(quotient) { quotient.value() == @value().mul(divisor.value().inverse()) }
 
   if divisor.is_zero() { return none }
-  reduced(@numerator.mul(divisor.denominator), @denominator.mul(divisor.numerator))
+  @mul(divisor.inverse())
+}
+
+internal fn Fraction.inverse(self) -> Fraction {
+  proved require @top() != 0
+  claim result.value() == @value().inverse()
+
+  proof inverse_is_exact(@value())
+  Fraction {
+    numerator: Integer.from_sign_and_magnitude(@numerator.negative, @denominator.magnitude),
+    denominator: @numerator.abs(),
+  }
 }
 
 // Anything to the power 0 is 1.

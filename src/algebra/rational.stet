@@ -55,6 +55,12 @@ pub spec fn Rational.mul(self, other: Rational) -> Rational {
   ratio(@top * other.top, @bottom * other.bottom)
 }
 
+// Returns 0 for 0, which has no inverse.
+pub spec fn Rational.inverse(self) -> Rational {
+  opaque
+  if @top == 0 { self } else { ratio(@bottom, @top) }
+}
+
 pub spec fn Rational.is_below(self, other: Rational) -> Bool {
   opaque
   @top * other.bottom < other.top * @bottom
@@ -259,6 +265,31 @@ pub proof fn add_regroups(a: Rational, b: Rational, c: Rational, d: Rational) {
   add_associates(a, b, c.add(d))
   add_associates(b, d, c)
   add_associates(a, c, b.add(d))
+}
+
+pub proof fn inverse_cancels(x: Rational) {
+  require x != Rational.zero()
+  claim x.mul(x.inverse()) == Rational.one()
+
+  unfold x.inverse()
+  zero_has_no_top(x)
+  is_own_ratio(x)
+  product_of_ratios(x.top, x.bottom, x.bottom, x.top)
+  ratios_are_equal(x.top * x.bottom, x.bottom * x.top, 1, 1)
+}
+
+pub proof fn squares_never_cancel(x: Rational, y: Rational) {
+  require x != Rational.zero() or y != Rational.zero()
+  claim x.mul(x).add(y.mul(y)) != Rational.zero()
+
+  unfold x.mul(x)
+  unfold y.mul(y)
+  zero_has_no_top(x)
+  zero_has_no_top(y)
+  (a, b, c, d) = (x.top * x.top, x.bottom * x.bottom, y.top * y.top, y.bottom * y.bottom)
+  prove a >= 0 and c >= 0 and a + c > 0 and b > 0 and d > 0
+  sum_of_ratios(a, b, c, d)
+  ratios_are_equal(a * d + c * b, b * d, 0, 1)
 }
 
 pub proof fn order_is_total(x: Rational, y: Rational) {

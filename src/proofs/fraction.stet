@@ -44,8 +44,23 @@ proof fn product_is_exact(x: Rational, y: Rational, left: Cancelled, right: Canc
   common_factor_cancels(top, bottom, g * h)
 }
 
+proof fn inverse_is_exact(x: Rational) {
+  require x.top != 0
+  claim x.inverse().top == if x.top < 0 { -x.bottom } else { x.bottom }
+  claim x.inverse().bottom == max(x.top, -x.top)
+
+  unfold x.inverse()
+  factors.gcd_commutes(x.top, x.bottom)
+  factors.signs_keep_gcd(x.bottom, x.top)
+  if x.top < 0 {
+    common_factor_cancels(-x.bottom, -x.top, -1)
+  } else {
+    rational.lowest_is_kept(x.bottom, x.top)
+  }
+}
+
 proof fn common_factor_cancels(top: Int, bottom: Int, common: Int) {
-  require is_lowest(top, bottom), common > 0
+  require is_lowest(top, bottom), common != 0
   claim ratio(top * common, bottom * common).top == top
   claim ratio(top * common, bottom * common).bottom == bottom
 
