@@ -10,6 +10,11 @@ import ./src/fraction
 import ./src/signal
 import ./src/term
 import ./src/algebra/rational
+import ./src/algebra/gaussian
+
+pub type Gaussian = gaussian.Gaussian
+
+pub type Form = term.Form
 
 pub type Rational = rational.Rational
 

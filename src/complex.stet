@@ -65,6 +65,8 @@ pub fn Complex.inverse(self) -> Complex? {
 // Orders by the real part, with the largest first, and then by the imaginary part, with the
 // smallest first. As exponents, that puts what lasts longest and turns slowest at the front.
 pub fn Complex.comes_before(self, other: Complex) -> Bool {
+  claim result == @value().precedes(other.value())
+
   if @real != other.real { return @real.compare(other.real) > 0 }
   @imaginary.compare(other.imaginary) < 0
 }

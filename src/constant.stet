@@ -5,16 +5,26 @@ import ./approximate
 import ./complex { Complex }
 import ./formula
 import ./fraction { Fraction }
+import ./order { Ranked, is_in_order }
 
 // The real part of `weight * e^exponent`.
 pub data Piece { weight: Complex, exponent: Complex }
+
+pub Piece is Ranked {
+  spec fn precedes(self, other: Piece) -> Bool {
+    @exponent.value().precedes(other.exponent.value())
+  }
+
+  fn comes_before(self, other: Piece) -> Bool { @exponent.comes_before(other.exponent) }
+}
 
 // A sum of fractions times e^a, e^a cos(b) and e^a sin(b), for fractions a and b.
 //
 // By the Lindemann-Weierstrass theorem, no sum of such pieces is zero once like ones are merged. So
 // each number has just one form, and `==` and `is_zero` are exact.
 pub type Constant { internal readonly pieces: List<Piece> }
-  claim @pieces.all_distinct(piece => piece.exponent)
+  claim @pieces.all_distinct(piece => piece.exponent.value())
+  claim is_in_order(@pieces)
   claim every piece in @pieces {
     not piece.weight.is_zero() and is_standard(piece.exponent, piece.weight)
   }
@@ -56,9 +66,7 @@ fn merged(take pieces: List<Piece>) -> Constant {
   }
 
   weights.retain((_, weight) => not weight.is_zero())
-  var kept = weights.map((exponent, weight) => Piece { weight, exponent })
-  kept.sort_with((a, b) => a.exponent.comes_before(b.exponent))
-  Constant { pieces: kept }
+  Constant { pieces: order.sorted(weights.map((exponent, weight) => Piece { weight, exponent })) }
 }
 
 pub fn Constant.zero() -> Constant { Constant { pieces: [] } }

@@ -4,16 +4,18 @@ import ./constant { Constant }
 import ./convolution
 import ./formula
 import ./fraction { Fraction }
+import ./order { is_in_order }
 import ./term { Amplitude, Shape, Term, is_standard }
 
 // The terms are in order of rising start, then falling rate, rising frequency and falling power. A
 // function of time has only one such list, so `==` says whether two signals are the same function.
 pub type Signal { pub readonly terms: List<Term> }
   // Terms with the same rate, frequency, power and start are merged, and zero terms vanish.
-  claim @terms.all_distinct(term => term.shape)
+  claim @terms.all_distinct(term => term.shape.form())
   claim every term in @terms {
     not term.amplitude.is_zero() and is_standard(term.shape, term.amplitude)
   }
+  claim is_in_order(@terms)
 
 Signal is Equal
 
@@ -40,9 +42,7 @@ internal fn Total.add_all(edit self, take terms: List<Term>) {
 internal fn Total.finish(take self) -> Signal {
   var amplitudes = take @amplitudes
   amplitudes.retain((_, amplitude) => not amplitude.is_zero())
-  var terms = amplitudes.map((shape, amplitude) => Term { shape, amplitude })
-  terms.sort_with((a, b) => a.shape.comes_before(b.shape))
-  Signal { terms }
+  Signal { terms: order.sorted(amplitudes.map((shape, amplitude) => Term { shape, amplitude })) }
 }
 
 // Returns the sum of any terms, in any order.
@@ -89,8 +89,8 @@ fn add_products(edit total: Total, later: [Term], earlier: [Term], includes_ties
   for run in later.chunks_by(term => term.shape.start) {
     start = run[0].shape.start
     while next < earlier.size {
-      order = earlier[next].shape.start.compare(start)
-      if order > 0 or (order == 0 and not includes_ties) { break }
+      sign = earlier[next].shape.start.compare(start)
+      if sign > 0 or (sign == 0 and not includes_ties) { break }
       begun.push(earlier[next])
       next += 1
     }

@@ -1,13 +1,21 @@
 // The terms that a signal is a sum of.
 
+import ./algebra/gaussian { Gaussian }
+import ./algebra/rational { Rational }
 import ./complex { Complex }
 import ./constant { Constant }
 import ./fraction { Fraction }
+import ./order { Ranked }
 
 // A term is 0 before its start. From then on, with x = t - start, it's
 //
 //     x^power e^(rate x) (cosine cos(frequency x) + sine sin(frequency x))
 pub data Term { shape: Shape, amplitude: Amplitude }
+
+pub Term is Ranked {
+  spec fn precedes(self, other: Term) -> Bool { @shape.form().precedes(other.shape.form()) }
+  fn comes_before(self, other: Term) -> Bool { @shape.comes_before(other.shape) }
+}
 
 // Everything about a term but its size. The frequency is in radians for each unit of time.
 pub data Shape {
@@ -15,6 +23,21 @@ pub data Shape {
   frequency: Fraction = "0",
   power: Size = 0,
   start: Fraction = "0",
+}
+
+// A shape's value, for claims. Its pole is rate + i frequency.
+pub spec data Form { pole: Gaussian, power: Int, start: Rational }
+
+pub spec fn Shape.form(self) -> Form {
+  pole = Gaussian { real: @rate.value(), imaginary: @frequency.value() }
+  Form { pole, power: @power, start: @start.value() }
+}
+
+// Orders by rising start, then falling rate, rising frequency and falling power.
+pub spec fn Form.precedes(self, other: Form) -> Bool {
+  @start.is_below(other.start)
+    or (@start == other.start and @pole.precedes(other.pole))
+    or (@start == other.start and @pole == other.pole and @power > other.power)
 }
 
 // The arithmetic here treats this as the complex number cosine - i sine, so that a term is the real
@@ -115,6 +138,8 @@ internal fn Term.derivative(self) -> List<Term> {
 internal fn Shape.pole(self) -> Complex { Complex { real: @rate, imaginary: @frequency } }
 
 internal fn Shape.comes_before(self, other: Shape) -> Bool {
+  claim result == @form().precedes(other.form())
+
   if @start != other.start { return @start.compare(other.start) < 0 }
   if @rate == other.rate and @frequency == other.frequency { return @power > other.power }
   @pole().comes_before(other.pole())

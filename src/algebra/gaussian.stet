@@ -49,6 +49,12 @@ pub spec fn Gaussian.inverse(self) -> Gaussian {
   @conjugate().mul(Gaussian.from_real(norm.inverse()))
 }
 
+// Orders by falling real part, and then by rising imaginary part.
+pub spec fn Gaussian.precedes(self, other: Gaussian) -> Bool {
+  opaque
+  other.real.is_below(@real) or (@real == other.real and @imaginary.is_below(other.imaginary))
+}
+
 pub proof fn add_commutes(x: Gaussian, y: Gaussian) {
   about x.add(y)
   claim x.add(y) == y.add(x)
@@ -216,4 +222,21 @@ pub proof fn inverse_cancels(x: Gaussian) {
   unfold x.inverse()
   unfold Gaussian.from_real(norm).mul(Gaussian.from_real(norm.inverse()))
   mul_associates(x, x.conjugate(), Gaussian.from_real(norm.inverse()))
+}
+
+pub proof fn order_is_total(x: Gaussian, y: Gaussian) {
+  about x.precedes(y)
+  claim x.precedes(y) == (x != y and not y.precedes(x))
+
+  unfold x.precedes(y)
+  unfold y.precedes(x)
+}
+
+pub proof fn order_is_transitive(x: Gaussian, y: Gaussian, z: Gaussian) {
+  about x.precedes(y), y.precedes(z)
+  claim if x.precedes(y) and y.precedes(z) { x.precedes(z) }
+
+  unfold x.precedes(y)
+  unfold y.precedes(z)
+  unfold x.precedes(z)
 }
