@@ -36,7 +36,7 @@ pub fn Complex.sub(self, other: Complex) -> Complex {
 }
 
 pub fn Complex.scale(self, factor: Fraction) -> Complex {
-  claim result.value() == @value().mul(Gaussian.from_real(factor.value()))
+  claim result.value() == @value().scale(factor.value())
 
   Complex { real: @real.mul(factor), imaginary: @imaginary.mul(factor) }
 }

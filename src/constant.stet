@@ -1,6 +1,11 @@
 // Exact real numbers such as 1 - e^(-2) cos(3). Fractions alone aren't enough for coefficients,
 // since e^(-t) has shrunk to e^(-2) by the time that a step at 2 is multiplied into it.
 
+part proofs/constant
+
+import ./algebra/gaussian { Gaussian, mean }
+import ./algebra/rational { Rational }
+import ./algebra/sums { sum_of }
 import ./approximate
 import ./complex { Complex }
 import ./formula
@@ -35,6 +40,22 @@ Constant is Shown {
   fn text(self) -> Text { formula.of_constant(@pieces) }
 }
 
+// Claims say what a number is by its coefficient of each e^z, as a sum of complex exponentials. A
+// real part is the mean of a number and its conjugate, so a piece has up to two of those.
+pub spec fn Piece.coefficient(self, z: Gaussian) -> Gaussian {
+  (weight, exponent) = (@weight.value(), @exponent.value())
+  mean(weight.only_if(exponent == z), weight.conjugate().only_if(exponent.conjugate() == z))
+}
+
+pub spec fn coefficient_of(pieces: [Piece], z: Gaussian) -> Gaussian {
+  sum_of(pieces, piece => piece.coefficient(z))
+}
+
+pub spec fn Constant.coefficient(self, z: Gaussian) -> Gaussian {
+  opaque
+  coefficient_of(@pieces, z)
+}
+
 // A conjugate has the same real part, so only one of each pair is used.
 spec fn is_standard(exponent: Complex, weight: Complex) -> Bool {
   exponent.imaginary.top() > 0 or (exponent.imaginary.top() == 0 and weight.imaginary.top() == 0)
@@ -42,7 +63,9 @@ spec fn is_standard(exponent: Complex, weight: Complex) -> Bool {
 
 fn Piece.standard(take self) -> Piece {
   claim is_standard(result.exponent, result.weight)
+  claim every z: Gaussian { result.coefficient(z) == @coefficient(z) }
 
+  proof gaussian.mean_with_conjugate(@weight.value())
   if @exponent.imaginary.is_negative() { return @conjugate() }
   if @exponent.imaginary.is_zero() {
     return Piece { weight: Complex { real: @weight.real }, exponent: @exponent }
@@ -56,22 +79,80 @@ fn Piece.conjugate(self) -> Piece {
 }
 
 fn merged(take pieces: List<Piece>) -> Constant {
-  var weights = Map<Complex, Complex>()
-  for piece in take pieces {
-    invariant every exponent, weight in weights { is_standard(exponent, weight) }
+  claim every z: Gaussian { result.coefficient(z) == coefficient_of(pieces, z) }
 
-    Piece { weight, exponent } = piece.standard()
-    edit total = weights.get_or_insert(exponent, Complex {})
-    total = total.add(weight)
+  var weights = Map<Complex, Complex>()
+  for done, piece in take pieces {
+    invariant every exponent, weight in weights { is_standard(exponent, weight) }
+    invariant every z: Gaussian {
+      weights_coefficient(weights, z) == coefficient_of((old pieces)[..done], z)
+    }
+
+    add_piece(edit weights, piece.standard())
   }
 
+  spec all = weights
   weights.retain((_, weight) => not weight.is_zero())
-  Constant { pieces: order.sorted(weights.map((exponent, weight) => Piece { weight, exponent })) }
+  kept = weights.map((exponent, weight) => Piece { weight, exponent })
+  spec unsorted = kept
+  constant = Constant { pieces: order.sorted(kept) }
+  prove every z: Gaussian { constant.coefficient(z) == weights_coefficient(all, z) } by {
+    unfold constant.coefficient(z)
+    sums.filtered(
+      all.entry_list(),
+      entry => not entry.value.is_zero(),
+      entry => entry_coefficient(entry, z),
+    )
+    sums.matched(
+      weights.entry_list(),
+      entry => entry_coefficient(entry, z),
+      unsorted,
+      piece => piece.coefficient(z),
+    )
+    sums.reordered(constant.pieces, unsorted, piece => piece.coefficient(z))
+  }
+
+  constant
 }
 
-pub fn Constant.zero() -> Constant { Constant { pieces: [] } }
+fn add_piece(edit weights: Map<Complex, Complex>, piece: Piece) {
+  proved require is_standard(piece.exponent, piece.weight)
+  proved require every exponent, weight in weights { is_standard(exponent, weight) }
+  claim every exponent, weight in weights { is_standard(exponent, weight) }
+  claim every z: Gaussian {
+    weights_coefficient(weights, z) == weights_coefficient(old weights, z).add(piece.coefficient(z))
+  } by {
+    sums.updated(
+      (old weights).entry_list(),
+      piece.exponent,
+      weights[piece.exponent],
+      piece.coefficient(z),
+      entry => entry_coefficient(entry, z),
+    )
+  }
+
+  edit total = weights.get_or_insert(piece.exponent, Complex {})
+  spec before = Piece { weight: total, exponent: piece.exponent }
+  total = total.add(piece.weight)
+  spec after = Piece { weight: total, exponent: piece.exponent }
+  prove every z: Gaussian {
+    after.coefficient(z) == before.coefficient(z).add(piece.coefficient(z))
+  } by {
+    like_pieces_add(before, piece, after, z)
+  }
+}
+
+pub fn Constant.zero() -> Constant {
+  claim every z: Gaussian { result.coefficient(z) == Gaussian.zero() }
+
+  Constant { pieces: [] }
+}
 
 pub fn Constant.new(value: Fraction) -> Constant {
+  claim every z: Gaussian {
+    result.coefficient(z) == Gaussian.from_real(value.value()).only_if(z == Gaussian.zero())
+  }
+
   merged([Piece { weight: Complex { real: value }, exponent: Complex {} }])
 }
 
@@ -89,6 +170,17 @@ pub fn Constant.sin(radians: Fraction) -> Constant {
 }
 
 pub fn Constant.sum(constants: [Constant]) -> Constant {
+  claim every z: Gaussian {
+    result.coefficient(z) == sum_of(constants, constant => constant.coefficient(z))
+  } by {
+    sums.flattened(
+      constants,
+      constant => constant.pieces,
+      constant => constant.coefficient(z),
+      piece => piece.coefficient(z),
+    )
+  }
+
   merged(constants.flat_map(constant => constant.pieces))
 }
 
@@ -115,18 +207,42 @@ pub fn Constant.to_float(self) -> F64 {
 }
 
 pub fn Constant.add(take self, other: Constant) -> Constant {
+  claim every z: Gaussian {
+    result.coefficient(z) == @coefficient(z).add(other.coefficient(z))
+  } by {
+    sums.joined(@pieces, other.pieces, piece => piece.coefficient(z))
+  }
+
   if other.is_zero() { return self }
   if @is_zero() { return other }
   merged(@pieces + other.pieces)
 }
 
-pub fn Constant.neg(self) -> Constant { @scale("-1") }
+pub fn Constant.neg(self) -> Constant {
+  claim every z: Gaussian { result.coefficient(z) == @coefficient(z).neg() } by {
+    gaussian.neg_cancels(@coefficient(z))
+  }
 
-pub fn Constant.sub(self, other: Constant) -> Constant { @add(other.neg()) }
+  @scale("-1")
+}
+
+pub fn Constant.sub(self, other: Constant) -> Constant {
+  claim every z: Gaussian {
+    result.coefficient(z) == @coefficient(z).sub(other.coefficient(z))
+  }
+
+  @add(other.neg())
+}
 
 pub fn Constant.scale(self, factor: Fraction) -> Constant {
+  claim every z: Gaussian {
+    result.coefficient(z) == @coefficient(z).scale(factor.value())
+  }
+
   if factor.is_zero() { return Constant.zero() }
-  Constant { pieces: @pieces.map(piece => Piece { ..piece, weight: piece.weight.scale(factor) }) }
+  pieces = @pieces.map(piece => Piece { ..piece, weight: piece.weight.scale(factor) })
+  proof scaling_keeps_form(self, pieces, factor.value())
+  Constant { pieces }
 }
 
 pub fn Constant.mul(self, other: Constant) -> Constant {

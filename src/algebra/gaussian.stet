@@ -42,11 +42,22 @@ pub spec fn Gaussian.mul(self, other: Gaussian) -> Gaussian {
   }
 }
 
+pub spec fn Gaussian.scale(self, factor: Rational) -> Gaussian { @mul(Gaussian.from_real(factor)) }
+
 // Returns 0 for 0, which has no inverse.
 pub spec fn Gaussian.inverse(self) -> Gaussian {
   opaque
   norm = @real.mul(@real).add(@imaginary.mul(@imaginary))
   @conjugate().mul(Gaussian.from_real(norm.inverse()))
+}
+
+pub spec fn Gaussian.only_if(self, condition: Bool) -> Gaussian {
+  if condition { self } else { Gaussian.zero() }
+}
+
+pub spec fn mean(x: Gaussian, y: Gaussian) -> Gaussian {
+  opaque
+  x.add(y).mul(Gaussian.half())
 }
 
 // Orders by falling real part, and then by rising imaginary part.
@@ -239,4 +250,60 @@ pub proof fn order_is_transitive(x: Gaussian, y: Gaussian, z: Gaussian) {
   unfold x.precedes(y)
   unfold y.precedes(z)
   unfold x.precedes(z)
+}
+
+pub proof fn mean_commutes(x: Gaussian, y: Gaussian) {
+  about mean(x, y)
+  claim mean(x, y) == mean(y, x)
+  claim if x == y { mean(x, y) == x }
+
+  half = Gaussian.half()
+  unfold mean(x, y)
+  unfold mean(y, x)
+  unfold half.add(half)
+  rational.sum_of_ratios(1, 2, 1, 2)
+  rational.ratios_are_equal(4, 4, 1, 1)
+  mul_distributes(half, x, x)
+  mul_distributes(x, half, half)
+}
+
+pub proof fn mean_is_halves(x: Gaussian, y: Gaussian) {
+  claim mean(x, y) == x.mul(Gaussian.half()).add(y.mul(Gaussian.half()))
+  claim mean(x, y).add(mean(x, y)) == x.add(y)
+
+  unfold mean(x, y)
+  unfold mean(x.add(y), x.add(y))
+  mul_distributes(Gaussian.half(), x, y)
+  mul_distributes(Gaussian.half(), x.add(y), x.add(y))
+}
+
+pub proof fn means_add(a: Gaussian, b: Gaussian, c: Gaussian, d: Gaussian) {
+  claim mean(a, b).add(mean(c, d)) == mean(a.add(c), b.add(d))
+
+  unfold mean(a, b)
+  unfold mean(c, d)
+  unfold mean(a.add(c), b.add(d))
+  mul_distributes(Gaussian.half(), a.add(b), c.add(d))
+  add_regroups(a, b, c, d)
+}
+
+pub proof fn mean_scales(x: Gaussian, y: Gaussian, factor: Gaussian) {
+  claim mean(x, y).mul(factor) == mean(x.mul(factor), y.mul(factor))
+
+  unfold mean(x, y)
+  unfold mean(x.mul(factor), y.mul(factor))
+  mul_distributes(factor, x, y)
+  mul_associates(factor, x.add(y), Gaussian.half())
+}
+
+pub proof fn mean_with_conjugate(x: Gaussian) {
+  claim mean(x, x.conjugate()) == Gaussian.from_real(x.real)
+
+  real = Gaussian.from_real(x.real)
+  rational.neg_cancels(x.imaginary)
+  unfold x.conjugate()
+  unfold x.add(x.conjugate())
+  unfold real.add(real)
+  unfold mean(x, x.conjugate())
+  unfold mean(real, real)
 }

@@ -1,0 +1,84 @@
+// Why merging pieces keeps their sum, and why a number has only one form.
+
+part of constant
+
+spec fn entry_coefficient(entry: MapEntry<Complex, Complex>, z: Gaussian) -> Gaussian {
+  Piece { weight: entry.value, exponent: entry.key }.coefficient(z)
+}
+
+spec fn weights_coefficient(weights: Map<Complex, Complex>, z: Gaussian) -> Gaussian {
+  sum_of(weights.entry_list(), entry => entry_coefficient(entry, z))
+}
+
+proof fn like_pieces_add(a: Piece, b: Piece, sum: Piece, z: Gaussian) {
+  require a.exponent == sum.exponent, b.exponent == sum.exponent
+  require sum.weight.value() == a.weight.value().add(b.weight.value())
+  claim sum.coefficient(z) == a.coefficient(z).add(b.coefficient(z))
+
+  (x, y) = (a.weight.value(), b.weight.value())
+  (is_own, is_mirror) = (sum.exponent.value() == z, sum.exponent.value().conjugate() == z)
+  gaussian.conjugate_distributes(x, y)
+  gaussian.means_add(
+    x.only_if(is_own),
+    x.conjugate().only_if(is_mirror),
+    y.only_if(is_own),
+    y.conjugate().only_if(is_mirror),
+  )
+}
+
+proof fn scaling_keeps_form(constant: Constant, scaled: [Piece], factor: Rational) {
+  require factor != Rational.zero(), scaled.size == constant.pieces.size
+  require every i, piece in constant.pieces {
+    scaled[i].exponent == piece.exponent
+      and scaled[i].weight.value() == piece.weight.value().scale(factor)
+  }
+
+  claim scaled.all_distinct(piece => piece.exponent.value()) and is_in_order(scaled)
+  claim every piece in scaled {
+    not piece.weight.is_zero() and is_standard(piece.exponent, piece.weight)
+  }
+
+  claim every z: Gaussian {
+    coefficient_of(scaled, z) == constant.coefficient(z).scale(factor)
+  }
+
+  prove every i, piece in scaled {
+    not piece.weight.is_zero() and is_standard(piece.exponent, piece.weight)
+  } by {
+    unfold constant.pieces[i].weight.value().mul(Gaussian.from_real(factor))
+  }
+
+  prove every z: Gaussian {
+    coefficient_of(scaled, z) == constant.coefficient(z).scale(factor)
+  } by {
+    prove every i, piece in constant.pieces {
+      scaled[i].coefficient(z) == piece.coefficient(z).scale(factor)
+    } by {
+      piece_scales(piece, scaled[i], factor, z)
+    }
+
+    unfold constant.coefficient(z)
+    sums.scaled(
+      constant.pieces,
+      piece => piece.coefficient(z),
+      scaled,
+      piece => piece.coefficient(z),
+      Gaussian.from_real(factor),
+    )
+  }
+}
+
+proof fn piece_scales(piece: Piece, scaled: Piece, factor: Rational, z: Gaussian) {
+  require scaled.exponent == piece.exponent,
+    scaled.weight.value() == piece.weight.value().scale(factor)
+  claim scaled.coefficient(z) == piece.coefficient(z).scale(factor)
+
+  (weight, exponent, real) =
+    (piece.weight.value(), piece.exponent.value(), Gaussian.from_real(factor))
+  gaussian.conjugate_distributes(weight, real)
+  gaussian.mean_scales(
+    weight.only_if(exponent == z),
+    weight.conjugate().only_if(exponent.conjugate() == z),
+    real,
+  )
+}
