@@ -12,6 +12,8 @@ import ./src/term
 import ./src/algebra/rational
 import ./src/algebra/gaussian
 
+pub type Curve = term.Curve
+
 pub type Gaussian = gaussian.Gaussian
 
 pub type Form = term.Form

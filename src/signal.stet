@@ -1,11 +1,15 @@
 // A signal is a sum of terms. Every operation hands its terms to a Total, which merges them.
 
+part proofs/signal
+
+import ./algebra/gaussian { Gaussian }
+import ./algebra/sums { sum_of }
 import ./constant { Constant }
 import ./convolution
 import ./formula
 import ./fraction { Fraction }
 import ./order { is_in_order }
-import ./term { Amplitude, Shape, Term, is_standard }
+import ./term { Amplitude, Curve, Shape, Term, coefficient_of, is_standard, like_terms_add }
 
 // The terms are in order of rising start, then falling rate, rising frequency and falling power. A
 // function of time has only one such list, so `==` says whether two signals are the same function.
@@ -23,30 +27,98 @@ Signal is Shown {
   fn text(self) -> Text { formula.of_signal(@terms) }
 }
 
+pub spec fn Signal.coefficient(self, curve: Curve) -> Gaussian { coefficient_of(@terms, curve) }
+
 // A sum that's still being added to.
 internal type Total { amplitudes: Map<Shape, Amplitude> = Map() }
   claim every shape, amplitude in @amplitudes { is_standard(shape, amplitude) }
 
-internal fn Total.new() -> Total { Total {} }
+internal spec fn Total.coefficient(self, curve: Curve) -> Gaussian {
+  opaque
+  sum_of(@amplitudes.entry_list(), entry => entry_coefficient(entry, curve))
+}
+
+internal spec fn Total.has_gained(self, earlier: Total, terms: [Term]) -> Bool {
+  every curve: Curve {
+    @coefficient(curve) == earlier.coefficient(curve).add(coefficient_of(terms, curve))
+  }
+}
+
+internal fn Total.new() -> Total {
+  claim every curve: Curve { result.coefficient(curve) == Gaussian.zero() }
+
+  Total {}
+}
 
 internal fn Total.add(edit self, take term: Term) {
-  Term { shape, amplitude } = term.standard()
+  claim every curve: Curve {
+    @coefficient(curve) == (old self).coefficient(curve).add(term.coefficient(curve))
+  }
+
+  standard = term.standard()
+  spec added = standard
+  Term { shape, amplitude } = standard
   edit sum = @amplitudes.get_or_insert(shape, Amplitude {})
+  spec before = Term { shape, amplitude: sum }
   sum = sum.add(amplitude)
+  spec after = Term { shape, amplitude: sum }
+  prove every curve: Curve {
+    @coefficient(curve) == (old self).coefficient(curve).add(added.coefficient(curve))
+  } by {
+    like_terms_add(before, added, after, curve)
+    unfold before.coefficient(curve)
+    unfold @coefficient(curve)
+    unfold (old self).coefficient(curve)
+    sums.updated(
+      (old @amplitudes).entry_list(),
+      shape,
+      after.amplitude,
+      added.coefficient(curve),
+      entry => entry_coefficient(entry, curve),
+    )
+  }
 }
 
 internal fn Total.add_all(edit self, take terms: List<Term>) {
-  for term in take terms { @add(term) }
+  claim @has_gained(old self, terms)
+
+  for done, term in take terms {
+    invariant @has_gained(old self, (old terms)[..done])
+
+    @add(term)
+    proof gains_one_more(old self, old terms, done)
+  }
 }
 
 internal fn Total.finish(take self) -> Signal {
+  claim every curve: Curve { result.coefficient(curve) == @coefficient(curve) }
+
   var amplitudes = take @amplitudes
+  spec all = amplitudes.entry_list()
   amplitudes.retain((_, amplitude) => not amplitude.is_zero())
-  Signal { terms: order.sorted(amplitudes.map((shape, amplitude) => Term { shape, amplitude })) }
+  kept = amplitudes.map((shape, amplitude) => Term { shape, amplitude })
+  spec unsorted = kept
+  signal = Signal { terms: order.sorted(kept) }
+  prove every curve: Curve {
+    signal.coefficient(curve) == sum_of(all, entry => entry_coefficient(entry, curve))
+  } by {
+    sums.filtered(all, entry => not entry.value.is_zero(), entry => entry_coefficient(entry, curve))
+    sums.matched(
+      amplitudes.entry_list(),
+      entry => entry_coefficient(entry, curve),
+      unsorted,
+      term => term.coefficient(curve),
+    )
+    sums.reordered(signal.terms, unsorted, term => term.coefficient(curve))
+  }
+
+  signal
 }
 
 // Returns the sum of any terms, in any order.
 pub fn Signal.new(take terms: List<Term>) -> Signal {
+  claim every curve: Curve { result.coefficient(curve) == coefficient_of(terms, curve) }
+
   var total = Total()
   total.add_all(terms)
   total.finish()
@@ -55,11 +127,32 @@ pub fn Signal.new(take terms: List<Term>) -> Signal {
 pub fn Signal.zero() -> Signal { Signal { terms: [] } }
 
 // Adds many signals faster than calling `add` for each would.
-pub fn Signal.sum(signals: [Signal]) -> Signal { Signal(signals.flat_map(signal => signal.terms)) }
+pub fn Signal.sum(signals: [Signal]) -> Signal {
+  claim every curve: Curve {
+    result.coefficient(curve) == sum_of(signals, signal => signal.coefficient(curve))
+  } by {
+    sums.flattened(
+      signals,
+      signal => signal.terms,
+      signal => signal.coefficient(curve),
+      term => term.coefficient(curve),
+    )
+  }
+
+  Signal(signals.flat_map(signal => signal.terms))
+}
 
 pub fn Signal.is_zero(self) -> Bool { @terms.is_empty() }
 
-pub fn Signal.add(self, other: Signal) -> Signal { Signal(@terms + other.terms) }
+pub fn Signal.add(self, other: Signal) -> Signal {
+  claim every curve: Curve {
+    result.coefficient(curve) == @coefficient(curve).add(other.coefficient(curve))
+  } by {
+    sums.joined(@terms, other.terms, term => term.coefficient(curve))
+  }
+
+  Signal(@terms + other.terms)
+}
 
 pub fn Signal.sub(self, other: Signal) -> Signal { @add(other.neg()) }
 

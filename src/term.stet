@@ -1,7 +1,10 @@
 // The terms that a signal is a sum of.
 
-import ./algebra/gaussian { Gaussian }
+part proofs/term
+
+import ./algebra/gaussian { Gaussian, mean }
 import ./algebra/rational { Rational }
+import ./algebra/sums { sum_of }
 import ./complex { Complex }
 import ./constant { Constant }
 import ./fraction { Fraction }
@@ -44,6 +47,44 @@ pub spec fn Form.precedes(self, other: Form) -> Bool {
 // part of amplitude x^power e^(pole x).
 pub data Amplitude { cosine: Constant = Constant.zero(), sine: Constant = Constant.zero() }
 
+// Claims say what a signal is by its coefficient of each of these. A curve is 0 before its start,
+// and from then on it's e^exponent x^power e^(pole x), with x = t - start.
+pub spec data Curve { form: Form, exponent: Gaussian }
+
+pub spec fn Form.conjugate(self) -> Form { Form { ..self, pole: @pole.conjugate() } }
+
+pub spec fn Curve.conjugate(self) -> Curve {
+  Curve { form: @form.conjugate(), exponent: @exponent.conjugate() }
+}
+
+pub spec fn phasor(cosine: Gaussian, sine: Gaussian) -> Gaussian {
+  cosine.sub(sine.mul(Gaussian.i()))
+}
+
+pub spec fn Amplitude.coefficient(self, z: Gaussian) -> Gaussian {
+  opaque
+  phasor(@cosine.coefficient(z), @sine.coefficient(z))
+}
+
+// The coefficient of e^z in the amplitude's conjugate.
+pub spec fn Amplitude.conjugate_coefficient(self, z: Gaussian) -> Gaussian {
+  @coefficient(z.conjugate()).conjugate()
+}
+
+// The coefficient before the term's real part is taken.
+pub spec fn Term.complex_coefficient(self, curve: Curve) -> Gaussian {
+  @amplitude.coefficient(curve.exponent).only_if(@shape.form() == curve.form)
+}
+
+pub spec fn Term.coefficient(self, curve: Curve) -> Gaussian {
+  opaque
+  mean(@complex_coefficient(curve), @complex_coefficient(curve.conjugate()).conjugate())
+}
+
+pub spec fn coefficient_of(terms: [Term], curve: Curve) -> Gaussian {
+  sum_of(terms, term => term.coefficient(curve))
+}
+
 // A wave could be written with either sign of frequency, and sin(0) with any amplitude. Only one
 // way is used, so that like terms have equal shapes.
 pub spec fn is_standard(shape: Shape, amplitude: Amplitude) -> Bool {
@@ -52,6 +93,12 @@ pub spec fn is_standard(shape: Shape, amplitude: Amplitude) -> Bool {
 
 internal fn Term.standard(take self) -> Term {
   claim is_standard(result.shape, result.amplitude)
+  claim every curve: Curve { result.coefficient(curve) == @coefficient(curve) } by {
+    unfold result.coefficient(curve)
+    unfold @coefficient(curve)
+    result.cosine_is_all(curve)
+    @cosine_is_all(curve)
+  }
 
   if @shape.frequency.is_negative() { return @conjugate() }
   if @shape.frequency.is_zero() {
@@ -63,6 +110,13 @@ internal fn Term.standard(take self) -> Term {
 
 // Returns the same curve, written with the opposite frequency.
 internal fn Term.conjugate(self) -> Term {
+  claim result.shape.form() == @shape.form().conjugate()
+  claim every z: Gaussian {
+    result.amplitude.coefficient(z) == @amplitude.conjugate_coefficient(z)
+  } by {
+    @amplitude.conjugate_flips_sine(z)
+  }
+
   Term {
     shape: Shape { ..@shape, frequency: @shape.frequency.neg() },
     amplitude: Amplitude { cosine: @amplitude.cosine, sine: @amplitude.sine.neg() },
@@ -156,10 +210,27 @@ pub fn Amplitude.is_zero(self) -> Bool {
 }
 
 internal fn Amplitude.add(take self, other: Amplitude) -> Amplitude {
+  claim every z: Gaussian {
+    result.coefficient(z) == @coefficient(z).add(other.coefficient(z))
+  } by {
+    phasors_add(
+      @cosine.coefficient(z),
+      @sine.coefficient(z),
+      other.cosine.coefficient(z),
+      other.sine.coefficient(z),
+    )
+  }
+
   Amplitude { cosine: @cosine.add(other.cosine), sine: @sine.add(other.sine) }
 }
 
 internal fn Amplitude.scale(self, factor: Fraction) -> Amplitude {
+  claim every z: Gaussian {
+    result.coefficient(z) == @coefficient(z).scale(factor.value())
+  } by {
+    phasor_scales(@cosine.coefficient(z), @sine.coefficient(z), Gaussian.from_real(factor.value()))
+  }
+
   Amplitude { cosine: @cosine.scale(factor), sine: @sine.scale(factor) }
 }
 

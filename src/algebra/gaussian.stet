@@ -307,3 +307,12 @@ pub proof fn mean_with_conjugate(x: Gaussian) {
   unfold mean(x, x.conjugate())
   unfold mean(real, real)
 }
+
+pub proof fn mean_conjugates(x: Gaussian, y: Gaussian) {
+  claim mean(x, y).conjugate() == mean(x.conjugate(), y.conjugate())
+
+  unfold mean(x, y)
+  unfold mean(x.conjugate(), y.conjugate())
+  conjugate_distributes(x, y)
+  conjugate_distributes(x.add(y), Gaussian.half())
+}

@@ -7,6 +7,15 @@ pub spec fn sum_of<T: Exact>(items: [T], f: fn(T) -> Gaussian) -> Gaussian {
   sum_of(items[..items.size - 1], f).add(f(items[items.size - 1]))
 }
 
+// The step of a loop that adds each item to a total that began as `initial`.
+pub proof fn one_more<T: Exact>(initial: Gaussian, items: [T], done: Int, f: fn(T) -> Gaussian) {
+  require 0 <= done < items.size
+  claim initial.add(sum_of(items[..done + 1], f))
+    == initial.add(sum_of(items[..done], f)).add(f(items[done]))
+
+  add_associates(initial, sum_of(items[..done], f), f(items[done]))
+}
+
 pub proof fn joined<T: Exact>(a: [T], b: [T], f: fn(T) -> Gaussian) {
   claim sum_of(a + b, f) == sum_of(a, f).add(sum_of(b, f))
 

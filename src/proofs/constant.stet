@@ -82,3 +82,20 @@ proof fn piece_scales(piece: Piece, scaled: Piece, factor: Rational, z: Gaussian
     real,
   )
 }
+
+pub proof fn Constant.is_real(self, z: Gaussian) {
+  claim @coefficient(z.conjugate()) == @coefficient(z).conjugate()
+
+  prove every piece in @pieces {
+    piece.coefficient(z.conjugate()) == piece.coefficient(z).conjugate()
+  } by {
+    (weight, exponent) = (piece.weight.value(), piece.exponent.value())
+    gaussian.mean_conjugates(
+      weight.only_if(exponent == z),
+      weight.conjugate().only_if(exponent.conjugate() == z),
+    )
+  }
+
+  mirror = z.conjugate()
+  sums.conjugated(@pieces, piece => piece.coefficient(z), piece => piece.coefficient(mirror))
+}
