@@ -11,6 +11,11 @@ import ./src/signal
 import ./src/term
 import ./src/algebra/rational
 import ./src/algebra/gaussian
+import ./src/complex
+
+pub type Complex = complex.Complex
+
+pub type Piece = constant.Piece
 
 pub type Curve = term.Curve
 

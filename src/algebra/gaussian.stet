@@ -316,3 +316,13 @@ pub proof fn mean_conjugates(x: Gaussian, y: Gaussian) {
   conjugate_distributes(x, y)
   conjugate_distributes(x.add(y), Gaussian.half())
 }
+
+pub proof fn mul_cancels(x: Gaussian, y: Gaussian, factor: Gaussian) {
+  claim (x.mul(factor) == y.mul(factor)) == (x == y or factor == Gaussian.zero())
+
+  if factor != Gaussian.zero() {
+    inverse_cancels(factor)
+    mul_associates(x, factor, factor.inverse())
+    mul_associates(y, factor, factor.inverse())
+  }
+}

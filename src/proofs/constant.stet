@@ -99,3 +99,44 @@ pub proof fn Constant.is_real(self, z: Gaussian) {
   mirror = z.conjugate()
   sums.conjugated(@pieces, piece => piece.coefficient(z), piece => piece.coefficient(mirror))
 }
+
+// No other piece has a coefficient at this one's exponent.
+pub proof fn Constant.piece_stands_alone(self, piece: Piece) {
+  spec z = piece.exponent.value()
+
+  require @pieces.has(piece)
+
+  claim piece.weight.value()
+    == if z == z.conjugate() { @coefficient(z) } else { @coefficient(z).add(@coefficient(z)) }
+
+  unfold @coefficient(z)
+  sums.only_one(@pieces, @pieces.find(piece) else never, item => item.coefficient(z))
+  gaussian.mean_is_halves(piece.weight.value(), Gaussian.zero())
+}
+
+proof fn has_same_piece(a: Constant, b: Constant, piece: Piece) {
+  spec z = piece.exponent.value()
+
+  require a.pieces.has(piece), a.coefficient(z) == b.coefficient(z)
+
+  claim b.pieces.has(piece)
+
+  a.piece_stands_alone(piece)
+  if b.pieces.first_where(item => item.exponent.value() == z) is some(found) {
+    b.piece_stands_alone(found)
+    prove found == piece
+  } else {
+    unfold b.coefficient(z)
+    sums.all_zero(b.pieces, item => item.coefficient(z))
+  }
+}
+
+pub proof fn Constant.equals_by_coefficients(self, other: Constant) {
+  require every z: Gaussian { @coefficient(z) == other.coefficient(z) }
+  claim self == other
+
+  prove every piece in @pieces { other.pieces.has(piece) } by { has_same_piece(self, other, piece) }
+  prove every piece in other.pieces { @pieces.has(piece) } by { has_same_piece(other, self, piece) }
+
+  same_members_sorted(@pieces, other.pieces, (a, b) => a.precedes(b))
+}

@@ -16,3 +16,46 @@ proof fn gains_one_more(total: Total, terms: [Term], done: Int) {
     sums.one_more(total.coefficient(curve), terms, done, term => term.coefficient(curve))
   }
 }
+
+// No other term has a coefficient of a curve with this one's form.
+proof fn Signal.term_stands_alone(self, term: Term, z: Gaussian) {
+  spec curve = Curve { form: term.shape.form(), exponent: z }
+
+  require @terms.has(term)
+
+  claim term.amplitude.coefficient(z) == curve.form.undivided(@coefficient(curve))
+
+  sums.only_one(@terms, @terms.find(term) else never, item => item.coefficient(curve))
+  term.coefficient_gives_amplitude(z)
+}
+
+proof fn has_same_term(a: Signal, b: Signal, term: Term) {
+  require a.terms.has(term), every curve: Curve { a.coefficient(curve) == b.coefficient(curve) }
+  claim b.terms.has(term)
+
+  if b.terms.first_where(item => item.shape.form() == term.shape.form()) is some(found) {
+    prove every z: Gaussian {
+      term.amplitude.coefficient(z) == found.amplitude.coefficient(z)
+    } by {
+      a.term_stands_alone(term, z)
+      b.term_stands_alone(found, z)
+    }
+
+    term.amplitude.equals_by_coefficients(found.amplitude)
+    prove found == term
+  } else {
+    curve = Curve { form: term.shape.form(), exponent: term.amplitude.some_exponent() }
+    a.term_stands_alone(term, curve.exponent)
+    sums.all_zero(b.terms, item => item.coefficient(curve))
+  }
+}
+
+pub proof fn Signal.equals_by_coefficients(self, other: Signal) {
+  require every curve: Curve { @coefficient(curve) == other.coefficient(curve) }
+  claim self == other
+
+  prove every term in @terms { other.terms.has(term) } by { has_same_term(self, other, term) }
+  prove every term in other.terms { @terms.has(term) } by { has_same_term(other, self, term) }
+
+  same_members_sorted(@terms, other.terms, (a, b) => a.precedes(b))
+}

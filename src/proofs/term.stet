@@ -83,3 +83,83 @@ pub proof fn Term.cosine_is_all(self, curve: Curve) {
   unfold @coefficient(curve)
   @amplitude.conjugate_flips_sine(curve.exponent)
 }
+
+pub proof fn Amplitude.equals_by_coefficients(self, other: Amplitude) {
+  require every z: Gaussian { @coefficient(z) == other.coefficient(z) }
+  claim self == other
+
+  prove every z: Gaussian {
+    @cosine.coefficient(z) == other.cosine.coefficient(z)
+      and @sine.coefficient(z) == other.sine.coefficient(z)
+  } by {
+    @conjugate_flips_sine(z)
+    other.conjugate_flips_sine(z)
+    unfold @coefficient(z)
+    unfold other.coefficient(z)
+    phasor_gives_sine(@cosine.coefficient(z), @sine.coefficient(z), other.sine.coefficient(z))
+  }
+
+  @cosine.equals_by_coefficients(other.cosine)
+  @sine.equals_by_coefficients(other.sine)
+}
+
+proof fn phasor_gives_sine(cosine: Gaussian, a: Gaussian, b: Gaussian) {
+  require phasor(cosine, a) == phasor(cosine, b)
+  claim a == b
+
+  i = Gaussian.i()
+  gaussian.sub_undoes_add(a.mul(i).neg(), cosine)
+  gaussian.sub_undoes_add(b.mul(i).neg(), cosine)
+  gaussian.neg_cancels(a.mul(i))
+  gaussian.neg_cancels(b.mul(i))
+  gaussian.mul_cancels(a, b, i)
+}
+
+// How much a term's amplitude has of e^z, if the term has this much of a curve with that exponent.
+pub spec fn Form.undivided(self, coefficient: Gaussian) -> Gaussian {
+  if self == @conjugate() { coefficient } else { coefficient.add(coefficient) }
+}
+
+pub proof fn Term.coefficient_gives_amplitude(self, z: Gaussian) {
+  spec curve = Curve { form: @shape.form(), exponent: z }
+
+  require is_standard(@shape, @amplitude)
+
+  claim @amplitude.coefficient(z) == curve.form.undivided(@coefficient(curve))
+
+  @cosine_is_all(curve)
+  unfold @coefficient(curve)
+  unfold @amplitude.coefficient(z)
+  unfold @amplitude.sine.coefficient(z)
+  gaussian.neg_cancels(Gaussian.zero())
+  gaussian.mean_is_halves(@amplitude.coefficient(z), Gaussian.zero())
+}
+
+pub proof fn Term.has_only_its_form(self, curve: Curve) {
+  about @coefficient(curve)
+  claim @coefficient(curve) == Gaussian.zero()
+    or @shape.form() == curve.form
+    or @shape.form() == curve.form.conjugate()
+
+  unfold @coefficient(curve)
+}
+
+// Returns an exponent at which the amplitude's coefficient isn't 0.
+pub spec fn Amplitude.some_exponent(self) -> Gaussian {
+  opaque
+
+  require not @is_zero()
+  claim @coefficient(result) != Gaussian.zero()
+
+  part = if @cosine.is_zero() { @sine } else { @cosine }
+  z = part.pieces[0].exponent.value()
+  proof {
+    part.piece_stands_alone(part.pieces[0])
+    @conjugate_flips_sine(z)
+    unfold @coefficient(z)
+    gaussian.mul_cancels(@sine.coefficient(z), Gaussian.zero(), Gaussian.i())
+    gaussian.sub_undoes_add(Gaussian.zero(), @sine.coefficient(z).mul(Gaussian.i()))
+  }
+
+  if @coefficient(z) == Gaussian.zero() { z.conjugate() } else { z }
+}
