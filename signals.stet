@@ -12,6 +12,9 @@ import ./src/term
 import ./src/algebra/rational
 import ./src/algebra/gaussian
 import ./src/complex
+import ./src/algebra/exponentials
+
+pub type Mode = exponentials.Mode
 
 pub type Complex = complex.Complex
 

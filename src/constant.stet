@@ -3,6 +3,7 @@
 
 part proofs/constant
 
+import ./algebra/exponentials { Mode, product }
 import ./algebra/gaussian { Gaussian, mean }
 import ./algebra/rational { Rational }
 import ./algebra/sums { sum_of }
@@ -56,6 +57,17 @@ pub spec fn Constant.coefficient(self, z: Gaussian) -> Gaussian {
   coefficient_of(@pieces, z)
 }
 
+// The number as a list of complex exponentials, by which claims say what a product is.
+pub spec fn Constant.modes(self) -> [Mode] {
+  opaque
+
+  claim every z: Gaussian { exponentials.coefficient(result, z) == @coefficient(z) } by {
+    modes_add_up(@pieces, z)
+  }
+
+  modes_of(@pieces)
+}
+
 // A conjugate has the same real part, so only one of each pair is used.
 spec fn is_standard(exponent: Complex, weight: Complex) -> Bool {
   exponent.imaginary.top() > 0 or (exponent.imaginary.top() == 0 and weight.imaginary.top() == 0)
@@ -76,6 +88,11 @@ fn Piece.standard(take self) -> Piece {
 
 fn Piece.conjugate(self) -> Piece {
   Piece { weight: @weight.conjugate(), exponent: @exponent.conjugate() }
+}
+
+// Multiplies the two as complex numbers, before their real parts are taken.
+fn Piece.mul(self, other: Piece) -> Piece {
+  Piece { weight: @weight.mul(other.weight), exponent: @exponent.add(other.exponent) }
 }
 
 fn merged(take pieces: List<Piece>) -> Constant {
@@ -192,6 +209,12 @@ pub fn Constant.is_zero(self) -> Bool {
 
 // Returns the number as a fraction, or none if it's irrational.
 pub fn Constant.to_fraction(self) -> Fraction? {
+  claim if result is some(fraction) {
+    every z: Gaussian {
+      @coefficient(z) == Gaussian.from_real(fraction.value()).only_if(z == Gaussian.zero())
+    }
+  }
+
   match @pieces {
     [] => Fraction(0)
     [piece] if piece.exponent.is_zero() => piece.weight.real
@@ -246,20 +269,46 @@ pub fn Constant.scale(self, factor: Fraction) -> Constant {
 }
 
 pub fn Constant.mul(self, other: Constant) -> Constant {
-  if other.to_fraction() is some(factor) { return @scale(factor) }
-  if @to_fraction() is some(factor) { return other.scale(factor) }
+  claim every z: Gaussian { result.coefficient(z) == product(@modes(), other.modes(), z) }
 
-  // Re(x) Re(y) is half of Re(x y) + Re(x conj(y)).
-  var products = List<Piece>()
-  for left in @pieces {
-    half = left.weight.scale("1/2")
-    for piece in other.pieces {
-      for right in [piece, piece.conjugate()] {
-        exponent = left.exponent.add(right.exponent)
-        products.push(Piece { weight: half.mul(right.weight), exponent })
-      }
-    }
+  if other.to_fraction() is some(factor) {
+    proof fraction_only_scales(self, other, factor.value())
+    return @scale(factor)
   }
 
+  if @to_fraction() is some(factor) {
+    proof fraction_only_scales(other, self, factor.value())
+    return other.scale(factor)
+  }
+
+  var products = List<Piece>()
+  for done, left in @pieces {
+    invariant has_product(products, [], modes_of(@pieces[..done]), other.modes())
+
+    spec before = products
+    push_products(edit products, left, other)
+    proof has_one_more_product(products, before, [], @pieces, done, other.modes())
+  }
+
+  proof unfold @modes()
   merged(products)
+}
+
+// Re(x) Re(y) is half of Re(x y) + Re(x conj(y)).
+fn push_products(edit products: List<Piece>, left: Piece, other: Constant) {
+  claim has_product(products, old products, other.modes(), left.modes())
+
+  half = Piece { ..left, weight: left.weight.scale("1/2") }
+  for done, right in other.pieces {
+    invariant has_product(products, old products, modes_of(other.pieces[..done]), left.modes())
+
+    spec before = products
+    (direct, crossed) = (half.mul(right), half.mul(right.conjugate()))
+    proof real_parts_multiply(before, left, right, direct, crossed)
+    products.push(direct)
+    products.push(crossed)
+    proof has_one_more_product(products, before, old products, other.pieces, done, left.modes())
+  }
+
+  proof unfold other.modes()
 }

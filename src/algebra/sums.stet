@@ -7,6 +7,12 @@ pub spec fn sum_of<T: Exact>(items: [T], f: fn(T) -> Gaussian) -> Gaussian {
   sum_of(items[..items.size - 1], f).add(f(items[items.size - 1]))
 }
 
+pub proof fn of_two<T: Exact>(a: T, b: T, f: fn(T) -> Gaussian) {
+  claim sum_of([a, b], f) == f(a).add(f(b))
+
+  unfold sum_of([a, b], f) 3
+}
+
 // The step of a loop that adds each item to a total that began as `initial`.
 pub proof fn one_more<T: Exact>(initial: Gaussian, items: [T], done: Int, f: fn(T) -> Gaussian) {
   require 0 <= done < items.size
@@ -126,6 +132,62 @@ pub proof fn flattened<A: Exact, B: Exact>(
     (front, last) = (items[..items.size - 1], items[items.size - 1])
     flattened(front, parts, whole, f)
     joined(front.flat_map(parts), parts(last), f)
+  }
+}
+
+pub proof fn added<T: Exact>(
+  items: [T],
+  f: fn(T) -> Gaussian,
+  g: fn(T) -> Gaussian,
+  both: fn(T) -> Gaussian,
+) {
+  require every item in items { both(item) == f(item).add(g(item)) }
+  claim sum_of(items, both) == sum_of(items, f).add(sum_of(items, g))
+
+  if items.size > 0 {
+    (front, last) = (items[..items.size - 1], items[items.size - 1])
+    added(front, f, g, both)
+    gaussian.add_regroups(sum_of(front, f), sum_of(front, g), f(last), g(last))
+  }
+}
+
+// A table's rows add up to the same total as its columns.
+pub proof fn swapped<R: Exact, C: Exact>(
+  rows: [R],
+  columns: [C],
+  cell: fn(R, C) -> Gaussian,
+  row_sum: fn(R) -> Gaussian,
+  column_sum: fn(C) -> Gaussian,
+) {
+  require every row in rows { row_sum(row) == sum_of(columns, column => cell(row, column)) }
+  require every column in columns { column_sum(column) == sum_of(rows, row => cell(row, column)) }
+  claim sum_of(rows, row_sum) == sum_of(columns, column_sum)
+
+  by_columns(rows, columns, cell, row_sum)
+  matched(columns, column => sum_of(rows, row => cell(row, column)), columns, column_sum)
+}
+
+proof fn by_columns<R: Exact, C: Exact>(
+  rows: [R],
+  columns: [C],
+  cell: fn(R, C) -> Gaussian,
+  row_sum: fn(R) -> Gaussian,
+) {
+  require every row in rows { row_sum(row) == sum_of(columns, column => cell(row, column)) }
+  decreases rows.size
+  claim sum_of(rows, row_sum) == sum_of(columns, column => sum_of(rows, row => cell(row, column)))
+
+  if rows.size == 0 {
+    all_zero(columns, column => sum_of(rows, row => cell(row, column)))
+  } else {
+    (front, last) = (rows[..rows.size - 1], rows[rows.size - 1])
+    by_columns(front, columns, cell, row_sum)
+    added(
+      columns,
+      column => sum_of(front, row => cell(row, column)),
+      column => cell(last, column),
+      column => sum_of(rows, row => cell(row, column)),
+    )
   }
 }
 

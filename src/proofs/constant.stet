@@ -140,3 +140,130 @@ pub proof fn Constant.equals_by_coefficients(self, other: Constant) {
 
   same_members_sorted(@pieces, other.pieces, (a, b) => a.precedes(b))
 }
+
+spec fn Piece.mode(self) -> Mode {
+  Mode { weight: @weight.value(), exponent: @exponent.value() }
+}
+
+spec fn Piece.half(self) -> Mode {
+  Mode { ..@mode(), weight: @weight.value().mul(Gaussian.half()) }
+}
+
+spec fn Piece.modes(self) -> List<Mode> {
+  opaque
+  [@half(), @half().conjugate()]
+}
+
+spec fn modes_of(pieces: [Piece]) -> [Mode] { pieces.flat_map(piece => piece.modes()) }
+
+proof fn Piece.is_two_halves(self, z: Gaussian) {
+  claim @coefficient(z) == @half().coefficient(z).add(@half().conjugate().coefficient(z))
+
+  gaussian.conjugate_distributes(@weight.value(), Gaussian.half())
+  gaussian.mean_is_halves(@mode().coefficient(z), @mode().conjugate().coefficient(z))
+}
+
+proof fn modes_add_up(pieces: [Piece], z: Gaussian) {
+  claim exponentials.coefficient(modes_of(pieces), z) == coefficient_of(pieces, z)
+
+  prove every piece in pieces {
+    piece.coefficient(z) == exponentials.coefficient(piece.modes(), z)
+  } by {
+    piece.is_two_halves(z)
+    unfold piece.modes()
+    sums.of_two(piece.half(), piece.half().conjugate(), mode => mode.coefficient(z))
+  }
+
+  sums.flattened(
+    pieces,
+    piece => piece.modes(),
+    piece => piece.coefficient(z),
+    mode => mode.coefficient(z),
+  )
+}
+
+proof fn fraction_only_scales(a: Constant, b: Constant, factor: Rational) {
+  require every z: Gaussian {
+    b.coefficient(z) == Gaussian.from_real(factor).only_if(z == Gaussian.zero())
+  }
+
+  claim every z: Gaussian {
+    product(a.modes(), b.modes(), z) == a.coefficient(z).scale(factor)
+      and product(b.modes(), a.modes(), z) == a.coefficient(z).scale(factor)
+  } by {
+    exponentials.product_with_number(a.modes(), b.modes(), Gaussian.from_real(factor), z)
+    exponentials.product_commutes(a.modes(), b.modes(), z)
+  }
+}
+
+// Whether the pieces add up to the `earlier` ones, plus the product of `a` and `b`.
+spec fn has_product(pieces: [Piece], earlier: [Piece], a: [Mode], b: [Mode]) -> Bool {
+  opaque
+  every z: Gaussian {
+    coefficient_of(pieces, z) == coefficient_of(earlier, z).add(product(a, b, z))
+  }
+}
+
+proof fn has_one_more_product(
+  now: [Piece],
+  before: [Piece],
+  first: [Piece],
+  pieces: [Piece],
+  done: Int,
+  other: [Mode],
+) {
+  require 0 <= done < pieces.size
+  require has_product(before, first, modes_of(pieces[..done]), other)
+  require has_product(now, before, other, pieces[done].modes())
+  claim has_product(now, first, modes_of(pieces[..done + 1]), other)
+
+  (front, last) = (modes_of(pieces[..done]), pieces[done].modes())
+  unfold has_product(before, first, front, other)
+  unfold has_product(now, before, other, last)
+  prove identical(modes_of(pieces[..done + 1]), front + last)
+  prove every z: Gaussian {
+    coefficient_of(now, z) == coefficient_of(first, z).add(product(front + last, other, z))
+  } by {
+    exponentials.product_of_joined(front, last, other, z)
+    exponentials.product_commutes(last, other, z)
+    gaussian.add_associates(
+      coefficient_of(first, z),
+      product(front, other, z),
+      product(last, other, z),
+    )
+  }
+}
+
+proof fn real_parts_multiply(
+  before: [Piece],
+  left: Piece,
+  right: Piece,
+  direct: Piece,
+  crossed: Piece,
+) {
+  require direct.mode() == left.half().mul(right.mode())
+  require crossed.mode() == left.half().mul(right.mode().conjugate())
+  claim has_product(before + [direct] + [crossed], before, left.modes(), right.modes())
+
+  (a, b, weight) = (left.half(), right.half(), right.weight.value())
+  gaussian.conjugate_distributes(weight, Gaussian.half())
+  gaussian.mul_associates(a.weight, weight, Gaussian.half())
+  gaussian.mul_associates(a.weight, weight.conjugate(), Gaussian.half())
+  a.conjugate_distributes(b)
+  a.conjugate_distributes(b.conjugate())
+  prove direct.half() == a.mul(b) and crossed.half() == a.mul(b.conjugate())
+  prove b.conjugate().conjugate() == b
+  unfold left.modes()
+  unfold right.modes()
+  prove every z: Gaussian {
+    coefficient_of(before + [direct] + [crossed], z)
+      == coefficient_of(before, z).add(product(left.modes(), right.modes(), z))
+  } by {
+    direct.is_two_halves(z)
+    crossed.is_two_halves(z)
+    exponentials.product_of_pairs(a, a.conjugate(), b, b.conjugate(), z)
+    sums.of_two(direct, crossed, piece => piece.coefficient(z))
+    sums.joined(before, [direct, crossed], piece => piece.coefficient(z))
+    prove identical(before + [direct] + [crossed], before + [direct, crossed])
+  }
+}

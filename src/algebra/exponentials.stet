@@ -1,0 +1,173 @@
+// Sums of complex exponentials, and their products. A sum is any list of modes, merged or not, and
+// all that matters about it is its coefficient of each e^z.
+
+import ./gaussian { Gaussian }
+import ./sums { sum_of }
+
+// Stands for `weight * e^exponent`.
+pub spec data Mode { weight: Gaussian, exponent: Gaussian }
+
+pub spec fn Mode.coefficient(self, z: Gaussian) -> Gaussian { @weight.only_if(@exponent == z) }
+
+pub spec fn Mode.mul(self, other: Mode) -> Mode {
+  Mode { weight: @weight.mul(other.weight), exponent: @exponent.add(other.exponent) }
+}
+
+pub spec fn Mode.conjugate(self) -> Mode {
+  Mode { weight: @weight.conjugate(), exponent: @exponent.conjugate() }
+}
+
+pub spec fn coefficient(modes: [Mode], z: Gaussian) -> Gaussian {
+  sum_of(modes, mode => mode.coefficient(z))
+}
+
+// The coefficient of e^z, once each mode of `a` is multiplied by each mode of `b`.
+pub spec fn product(a: [Mode], b: [Mode], z: Gaussian) -> Gaussian {
+  opaque
+  sum_of(a, left => row(left, b, z))
+}
+
+spec fn row(left: Mode, b: [Mode], z: Gaussian) -> Gaussian {
+  sum_of(b, right => left.mul(right).coefficient(z))
+}
+
+// Returns modes that add up to `a + factor * b`.
+pub spec fn combined(a: [Mode], b: [Mode], factor: Gaussian) -> [Mode] {
+  opaque
+
+  claim every z: Gaussian {
+    coefficient(result, z) == coefficient(a, z).add(coefficient(b, z).mul(factor))
+  }
+
+  scaled = b.map(mode => Mode { ..mode, weight: mode.weight.mul(factor) })
+  prove every z: Gaussian {
+    coefficient(a + scaled, z) == coefficient(a, z).add(coefficient(b, z).mul(factor))
+  } by {
+    sums.joined(a, scaled, mode => mode.coefficient(z))
+    sums.scaled(b, mode => mode.coefficient(z), scaled, mode => mode.coefficient(z), factor)
+  }
+
+  a + scaled
+}
+
+pub proof fn Mode.conjugate_distributes(self, other: Mode) {
+  claim @mul(other).conjugate() == @conjugate().mul(other.conjugate())
+
+  gaussian.conjugate_distributes(@weight, other.weight)
+  gaussian.conjugate_distributes(@exponent, other.exponent)
+}
+
+proof fn row_shifts(left: Mode, b: [Mode], z: Gaussian) {
+  claim row(left, b, z) == coefficient(b, z.sub(left.exponent)).mul(left.weight)
+
+  rest = z.sub(left.exponent)
+  gaussian.sub_undoes_add(z, left.exponent)
+  prove every right in b {
+    left.mul(right).coefficient(z) == right.coefficient(rest).mul(left.weight)
+  } by {
+    gaussian.sub_undoes_add(right.exponent, left.exponent)
+  }
+
+  sums.scaled(
+    b,
+    mode => mode.coefficient(rest),
+    b,
+    right => left.mul(right).coefficient(z),
+    left.weight,
+  )
+}
+
+pub proof fn product_commutes(a: [Mode], b: [Mode], z: Gaussian) {
+  claim product(a, b, z) == product(b, a, z)
+
+  prove every right in b {
+    row(right, a, z) == sum_of(a, left => left.mul(right).coefficient(z))
+  } by {
+    sums.matched(
+      a,
+      left => left.mul(right).coefficient(z),
+      a,
+      left => right.mul(left).coefficient(z),
+    )
+  }
+
+  sums.swapped(
+    a,
+    b,
+    (left, right) => left.mul(right).coefficient(z),
+    left => row(left, b, z),
+    right => row(right, a, z),
+  )
+}
+
+pub proof fn product_of_joined(a: [Mode], b: [Mode], other: [Mode], z: Gaussian) {
+  claim product(a + b, other, z) == product(a, other, z).add(product(b, other, z))
+
+  sums.joined(a, b, left => row(left, other, z))
+}
+
+pub proof fn product_of_pairs(a: Mode, b: Mode, c: Mode, d: Mode, z: Gaussian) {
+  claim product([a, b], [c, d], z) == a.mul(c)
+    .coefficient(z)
+    .add(b.mul(d).coefficient(z))
+    .add(a.mul(d).coefficient(z).add(b.mul(c).coefficient(z)))
+
+  pair: [Mode] = [c, d]
+  unfold product([a, b], pair, z)
+  sums.of_two(a, b, left => row(left, pair, z))
+  sums.of_two(c, d, right => a.mul(right).coefficient(z))
+  sums.of_two(c, d, right => b.mul(right).coefficient(z))
+  gaussian.add_regroups(
+    a.mul(c).coefficient(z),
+    a.mul(d).coefficient(z),
+    b.mul(d).coefficient(z),
+    b.mul(c).coefficient(z),
+  )
+}
+
+// If `whole` is `a + factor * b`, then the same goes for their products with anything.
+pub proof fn product_is_linear(
+  other: [Mode],
+  whole: [Mode],
+  a: [Mode],
+  b: [Mode],
+  factor: Gaussian,
+  z: Gaussian,
+) {
+  require every e: Gaussian {
+    coefficient(whole, e) == coefficient(a, e).add(coefficient(b, e).mul(factor))
+  }
+
+  claim product(other, whole, z) == product(other, a, z).add(product(other, b, z).mul(factor))
+
+  prove every left in other {
+    row(left, whole, z) == row(left, a, z).add(row(left, b, z).mul(factor))
+  } by {
+    (in_a, in_b) = (coefficient(a, z.sub(left.exponent)), coefficient(b, z.sub(left.exponent)))
+    row_shifts(left, whole, z)
+    row_shifts(left, a, z)
+    row_shifts(left, b, z)
+    gaussian.mul_distributes(left.weight, in_a, in_b.mul(factor))
+    gaussian.mul_associates(left.weight, in_b, factor)
+  }
+
+  sums.added(
+    other,
+    left => row(left, a, z),
+    left => row(left, b, z).mul(factor),
+    left => row(left, whole, z),
+  )
+  sums.scaled(other, left => row(left, b, z), other, left => row(left, b, z).mul(factor), factor)
+}
+
+pub proof fn product_with_number(a: [Mode], b: [Mode], number: Gaussian, z: Gaussian) {
+  require every e: Gaussian { coefficient(b, e) == number.only_if(e == Gaussian.zero()) }
+  claim product(a, b, z) == coefficient(a, z).mul(number)
+
+  prove every left in a { row(left, b, z) == left.coefficient(z).mul(number) } by {
+    row_shifts(left, b, z)
+    gaussian.sub_undoes_add(z, left.exponent)
+  }
+
+  sums.scaled(a, mode => mode.coefficient(z), a, left => row(left, b, z), number)
+}
