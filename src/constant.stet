@@ -160,7 +160,7 @@ fn add_piece(edit weights: Map<Complex, Complex>, piece: Piece) {
 }
 
 pub fn Constant.zero() -> Constant {
-  claim every z: Gaussian { result.coefficient(z) == Gaussian.zero() }
+  claim result.is_zero() and every z: Gaussian { result.coefficient(z) == Gaussian.zero() }
 
   Constant { pieces: [] }
 }

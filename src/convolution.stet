@@ -56,10 +56,7 @@ fn terms_at_pole(own: Shape, amplitude: Amplitude, n: Size, inverse: Complex) ->
 
   var terms = List<Term>()
   for power in reverse 0..=own.power {
-    terms.push(Term {
-      shape: Shape { ..own, power },
-      amplitude: amplitude.mul(Amplitude.of(weight)),
-    })
+    terms.push(Term { shape: Shape { ..own, power }, amplitude: amplitude.mul_complex(weight) })
 
     k = own.power - power + 1
     weight = weight.mul(inverse).scale(Fraction(-power, k).mul(Fraction(n + k)))

@@ -2,6 +2,7 @@
 
 part proofs/term
 
+import ./algebra/exponentials { Mode, product }
 import ./algebra/gaussian { Gaussian, mean }
 import ./algebra/rational { Rational }
 import ./algebra/sums { sum_of }
@@ -66,6 +67,16 @@ pub spec fn Amplitude.coefficient(self, z: Gaussian) -> Gaussian {
   phasor(@cosine.coefficient(z), @sine.coefficient(z))
 }
 
+pub spec fn Amplitude.modes(self) -> [Mode] {
+  opaque
+
+  claim every z: Gaussian { exponentials.coefficient(result, z) == @coefficient(z) } by {
+    gaussian.neg_distributes(@sine.coefficient(z), Gaussian.i())
+  }
+
+  exponentials.combined(@cosine.modes(), @sine.modes(), Gaussian.i().neg())
+}
+
 // The coefficient of e^z in the amplitude's conjugate.
 pub spec fn Amplitude.conjugate_coefficient(self, z: Gaussian) -> Gaussian {
   @coefficient(z.conjugate()).conjugate()
@@ -83,6 +94,10 @@ pub spec fn Term.coefficient(self, curve: Curve) -> Gaussian {
 
 pub spec fn coefficient_of(terms: [Term], curve: Curve) -> Gaussian {
   sum_of(terms, term => term.coefficient(curve))
+}
+
+pub spec fn complex_coefficient_of(terms: [Term], curve: Curve) -> Gaussian {
+  sum_of(terms, term => term.complex_coefficient(curve))
 }
 
 // A wave could be written with either sign of frequency, and sin(0) with any amplitude. Only one
@@ -175,14 +190,42 @@ internal fn Term.mul(self, other: Term) -> List<Term> {
 // Returns terms whose sum as complex numbers is this term's real value, with no imaginary part left
 // over. Another term can be multiplied or convolved by each, and its real part taken afterward.
 internal fn Term.halves(self) -> List<Term> {
-  if @shape.frequency.is_zero() { return [@standard()] }
+  claim @has_halves(result)
+  claim every curve: Curve { complex_coefficient_of(result, curve) == @coefficient(curve) } by {
+    @halves_add_up(result, curve)
+  }
+
+  if @shape.frequency.is_zero() {
+    real = Amplitude { cosine: @amplitude.cosine }
+    proof @amplitude.cosine_is_real_part(real)
+    return [Term { shape: @shape, amplitude: real }]
+  }
+
   half = Term { shape: @shape, amplitude: @amplitude.scale("1/2") }
+  proof @amplitude.half_conjugates(half.amplitude)
   [half.conjugate(), half]
+}
+
+// Whether these are half of this term's conjugate and half of the term, merged if they're alike.
+pub spec fn Term.has_halves(self, halves: [Term]) -> Bool {
+  (form, whole) = (@shape.form(), @amplitude)
+  match halves {
+    [both] => both.shape.form() == form and form == form.conjugate() and every z: Gaussian {
+      both.amplitude.coefficient(z) == mean(whole.coefficient(z), whole.conjugate_coefficient(z))
+    }
+    [mirror, own] => mirror.shape.form() == form.conjugate()
+      and own.shape.form() == form
+      and every z: Gaussian {
+        mirror.amplitude.coefficient(z) == whole.conjugate_coefficient(z).mul(Gaussian.half())
+          and own.amplitude.coefficient(z) == whole.coefficient(z).mul(Gaussian.half())
+      }
+    else => false
+  }
 }
 
 // Returns terms that add up to this one's slope, from its start on.
 internal fn Term.derivative(self) -> List<Term> {
-  from_exponential = Term { shape: @shape, amplitude: @amplitude.mul(Amplitude.of(@shape.pole())) }
+  from_exponential = Term { shape: @shape, amplitude: @amplitude.mul_complex(@shape.pole()) }
   if @shape.power == 0 { return [from_exponential] }
 
   lower = Shape { ..@shape, power: @shape.power - 1 }
@@ -197,10 +240,6 @@ internal fn Shape.comes_before(self, other: Shape) -> Bool {
   if @start != other.start { return @start.compare(other.start) < 0 }
   if @rate == other.rate and @frequency == other.frequency { return @power > other.power }
   @pole().comes_before(other.pole())
-}
-
-internal fn Amplitude.of(z: Complex) -> Amplitude {
-  Amplitude { cosine: Constant(z.real), sine: Constant(z.imaginary.neg()) }
 }
 
 pub fn Amplitude.is_zero(self) -> Bool {
@@ -235,8 +274,20 @@ internal fn Amplitude.scale(self, factor: Fraction) -> Amplitude {
 }
 
 internal fn Amplitude.mul(self, other: Amplitude) -> Amplitude {
+  claim every z: Gaussian { result.coefficient(z) == product(@modes(), other.modes(), z) } by {
+    @product_by_parts(other, z)
+  }
+
   Amplitude {
     cosine: @cosine.mul(other.cosine).sub(@sine.mul(other.sine)),
     sine: @cosine.mul(other.sine).add(@sine.mul(other.cosine)),
   }
+}
+
+internal fn Amplitude.mul_complex(self, factor: Complex) -> Amplitude {
+  claim every z: Gaussian { result.coefficient(z) == @coefficient(z).mul(factor.value()) }
+
+  other = Amplitude { cosine: Constant(factor.real), sine: Constant(factor.imaginary.neg()) }
+  proof @number_only_scales(other, factor.value())
+  @mul(other)
 }

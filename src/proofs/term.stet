@@ -163,3 +163,100 @@ pub spec fn Amplitude.some_exponent(self) -> Gaussian {
 
   if @coefficient(z) == Gaussian.zero() { z.conjugate() } else { z }
 }
+
+proof fn Amplitude.product_splits(self, other: [Mode], z: Gaussian) {
+  claim product(other, @modes(), z)
+    == phasor(product(@cosine.modes(), other, z), product(@sine.modes(), other, z))
+
+  (cosine, sine) = (@cosine.modes(), @sine.modes())
+  unfold @modes()
+  exponentials.product_is_linear(other, @modes(), cosine, sine, Gaussian.i().neg(), z)
+  exponentials.product_commutes(other, cosine, z)
+  exponentials.product_commutes(other, sine, z)
+  gaussian.neg_distributes(product(other, sine, z), Gaussian.i())
+}
+
+proof fn Amplitude.product_by_parts(self, other: Amplitude, z: Gaussian) {
+  spec cosines = product(@cosine.modes(), other.cosine.modes(), z)
+  spec sines = product(@sine.modes(), other.sine.modes(), z)
+  spec cosine_sine = product(@cosine.modes(), other.sine.modes(), z)
+  spec sine_cosine = product(@sine.modes(), other.cosine.modes(), z)
+
+  claim product(@modes(), other.modes(), z)
+    == phasor(cosines.sub(sines), cosine_sine.add(sine_cosine))
+
+  other.product_splits(@modes(), z)
+  @product_splits(other.cosine.modes(), z)
+  @product_splits(other.sine.modes(), z)
+  phasors_nest(cosines, sine_cosine, cosine_sine, sines)
+}
+
+proof fn phasors_nest(a: Gaussian, b: Gaussian, c: Gaussian, d: Gaussian) {
+  claim phasor(phasor(a, b), phasor(c, d)) == phasor(a.sub(d), c.add(b))
+
+  i = Gaussian.i()
+  prove d.mul(i).mul(i) == d.neg()
+  phasor_scales(c, d, i)
+  gaussian.neg_cancels(d)
+  gaussian.neg_distributes(c.mul(i), d)
+  phasors_add(a, b, d.neg(), c)
+}
+
+pub proof fn Amplitude.number_only_scales(self, other: Amplitude, number: Gaussian) {
+  require every z: Gaussian {
+    other.cosine.coefficient(z) == Gaussian.from_real(number.real).only_if(z == Gaussian.zero())
+      and other.sine.coefficient(z)
+        == Gaussian.from_real(number.imaginary.neg()).only_if(z == Gaussian.zero())
+  }
+
+  claim every z: Gaussian {
+    product(@modes(), other.modes(), z) == @coefficient(z).mul(number)
+  }
+
+  prove phasor(Gaussian.from_real(number.real), Gaussian.from_real(number.imaginary.neg()))
+    == number
+
+  gaussian.neg_cancels(Gaussian.zero())
+  prove every z: Gaussian { other.coefficient(z) == number.only_if(z == Gaussian.zero()) } by {
+    unfold other.coefficient(z)
+  }
+
+  prove every z: Gaussian {
+    product(@modes(), other.modes(), z) == @coefficient(z).mul(number)
+  } by {
+    exponentials.product_with_number(@modes(), other.modes(), number, z)
+  }
+}
+
+proof fn Amplitude.cosine_is_real_part(self, real: Amplitude) {
+  require real.cosine == @cosine, real.sine.is_zero()
+  claim every z: Gaussian {
+    real.coefficient(z) == mean(@coefficient(z), @conjugate_coefficient(z))
+  } by {
+    @conjugate_flips_sine(z)
+    unfold real.coefficient(z)
+    unfold real.sine.coefficient(z)
+    gaussian.neg_cancels(Gaussian.zero())
+  }
+}
+
+proof fn Amplitude.half_conjugates(self, half: Amplitude) {
+  require every z: Gaussian { half.coefficient(z) == @coefficient(z).mul(Gaussian.half()) }
+  claim every z: Gaussian {
+    half.conjugate_coefficient(z) == @conjugate_coefficient(z).mul(Gaussian.half())
+  } by {
+    gaussian.conjugate_distributes(@coefficient(z.conjugate()), Gaussian.half())
+  }
+}
+
+proof fn Term.halves_add_up(self, halves: [Term], curve: Curve) {
+  require @has_halves(halves)
+  claim complex_coefficient_of(halves, curve) == @coefficient(curve)
+
+  unfold @coefficient(curve)
+  unfold complex_coefficient_of(halves, curve) 4
+  gaussian.mean_is_halves(
+    @complex_coefficient(curve),
+    @complex_coefficient(curve.conjugate()).conjugate(),
+  )
+}
