@@ -3,6 +3,7 @@
 part proofs/signal
 
 import ./algebra/gaussian { Gaussian }
+import ./algebra/rational { Rational }
 import ./algebra/sums { sum_of }
 import ./constant { Constant }
 import ./convolution
@@ -154,11 +155,31 @@ pub fn Signal.add(self, other: Signal) -> Signal {
   Signal(@terms + other.terms)
 }
 
-pub fn Signal.sub(self, other: Signal) -> Signal { @add(other.neg()) }
+pub fn Signal.sub(self, other: Signal) -> Signal {
+  claim every curve: Curve {
+    result.coefficient(curve) == @coefficient(curve).sub(other.coefficient(curve))
+  }
 
-pub fn Signal.neg(self) -> Signal { @scale("-1") }
+  @add(other.neg())
+}
 
-pub fn Signal.scale(self, factor: Fraction) -> Signal { @mul_constant(Constant(factor)) }
+pub fn Signal.neg(self) -> Signal {
+  claim every curve: Curve { result.coefficient(curve) == @coefficient(curve).neg() } by {
+    gaussian.neg_cancels(@coefficient(curve))
+  }
+
+  @scale("-1")
+}
+
+pub fn Signal.scale(self, factor: Fraction) -> Signal {
+  claim every curve: Curve {
+    result.coefficient(curve) == @coefficient(curve).scale(factor.value())
+  }
+
+  terms = @terms.map(term => Term { ..term, amplitude: term.amplitude.scale(factor) })
+  proof terms_scale(@terms, terms, factor.value())
+  Signal(terms)
+}
 
 // Scales by a number that needn't be a fraction, such as another signal's exact value.
 pub fn Signal.mul_constant(self, factor: Constant) -> Signal {
@@ -255,6 +276,13 @@ pub data Split { fading: Signal, persisting: Signal }
 // frequency are added up from the last of their starts, and what they do before it counts as
 // fading.
 pub fn Signal.split(self) -> Split {
+  claim every curve: Curve {
+    result.fading.coefficient(curve).add(result.persisting.coefficient(curve))
+      == @coefficient(curve)
+  } by {
+    gaussian.sub_undoes_add(@coefficient(curve), result.persisting.coefficient(curve))
+  }
+
   var total = Total()
   lasting = @terms.filter(term => not term.shape.rate.is_negative())
   for _, alike in lasting.group_by(term => term.shape.pole()) {

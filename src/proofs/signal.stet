@@ -59,3 +59,25 @@ pub proof fn Signal.equals_by_coefficients(self, other: Signal) {
 
   same_members_sorted(@terms, other.terms, (a, b) => a.precedes(b))
 }
+
+proof fn terms_scale(terms: [Term], scaled: [Term], factor: Rational) {
+  require scaled.size == terms.size
+  require every i, term in terms { scaled[i].is_multiple(term, factor) }
+  claim every curve: Curve {
+    coefficient_of(scaled, curve) == coefficient_of(terms, curve).scale(factor)
+  } by {
+    prove every i, term in terms {
+      scaled[i].coefficient(curve) == term.coefficient(curve).scale(factor)
+    } by {
+      scaled[i].multiple_scales(term, factor, curve)
+    }
+
+    sums.scaled(
+      terms,
+      term => term.coefficient(curve),
+      scaled,
+      term => term.coefficient(curve),
+      Gaussian.from_real(factor),
+    )
+  }
+}

@@ -260,3 +260,20 @@ proof fn Term.halves_add_up(self, halves: [Term], curve: Curve) {
     @complex_coefficient(curve.conjugate()).conjugate(),
   )
 }
+
+pub spec fn Term.is_multiple(self, other: Term, factor: Rational) -> Bool {
+  @shape == other.shape and every z: Gaussian {
+    @amplitude.coefficient(z) == other.amplitude.coefficient(z).scale(factor)
+  }
+}
+
+pub proof fn Term.multiple_scales(self, other: Term, factor: Rational, curve: Curve) {
+  require @is_multiple(other, factor)
+  claim @coefficient(curve) == other.coefficient(curve).scale(factor)
+
+  (real, mirror) = (Gaussian.from_real(factor), other.complex_coefficient(curve.conjugate()))
+  unfold @coefficient(curve)
+  unfold other.coefficient(curve)
+  gaussian.conjugate_distributes(mirror, real)
+  gaussian.mean_scales(other.complex_coefficient(curve), mirror.conjugate(), real)
+}
