@@ -1,16 +1,39 @@
 // The convolution of two terms, taken as complex exponentials.
 
+part proofs/convolution
+
+import ./algebra/exponentials { Mode, product }
+import ./algebra/gaussian { Gaussian }
+import ./algebra/kernel
+import ./algebra/sums
 import ./complex { Complex }
 import ./fraction { Fraction }
-import ./term { Amplitude, Shape, Term }
+import ./term { Amplitude, Curve, Form, Shape, Term, complex_coefficient_of }
 
 // Whether the rates have exactly the same value, and so do the frequencies.
 pub spec fn resonates(a: Shape, b: Shape) -> Bool {
   a.rate.value() == b.rate.value() and a.frequency.value() == b.frequency.value()
 }
 
+// A term's value as a complex exponential, before its real part is taken.
+pub spec data Wave { form: Form, modes: List<Mode> }
+
+pub spec fn wave(term: Term) -> Wave {
+  Wave { form: term.shape.form(), modes: term.amplitude.modes() }
+}
+
+// A curve's coefficient in the convolution of two waves.
+pub spec fn of_waves(a: Wave, b: Wave, curve: Curve) -> Gaussian {
+  opaque
+  product(a.modes, b.modes, curve.exponent).mul(kernel.weight(a.form, b.form, curve.form))
+}
+
 // Returns terms that add up to the convolution. For real terms, pass each of one's `halves`.
 pub fn convolve(a: Term, b: Term) -> List<Term> {
+  claim every curve: Curve {
+    complex_coefficient_of(result, curve) == of_waves(wave(a), wave(b), curve)
+  }
+
   // A higher power of time appears at resonance, and only there.
   claim if resonates(a.shape, b.shape) {
     result.size == 1 and result[0].shape.power == a.shape.power + b.shape.power + 1
@@ -23,25 +46,43 @@ pub fn convolve(a: Term, b: Term) -> List<Term> {
   amplitude = a.amplitude.mul(b.amplitude)
   inverse = inverse_gap(a.shape, b.shape) else {
     shape = Shape { ..a.shape, power: m + n + 1, start }
-    return [Term { shape, amplitude: amplitude.scale(resonant_weight(m, n)) }]
+    growing = Term { shape, amplitude: amplitude.scale(resonant_weight(m, n)) }
+    proof resonance_is_whole(a, b, growing)
+    return [growing]
   }
 
   at_first = terms_at_pole(Shape { ..a.shape, start }, amplitude, n, inverse)
   at_second = terms_at_pole(Shape { ..b.shape, start }, amplitude, m, inverse.scale("-1"))
+  proof gaussian.opposite_gaps(a.shape.form().pole, b.shape.form().pole)
+  proof both_poles_are_whole(a, b, amplitude, at_first, at_second)
   at_first + at_second
 }
 
 // Returns 1 / (p - q) for the two poles, or none if they're the same.
 fn inverse_gap(a: Shape, b: Shape) -> Complex? {
   claim (result is none) == resonates(a, b)
+  claim if result is some(inverse) {
+    inverse.value() == a.form().pole.sub(b.form().pole).inverse()
+  }
 
   a.pole().sub(b.pole()).inverse()
 }
 
 // Returns m! n! / (m + n + 1)!, which is t^m convolved with t^n at t = 1.
 fn resonant_weight(m: Size, n: Size) -> Fraction {
-  var weight = Fraction(1, m + n + 1)
-  for k in 1..=min(m, n) { weight = weight.mul(Fraction(k, max(m, n) + k)) }
+  claim result.value() == kernel.at_resonance(m, n)
+
+  (low, high) = (min(m, n), max(m, n))
+  proof kernel.resonance_commutes(m, n)
+  proof kernel.first_at_resonance(high)
+  var weight = Fraction(1, high + 1)
+  for k in 0..low {
+    invariant weight.value() == kernel.at_resonance(high, k)
+
+    proof kernel.next_at_resonance(high, k)
+    weight = weight.mul(Fraction(k + 1, high + k + 2))
+  }
+
   weight
 }
 
@@ -50,16 +91,27 @@ fn resonant_weight(m: Size, n: Size) -> Fraction {
 // weights come from the partial fractions of m! n! / ((s - p)^(m + 1) (s - q)^(n + 1)).
 fn terms_at_pole(own: Shape, amplitude: Amplitude, n: Size, inverse: Complex) -> List<Term> {
   claim every term in result { term.shape.power <= own.power }
+  claim result.size == own.power + 1
+  claim are_at_pole(result, own.form(), amplitude, n, inverse.value())
 
+  proof kernel.first_at_pole(own.power, inverse.value())
   var weight = copy inverse
-  for k in 1..=n { weight = weight.mul(inverse).scale(Fraction(k)) }
+  for k in 0..n {
+    invariant weight.value() == kernel.at_pole(own.power, k, 0, inverse.value())
+
+    proof kernel.higher_at_pole(own.power, k, inverse.value())
+    weight = weight.mul(inverse).scale(Fraction(k + 1))
+  }
 
   var terms = List<Term>()
-  for power in reverse 0..=own.power {
-    terms.push(Term { shape: Shape { ..own, power }, amplitude: amplitude.mul_complex(weight) })
+  for k in 0..=own.power {
+    invariant weight.value() == kernel.at_pole(own.power, n, k, inverse.value())
+    invariant terms.size == k and are_at_pole(terms, own.form(), amplitude, n, inverse.value())
 
-    k = own.power - power + 1
-    weight = weight.mul(inverse).scale(Fraction(-power, k).mul(Fraction(n + k)))
+    power = own.power - k
+    terms.push(Term { shape: Shape { ..own, power }, amplitude: amplitude.mul_complex(weight) })
+    proof if power > 0 { kernel.next_at_pole(own.power, n, k, inverse.value()) }
+    weight = weight.mul(inverse).scale(Fraction(-power, k + 1).mul(Fraction(n + k + 1)))
   }
 
   terms

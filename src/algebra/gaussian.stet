@@ -44,6 +44,10 @@ pub spec fn Gaussian.mul(self, other: Gaussian) -> Gaussian {
 
 pub spec fn Gaussian.scale(self, factor: Rational) -> Gaussian { @mul(Gaussian.from_real(factor)) }
 
+pub spec fn Gaussian.pow(self, n: Int) -> Gaussian {
+  if n <= 0 { Gaussian.one() } else { @pow(n - 1).mul(self) }
+}
+
 // Returns 0 for 0, which has no inverse.
 pub spec fn Gaussian.inverse(self) -> Gaussian {
   opaque
@@ -325,4 +329,20 @@ pub proof fn mul_cancels(x: Gaussian, y: Gaussian, factor: Gaussian) {
     mul_associates(x, factor, factor.inverse())
     mul_associates(y, factor, factor.inverse())
   }
+}
+
+pub proof fn opposite_gaps(x: Gaussian, y: Gaussian) {
+  require x != y
+  claim y.sub(x).inverse() == x.sub(y).inverse().scale(ratio(-1, 1))
+
+  (gap, opposite) = (x.sub(y), y.sub(x))
+  sub_undoes_add(x, y)
+  sub_undoes_add(y, x)
+  neg_distributes(x, y.neg())
+  neg_cancels(y)
+  inverse_cancels(gap)
+  inverse_cancels(opposite)
+  neg_cancels(gap.inverse())
+  neg_distributes(gap, gap.inverse().neg())
+  mul_cancels(opposite.inverse(), gap.inverse().neg(), opposite)
 }
