@@ -3,12 +3,14 @@
 part proofs/convolution
 
 import ./algebra/exponentials { Mode, product }
-import ./algebra/gaussian { Gaussian }
+import ./algebra/gaussian { Gaussian, mean }
 import ./algebra/kernel
-import ./algebra/sums
+import ./algebra/sums { sum_of }
 import ./complex { Complex }
 import ./fraction { Fraction }
-import ./term { Amplitude, Curve, Form, Shape, Term, complex_coefficient_of }
+import ./term {
+  Amplitude, Curve, Form, Shape, Term, coefficient_of, complex_coefficient_of, real_parts_add_up,
+}
 
 // Whether the rates have exactly the same value, and so do the frequencies.
 pub spec fn resonates(a: Shape, b: Shape) -> Bool {
@@ -28,8 +30,57 @@ pub spec fn of_waves(a: Wave, b: Wave, curve: Curve) -> Gaussian {
   product(a.modes, b.modes, curve.exponent).mul(kernel.weight(a.form, b.form, curve.form))
 }
 
-// Returns terms that add up to the convolution. For real terms, pass each of one's `halves`.
-pub fn convolve(a: Term, b: Term) -> List<Term> {
+pub spec fn Wave.conjugate(self) -> Wave {
+  Wave { form: @form.conjugate(), modes: exponentials.conjugate(@modes) }
+}
+
+// Its coefficient for two real terms, each of which is the mean of a wave and its conjugate.
+pub spec fn of_terms(a: Term, b: Term, curve: Curve) -> Gaussian {
+  opaque
+  (x, y) = (wave(a), wave(b))
+  mean(
+    mean(of_waves(x, y, curve), of_waves(x, y.conjugate(), curve)),
+    mean(of_waves(x.conjugate(), y, curve), of_waves(x.conjugate(), y.conjugate(), curve)),
+  )
+}
+
+pub spec fn of_sum_and_term(terms: [Term], driver: Term, curve: Curve) -> Gaussian {
+  sum_of(terms, term => of_terms(term, driver, curve))
+}
+
+// Its coefficient for two sums, in which every pair of terms counts once.
+pub spec fn of_sums(terms: [Term], drivers: [Term], curve: Curve) -> Gaussian {
+  sum_of(drivers, driver => of_sum_and_term(terms, driver, curve))
+}
+
+// Returns terms that add up to the convolution of two real terms, given the second one's `halves`.
+pub fn convolve_halves(term: Term, halves: [Term]) -> List<Term> {
+  claim every driver: Term {
+    if driver.has_halves(halves) {
+      every curve: Curve {
+        coefficient_of(result, curve) == of_terms(term, driver, curve)
+      }
+    }
+  } by {
+    halves_give_real_part(term, driver, halves, result)
+  }
+
+  var response = List<Term>()
+  for done, half in halves {
+    invariant every curve: Curve {
+      complex_coefficient_of(response, curve) == of_halves(term, halves[..done], curve)
+    }
+
+    more = convolve(term, half)
+    proof responses_add(response, more)
+    response.append(more)
+  }
+
+  response
+}
+
+// Returns terms that add up to the convolution of the two waves.
+fn convolve(a: Term, b: Term) -> List<Term> {
   claim every curve: Curve {
     complex_coefficient_of(result, curve) == of_waves(wave(a), wave(b), curve)
   }

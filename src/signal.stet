@@ -237,14 +237,36 @@ pub fn Signal.delay(self, by: Fraction) -> Signal {
 // Where both have a term with exactly the same rate and frequency, they resonate, and the response
 // gets a higher power of t.
 pub fn Signal.convolve(self, input: Signal) -> Signal {
+  claim result.is_convolution(self, input)
+
   var total = Total()
-  for driver in input.terms {
-    for half in driver.halves() {
-      for term in @terms { total.add_all(convolution.convolve(term, half)) }
+  for done, driver in input.terms {
+    invariant every curve: Curve {
+      total.coefficient(curve) == convolution.of_sums(@terms, input.terms[..done], curve)
     }
+
+    total.add_response(@terms, driver)
   }
 
   total.finish()
+}
+
+pub spec fn Signal.is_convolution(self, a: Signal, b: Signal) -> Bool {
+  every curve: Curve {
+    @coefficient(curve) == convolution.of_sums(a.terms, b.terms, curve)
+  }
+}
+
+fn Total.add_response(edit self, terms: [Term], driver: Term) {
+  claim @has_gained_response(old self, terms, driver)
+
+  halves = driver.halves()
+  for done, term in terms {
+    invariant @has_gained_response(old self, terms[..done], driver)
+
+    @add_all(convolution.convolve_halves(term, halves))
+    proof gains_one_more_response(old self, terms, driver, done)
+  }
 }
 
 // Returns the area under the signal from before it starts until t.

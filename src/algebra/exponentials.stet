@@ -1,7 +1,7 @@
 // Sums of complex exponentials, and their products. A sum is any list of modes, merged or not, and
 // all that matters about it is its coefficient of each e^z.
 
-import ./gaussian { Gaussian }
+import ./gaussian { Gaussian, mean }
 import ./sums { sum_of }
 
 // Stands for `weight * e^exponent`.
@@ -48,6 +48,29 @@ pub spec fn combined(a: [Mode], b: [Mode], factor: Gaussian) -> [Mode] {
   }
 
   a + scaled
+}
+
+pub spec fn conjugate(modes: [Mode]) -> [Mode] {
+  opaque
+
+  claim every z: Gaussian {
+    coefficient(result, z) == coefficient(modes, z.conjugate()).conjugate()
+  } by {
+    mirror = z.conjugate()
+    sums.conjugated(
+      modes,
+      mode => mode.coefficient(mirror),
+      mode => mode.conjugate().coefficient(z),
+    )
+    sums.matched(
+      modes,
+      mode => mode.conjugate().coefficient(z),
+      result,
+      mode => mode.coefficient(z),
+    )
+  }
+
+  modes.map(mode => mode.conjugate())
 }
 
 pub proof fn Mode.conjugate_distributes(self, other: Mode) {
@@ -170,4 +193,81 @@ pub proof fn product_with_number(a: [Mode], b: [Mode], number: Gaussian, z: Gaus
   }
 
   sums.scaled(a, mode => mode.coefficient(z), a, left => row(left, b, z), number)
+}
+
+pub proof fn product_scales(
+  other: [Mode],
+  scaled: [Mode],
+  a: [Mode],
+  factor: Gaussian,
+  z: Gaussian,
+) {
+  require every e: Gaussian { coefficient(scaled, e) == coefficient(a, e).mul(factor) }
+  claim product(other, scaled, z) == product(other, a, z).mul(factor)
+
+  product_is_linear(other, scaled, [], a, factor, z)
+  product_with_number(other, [], Gaussian.zero(), z)
+}
+
+pub proof fn product_with_mean(other: [Mode], middle: [Mode], a: [Mode], b: [Mode], z: Gaussian) {
+  require every e: Gaussian {
+    coefficient(middle, e) == mean(coefficient(a, e), coefficient(b, e))
+  }
+
+  claim product(other, middle, z) == mean(product(other, a, z), product(other, b, z))
+
+  sum = combined(a, b, Gaussian.one())
+  product_is_linear(other, sum, a, b, Gaussian.one(), z)
+  product_scales(other, middle, sum, Gaussian.half(), z)
+}
+
+pub proof fn product_conjugates(a: [Mode], b: [Mode], z: Gaussian) {
+  claim product(conjugate(a), conjugate(b), z) == product(a, b, z.conjugate()).conjugate()
+
+  (mirror, mirror_a, mirror_b) = (z.conjugate(), conjugate(a), conjugate(b))
+  unfold conjugate(a)
+  prove every left in a {
+    row(left.conjugate(), mirror_b, z) == row(left, b, mirror).conjugate()
+  } by {
+    row_conjugates(left, b, z)
+  }
+
+  sums.conjugated(a, left => row(left, b, mirror), left => row(left.conjugate(), mirror_b, z))
+  sums.matched(
+    a,
+    left => row(left.conjugate(), mirror_b, z),
+    mirror_a,
+    left => row(left, mirror_b, z),
+  )
+}
+
+proof fn row_conjugates(left: Mode, b: [Mode], z: Gaussian) {
+  claim row(left.conjugate(), conjugate(b), z) == row(left, b, z.conjugate()).conjugate()
+
+  (mirror, mirror_left) = (z.conjugate(), left.conjugate())
+  unfold conjugate(b)
+  prove every right in b {
+    left.mul(right).conjugate() == mirror_left.mul(right.conjugate())
+  } by {
+    left.conjugate_distributes(right)
+  }
+
+  sums.conjugated(
+    b,
+    right => left.mul(right).coefficient(mirror),
+    right => left.mul(right).conjugate().coefficient(z),
+  )
+  sums.matched(
+    b,
+    right => left.mul(right).conjugate().coefficient(z),
+    conjugate(b),
+    right => mirror_left.mul(right).coefficient(z),
+  )
+}
+
+pub proof fn conjugate_undoes_itself(modes: [Mode]) {
+  claim identical(conjugate(conjugate(modes)), modes)
+
+  unfold conjugate(modes)
+  unfold conjugate(conjugate(modes))
 }

@@ -346,3 +346,22 @@ pub proof fn opposite_gaps(x: Gaussian, y: Gaussian) {
   neg_distributes(gap, gap.inverse().neg())
   mul_cancels(opposite.inverse(), gap.inverse().neg(), opposite)
 }
+
+pub proof fn inverse_conjugates(x: Gaussian) {
+  require x != Gaussian.zero()
+  claim x.conjugate().inverse() == x.inverse().conjugate()
+
+  inverse_cancels(x)
+  inverse_cancels(x.conjugate())
+  conjugate_distributes(x, x.inverse())
+  mul_cancels(x.conjugate().inverse(), x.inverse().conjugate(), x.conjugate())
+}
+
+pub proof fn power_conjugates(x: Gaussian, n: Int) {
+  claim x.conjugate().pow(n) == x.pow(n).conjugate()
+
+  if n > 0 {
+    power_conjugates(x, n - 1)
+    conjugate_distributes(x.pow(n - 1), x)
+  }
+}

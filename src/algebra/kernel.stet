@@ -44,6 +44,34 @@ spec fn factorial(n: Int) -> Int {
   if n <= 0 { 1 } else { n * factorial(n - 1) }
 }
 
+pub proof fn weight_conjugates(a: Form, b: Form, part: Form) {
+  claim weight(a.conjugate(), b.conjugate(), part) == weight(a, b, part.conjugate()).conjugate()
+
+  unfold weight(a.conjugate(), b.conjugate(), part)
+  unfold weight(a, b, part.conjugate())
+  if a.pole != b.pole {
+    pole_conjugates(a.power, b.power, a.power - part.power, a.pole, b.pole)
+    pole_conjugates(b.power, a.power, b.power - part.power, b.pole, a.pole)
+  }
+}
+
+proof fn pole_conjugates(m: Int, n: Int, k: Int, p: Gaussian, q: Gaussian) {
+  require p != q
+  claim at_pole(m, n, k, p.conjugate().sub(q.conjugate()).inverse())
+    == at_pole(m, n, k, p.sub(q).inverse()).conjugate()
+
+  inverse = p.sub(q).inverse()
+  size = ratio(sign(k) * factorial(m) * factorial(n + k), factorial(k) * factorial(m - k))
+  unfold at_pole(m, n, k, inverse)
+  unfold at_pole(m, n, k, inverse.conjugate())
+  gaussian.sub_undoes_add(p, q)
+  gaussian.conjugate_distributes(p, q)
+  gaussian.conjugate_distributes(p, q.neg())
+  gaussian.inverse_conjugates(p.sub(q))
+  gaussian.power_conjugates(inverse, n + k + 1)
+  gaussian.conjugate_distributes(inverse.pow(n + k + 1), Gaussian.from_real(size))
+}
+
 // The code gets each weight from the one before, as these lemmas allow.
 
 pub proof fn first_at_resonance(m: Int) {

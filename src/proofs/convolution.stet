@@ -108,3 +108,99 @@ proof fn resonance_is_whole(a: Term, b: Term, growing: Term) {
     sums.only_one([growing], 0, term => term.complex_coefficient(curve))
   }
 }
+
+spec fn of_halves(term: Term, halves: [Term], curve: Curve) -> Gaussian {
+  sum_of(halves, half => of_waves(wave(term), wave(half), curve))
+}
+
+proof fn responses_add(a: [Term], b: [Term]) {
+  claim every curve: Curve {
+    complex_coefficient_of(a + b, curve)
+      == complex_coefficient_of(a, curve).add(complex_coefficient_of(b, curve))
+  } by {
+    sums.joined(a, b, term => term.complex_coefficient(curve))
+  }
+}
+
+proof fn halves_give_mean(term: Term, driver: Term, halves: [Term], curve: Curve) {
+  spec x = wave(term)
+  spec y = wave(driver)
+
+  require driver.has_halves(halves)
+
+  claim of_halves(term, halves, curve)
+    == mean(of_waves(x, y, curve), of_waves(x, y.conjugate(), curve))
+
+  if halves.size == 1 {
+    (both, mirror, z) = (wave(halves[0]), y.conjugate(), curve.exponent)
+    unfold of_waves(x, both, curve)
+    unfold of_waves(x, y, curve)
+    unfold of_waves(x, mirror, curve)
+    sums.only_one(halves, 0, half => of_waves(wave(term), wave(half), curve))
+    exponentials.product_with_mean(x.modes, both.modes, y.modes, mirror.modes, z)
+    weight = kernel.weight(x.form, y.form, curve.form)
+    gaussian.mean_scales(product(x.modes, y.modes, z), product(x.modes, mirror.modes, z), weight)
+  } else {
+    prove identical(halves, [halves[0], halves[1]])
+    sums.of_two(halves[0], halves[1], half => of_waves(wave(term), wave(half), curve))
+    half_gives_half(x, wave(halves[0]), y.conjugate(), curve)
+    half_gives_half(x, wave(halves[1]), y, curve)
+    gaussian.mean_is_halves(of_waves(x, y, curve), of_waves(x, y.conjugate(), curve))
+  }
+}
+
+proof fn half_gives_half(x: Wave, half: Wave, whole: Wave, curve: Curve) {
+  require half.form == whole.form
+  require every z: Gaussian {
+    exponentials.coefficient(half.modes, z)
+      == exponentials.coefficient(whole.modes, z).mul(Gaussian.half())
+  }
+
+  claim of_waves(x, half, curve) == of_waves(x, whole, curve).mul(Gaussian.half())
+
+  unfold of_waves(x, half, curve)
+  unfold of_waves(x, whole, curve)
+  exponentials.product_scales(x.modes, half.modes, whole.modes, Gaussian.half(), curve.exponent)
+  weight = kernel.weight(x.form, whole.form, curve.form)
+  gaussian.mul_associates(Gaussian.half(), product(x.modes, whole.modes, curve.exponent), weight)
+}
+
+proof fn waves_conjugate(x: Wave, y: Wave, curve: Curve) {
+  claim of_waves(x.conjugate(), y.conjugate(), curve)
+    == of_waves(x, y, curve.conjugate()).conjugate()
+
+  mirror = curve.conjugate()
+  unfold of_waves(x.conjugate(), y.conjugate(), curve)
+  unfold of_waves(x, y, mirror)
+  exponentials.product_conjugates(x.modes, y.modes, curve.exponent)
+  kernel.weight_conjugates(x.form, y.form, curve.form)
+  gaussian.conjugate_distributes(
+    product(x.modes, y.modes, mirror.exponent),
+    kernel.weight(x.form, y.form, mirror.form),
+  )
+}
+
+proof fn halves_give_real_part(term: Term, driver: Term, halves: [Term], response: [Term]) {
+  require driver.has_halves(halves)
+  require every curve: Curve {
+    complex_coefficient_of(response, curve) == of_halves(term, halves, curve)
+  }
+
+  claim every curve: Curve {
+    coefficient_of(response, curve) == of_terms(term, driver, curve)
+  } by {
+    (x, y) = (wave(term), wave(driver))
+    unfold of_terms(term, driver, curve)
+    real_parts_add_up(response, curve)
+    halves_give_mean(term, driver, halves, curve)
+    halves_give_mean(term, driver, halves, curve.conjugate())
+    gaussian.mean_conjugates(
+      of_waves(x, y, curve.conjugate()),
+      of_waves(x, y.conjugate(), curve.conjugate()),
+    )
+    waves_conjugate(x, y, curve)
+    waves_conjugate(x, y.conjugate(), curve)
+    exponentials.conjugate_undoes_itself(y.modes)
+    prove identical(y.conjugate().conjugate(), y)
+  }
+}

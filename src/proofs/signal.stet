@@ -81,3 +81,27 @@ proof fn terms_scale(terms: [Term], scaled: [Term], factor: Rational) {
     )
   }
 }
+
+spec fn Total.has_gained_response(self, earlier: Total, terms: [Term], driver: Term) -> Bool {
+  every curve: Curve {
+    @coefficient(curve)
+      == earlier.coefficient(curve).add(convolution.of_sum_and_term(terms, driver, curve))
+  }
+}
+
+proof fn gains_one_more_response(total: Total, terms: [Term], driver: Term, done: Int) {
+  require 0 <= done < terms.size
+  claim every curve: Curve {
+    before = total.coefficient(curve).add(convolution.of_sum_and_term(terms[..done], driver, curve))
+    after =
+      total.coefficient(curve).add(convolution.of_sum_and_term(terms[..done + 1], driver, curve))
+    after == before.add(convolution.of_terms(terms[done], driver, curve))
+  } by {
+    sums.one_more(
+      total.coefficient(curve),
+      terms,
+      done,
+      term => convolution.of_terms(term, driver, curve),
+    )
+  }
+}

@@ -277,3 +277,25 @@ pub proof fn Term.multiple_scales(self, other: Term, factor: Rational, curve: Cu
   gaussian.conjugate_distributes(mirror, real)
   gaussian.mean_scales(other.complex_coefficient(curve), mirror.conjugate(), real)
 }
+
+// The sum of the real parts is the real part of the sum.
+pub proof fn real_parts_add_up(terms: [Term], curve: Curve) {
+  spec mirror = curve.conjugate()
+
+  claim coefficient_of(terms, curve)
+    == mean(complex_coefficient_of(terms, curve), complex_coefficient_of(terms, mirror).conjugate())
+
+  if terms.size > 0 {
+    (front, last) = (terms[..terms.size - 1], terms[terms.size - 1])
+    (x, y) = (complex_coefficient_of(front, mirror), last.complex_coefficient(mirror))
+    real_parts_add_up(front, curve)
+    unfold last.coefficient(curve)
+    gaussian.conjugate_distributes(x, y)
+    gaussian.means_add(
+      complex_coefficient_of(front, curve),
+      x.conjugate(),
+      last.complex_coefficient(curve),
+      y.conjugate(),
+    )
+  }
+}
