@@ -291,6 +291,16 @@ pub proof fn means_add(a: Gaussian, b: Gaussian, c: Gaussian, d: Gaussian) {
   add_regroups(a, b, c, d)
 }
 
+pub proof fn means_regroup(a: Gaussian, b: Gaussian, c: Gaussian, d: Gaussian) {
+  claim mean(mean(a, b), mean(c, d)) == mean(mean(a, c), mean(b, d))
+
+  means_add(a, b, c, d)
+  unfold mean(mean(a, b), mean(c, d))
+  unfold mean(a, c)
+  unfold mean(b, d)
+  mean_scales(a.add(c), b.add(d), Gaussian.half())
+}
+
 pub proof fn mean_scales(x: Gaussian, y: Gaussian, factor: Gaussian) {
   claim mean(x, y).mul(factor) == mean(x.mul(factor), y.mul(factor))
 

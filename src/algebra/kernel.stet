@@ -44,6 +44,14 @@ spec fn factorial(n: Int) -> Int {
   if n <= 0 { 1 } else { n * factorial(n - 1) }
 }
 
+pub proof fn weight_commutes(a: Form, b: Form, part: Form) {
+  claim weight(a, b, part) == weight(b, a, part)
+
+  unfold weight(a, b, part)
+  unfold weight(b, a, part)
+  resonance_commutes(a.power, b.power)
+}
+
 pub proof fn weight_conjugates(a: Form, b: Form, part: Form) {
   claim weight(a.conjugate(), b.conjugate(), part) == weight(a, b, part.conjugate()).conjugate()
 
