@@ -21,6 +21,14 @@ pub spec fn weight(a: Form, b: Form, part: Form) -> Gaussian {
   }
 }
 
+// Whether convolving `a` with `b` can give that part. Only equal poles give a higher power.
+pub spec fn can_give(a: Form, b: Form, part: Form) -> Bool {
+  is_no_higher = (part.pole == a.pole and part.power <= a.power)
+    or (part.pole == b.pole and part.power <= b.power)
+  is_resonant = part.pole == a.pole and part.pole == b.pole and part.power == a.power + b.power + 1
+  part.start == a.start.add(b.start) and (is_no_higher or is_resonant)
+}
+
 // If p = q, the only part is t^(m + n + 1) e^(pt), and this is its weight.
 pub spec fn at_resonance(m: Int, n: Int) -> Rational {
   opaque

@@ -18,7 +18,7 @@ proof fn gains_one_more(total: Total, terms: [Term], done: Int) {
 }
 
 // No other term has a coefficient of a curve with this one's form.
-proof fn Signal.term_stands_alone(self, term: Term, z: Gaussian) {
+pub proof fn Signal.term_stands_alone(self, term: Term, z: Gaussian) {
   spec curve = Curve { form: term.shape.form(), exponent: z }
 
   require @terms.has(term)
