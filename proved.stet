@@ -31,3 +31,16 @@ pub proof fn only_a_match_resonates(a: Signal, b: Signal) {
     }
   }
 }
+
+// An exact match always resonates. If two terms have the same rate and frequency, the convolution
+// has such a term with a higher power of t, whatever else the signals hold.
+pub proof fn every_match_resonates(a: Signal, b: Signal, x: Term, y: Term) {
+  require a.terms.has(x), b.terms.has(y), is_in_tune(x, y)
+  claim if a.convolve(b) returns response {
+    response.terms.any(
+      term => is_in_tune(x, term) and term.shape.power > x.shape.power + y.shape.power
+    )
+  }
+
+  if a.convolve(b) returns response { resonance.match_grows(a, b, response, x, y) }
+}

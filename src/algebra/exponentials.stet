@@ -271,3 +271,91 @@ pub proof fn conjugate_undoes_itself(modes: [Mode]) {
   unfold conjugate(modes)
   unfold conjugate(conjugate(modes))
 }
+
+// A product of sums that aren't 0 isn't 0, since nothing cancels the product of their first modes.
+// Given an exponent at which each has a coefficient, this returns one at which the product has.
+pub spec fn lasting_exponent(a: [Mode], b: [Mode], in_a: Gaussian, in_b: Gaussian) -> Gaussian {
+  opaque
+
+  require coefficient(a, in_a) != Gaussian.zero(), coefficient(b, in_b) != Gaussian.zero()
+  claim product(a, b, result) != Gaussian.zero()
+
+  (first_a, first_b) = (first_exponent(a, a, in_a), first_exponent(b, b, in_b))
+  proof first_of_modes_is_first(a, first_a)
+  proof first_of_modes_is_first(b, first_b)
+  proof first_modes_multiply(a, b, first_a, first_b)
+  proof gaussian.mul_cancels(coefficient(a, first_a), Gaussian.zero(), coefficient(b, first_b))
+  first_a.add(first_b)
+}
+
+// Returns the first of `known` and the candidates' exponents at which the sum has a coefficient.
+spec fn first_exponent(modes: [Mode], candidates: [Mode], known: Gaussian) -> Gaussian {
+  claim result == known or coefficient(modes, result) != Gaussian.zero()
+  claim every mode in candidates {
+    coefficient(modes, mode.exponent) == Gaussian.zero() or not mode.exponent.precedes(result)
+  }
+
+  last = candidates.last() else return known
+  first = first_exponent(modes, candidates[..candidates.size - 1], known)
+  is_earlier =
+    coefficient(modes, last.exponent) != Gaussian.zero() and last.exponent.precedes(first)
+  if is_earlier { last.exponent } else { first }
+}
+
+spec fn has_none_before(modes: [Mode], first: Gaussian) -> Bool {
+  every z: Gaussian {
+    coefficient(modes, z) == Gaussian.zero() or not z.precedes(first)
+  }
+}
+
+proof fn first_of_modes_is_first(modes: [Mode], first: Gaussian) {
+  require every mode in modes {
+    coefficient(modes, mode.exponent) == Gaussian.zero() or not mode.exponent.precedes(first)
+  }
+
+  claim has_none_before(modes, first)
+
+  prove every z: Gaussian {
+    coefficient(modes, z) == Gaussian.zero() or not z.precedes(first)
+  } by {
+    sums.all_zero(modes, mode => mode.coefficient(z))
+  }
+}
+
+proof fn first_modes_multiply(a: [Mode], b: [Mode], first_a: Gaussian, first_b: Gaussian) {
+  require has_none_before(a, first_a), has_none_before(b, first_b)
+  claim product(a, b, first_a.add(first_b)) == coefficient(a, first_a).mul(coefficient(b, first_b))
+
+  // The modes before the first cancel each other, so they can be left out.
+  z = first_a.add(first_b)
+  kept = a.filter(mode => not mode.exponent.precedes(first_a))
+  prove every e: Gaussian { coefficient(kept, e) == coefficient(a, e) } by {
+    sums.all_zero(kept, mode => mode.coefficient(e))
+    if not e.precedes(first_a) {
+      sums.filtered(a, mode => not mode.exponent.precedes(first_a), mode => mode.coefficient(e))
+    }
+  }
+
+  product_scales(b, kept, a, Gaussian.one(), z)
+  product_commutes(a, b, z)
+  product_commutes(kept, b, z)
+
+  prove every left in kept {
+    row(left, b, z) == left.coefficient(first_a).mul(coefficient(b, first_b))
+  } by {
+    row_shifts(left, b, z)
+    gaussian.sub_undoes_add(z, left.exponent)
+    gaussian.sub_undoes_add(first_b, first_a)
+    gaussian.add_keeps_order(first_a, left.exponent, first_b)
+    gaussian.add_keeps_order(z.sub(left.exponent), first_b, left.exponent)
+  }
+
+  unfold product(kept, b, z)
+  sums.scaled(
+    kept,
+    mode => mode.coefficient(first_a),
+    kept,
+    left => row(left, b, z),
+    coefficient(b, first_b),
+  )
+}

@@ -375,3 +375,15 @@ pub proof fn power_conjugates(x: Gaussian, n: Int) {
     conjugate_distributes(x.pow(n - 1), x)
   }
 }
+
+pub proof fn add_keeps_order(x: Gaussian, y: Gaussian, z: Gaussian) {
+  claim x.add(z).precedes(y.add(z)) == x.precedes(y)
+
+  unfold x.add(z)
+  unfold y.add(z)
+  unfold x.precedes(y)
+  unfold x.add(z).precedes(y.add(z))
+  rational.add_keeps_order(x.real, y.real, z.real)
+  rational.add_keeps_order(y.real, x.real, z.real)
+  rational.add_keeps_order(x.imaginary, y.imaginary, z.imaginary)
+}

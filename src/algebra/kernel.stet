@@ -52,6 +52,13 @@ spec fn factorial(n: Int) -> Int {
   if n <= 0 { 1 } else { n * factorial(n - 1) }
 }
 
+pub proof fn resonance_is_not_zero(m: Int, n: Int) {
+  claim at_resonance(m, n) != Rational.zero()
+
+  unfold at_resonance(m, n)
+  rational.ratios_are_equal(factorial(m) * factorial(n), factorial(m + n + 1), 0, 1)
+}
+
 pub proof fn weight_commutes(a: Form, b: Form, part: Form) {
   claim weight(a, b, part) == weight(b, a, part)
 

@@ -315,3 +315,22 @@ pub proof fn order_is_transitive(x: Rational, y: Rational, z: Rational) {
     prove y.top * z.bottom * x.bottom < z.top * y.bottom * x.bottom
   }
 }
+
+proof fn is_below_by_difference(x: Rational, y: Rational) {
+  claim x.is_below(y) == (y.sub(x).top > 0)
+
+  (above, below) = (y.top * x.bottom - x.top * y.bottom, y.bottom * x.bottom)
+  unfold x.is_below(y)
+  unfold y.add(x.neg())
+  prove y.sub(x) == ratio(above, below) and common_factor(above, below) > 0
+}
+
+pub proof fn add_keeps_order(x: Rational, y: Rational, z: Rational) {
+  claim x.add(z).is_below(y.add(z)) == x.is_below(y)
+
+  is_below_by_difference(x, y)
+  is_below_by_difference(x.add(z), y.add(z))
+  neg_distributes(x, z)
+  add_regroups(y, z, x.neg(), z.neg())
+  neg_cancels(z)
+}

@@ -64,7 +64,7 @@ proof fn terms_commute(a: Term, b: Term, curve: Curve) {
   )
 }
 
-proof fn waves_commute(x: Wave, y: Wave, curve: Curve) {
+pub proof fn waves_commute(x: Wave, y: Wave, curve: Curve) {
   claim of_waves(x, y, curve) == of_waves(y, x, curve)
 
   exponentials.product_commutes(x.modes, y.modes, curve.exponent)
