@@ -78,3 +78,8 @@ proof fn moving_keeps_items<T: Exact>(left: [T], right: [T], taken: [T]) {
   if left.last() is some(item) { prove identical(left, left[..left.size - 1] + [item]) }
   if right.last() is some(item) { prove identical(right, right[..right.size - 1] + [item]) }
 }
+
+pub proof fn filter_keeps_order<T: Ranked + Copy>(items: [T], keep: fn(T) -> Bool) {
+  require is_in_order(items)
+  claim is_in_order(items.filter(keep))
+}

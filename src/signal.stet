@@ -45,6 +45,10 @@ internal spec fn Total.has_gained(self, earlier: Total, terms: [Term]) -> Bool {
   }
 }
 
+spec fn is_from(term: Term, shape: Shape) -> Bool {
+  shape.start == term.shape.start and shape.rate == term.shape.rate
+}
+
 internal fn Total.new() -> Total {
   claim every curve: Curve { result.coefficient(curve) == Gaussian.zero() }
 
@@ -55,6 +59,8 @@ internal fn Total.add(edit self, take term: Term) {
   claim every curve: Curve {
     @coefficient(curve) == (old self).coefficient(curve).add(term.coefficient(curve))
   }
+
+  claim every shape, _ in @amplitudes { (old @amplitudes).has(shape) or is_from(term, shape) }
 
   standard = term.standard()
   spec added = standard
@@ -82,9 +88,15 @@ internal fn Total.add(edit self, take term: Term) {
 
 internal fn Total.add_all(edit self, take terms: List<Term>) {
   claim @has_gained(old self, terms)
+  claim every shape, _ in @amplitudes {
+    (old @amplitudes).has(shape) or terms.any(term => is_from(term, shape))
+  }
 
   for done, term in take terms {
     invariant @has_gained(old self, (old terms)[..done])
+    invariant every shape, _ in @amplitudes {
+      (old @amplitudes).has(shape) or (old terms).any(item => is_from(item, shape))
+    }
 
     @add(term)
     proof gains_one_more(old self, old terms, done)
@@ -93,6 +105,7 @@ internal fn Total.add_all(edit self, take terms: List<Term>) {
 
 internal fn Total.finish(take self) -> Signal {
   claim every curve: Curve { result.coefficient(curve) == @coefficient(curve) }
+  claim every term in result.terms { @amplitudes.has(term.shape) }
 
   var amplitudes = take @amplitudes
   spec all = amplitudes.entry_list()
@@ -191,36 +204,59 @@ pub fn Signal.mul_constant(self, factor: Constant) -> Signal {
 pub fn Signal.mul(self, other: Signal) -> Signal {
   // The product of two terms begins at the later start. Ties are counted in just one direction.
   var total = Total()
-  add_products(edit total, @terms, other.terms, includes_ties: true)
-  add_products(edit total, other.terms, @terms, includes_ties: false)
+  add_products(edit total, self, other.terms, includes_ties: true)
+  add_products(edit total, other, @terms, includes_ties: false)
   total.finish()
 }
 
 // Multiplies each of the `later` terms by those of the `earlier` that have already begun. These are
 // carried forward as one merged sum, so a pulse that has ended costs nothing more.
-fn add_products(edit total: Total, later: [Term], earlier: [Term], includes_ties: Bool) {
+fn add_products(edit total: Total, later: Signal, earlier: [Term], includes_ties: Bool) {
   var begun = List<Term>(), next = 0
-  for run in later.chunks_by(term => term.shape.start) {
-    start = run[0].shape.start
-    while next < earlier.size {
-      sign = earlier[next].shape.start.compare(start)
-      if sign > 0 or (sign == 0 and not includes_ties) { break }
-      begun.push(earlier[next])
-      next += 1
+  for at, term in later.terms {
+    invariant every factor in begun {
+      at > 0 and factor.shape.start == later.terms[at - 1].shape.start
     }
 
-    begun = restarted(begun, start).terms
-    for term in run {
-      for factor in begun { total.add_all(term.mul(factor)) }
+    start = term.shape.start
+    if at == 0 or start != later.terms[at - 1].shape.start {
+      while next < earlier.size {
+        invariant have_begun(begun, start)
+
+        sign = earlier[next].shape.start.compare(start)
+        if sign > 0 or (sign == 0 and not includes_ties) { break }
+        begun.push(earlier[next])
+        next += 1
+      }
+
+      begun = restarted(begun, start).terms
     }
+
+    for factor in begun { total.add_all(term.mul(factor)) }
   }
 }
 
 // Returns a signal that's 0 before `start` and equals the terms from then on. None may start later.
 fn restarted(terms: [Term], start: Fraction) -> Signal {
+  proved require have_begun(terms, start)
+  claim every term in result.terms { is_restarted(terms, start, term.shape) }
+
   var total = Total()
-  for term in terms { total.add_all(term.restarted(start)) }
+  for term in terms {
+    invariant every shape, _ in total.amplitudes { is_restarted(terms, start, shape) }
+
+    total.add_all(term.restarted(start))
+  }
+
   total.finish()
+}
+
+spec fn have_begun(terms: [Term], time: Fraction) -> Bool {
+  every term in terms { not time.value().is_below(term.shape.start.value()) }
+}
+
+spec fn is_restarted(terms: [Term], start: Fraction, shape: Shape) -> Bool {
+  shape.start == start and terms.any(term => term.shape.rate == shape.rate)
 }
 
 // Returns the same curve, that much later. A negative delay makes it earlier.
@@ -305,9 +341,16 @@ pub fn Signal.split(self) -> Split {
     gaussian.sub_undoes_add(@coefficient(curve), result.persisting.coefficient(curve))
   }
 
+  claim every term in result.persisting.terms { not term.shape.rate.is_negative() }
+
   var total = Total()
   lasting = @terms.filter(term => not term.shape.rate.is_negative())
-  for _, alike in lasting.group_by(term => term.shape.pole()) {
+  proof order.filter_keeps_order(@terms, term => not term.shape.rate.is_negative())
+  for _pole, alike in lasting.group_by(term => term.shape.pole()) {
+    invariant every shape, _ in total.amplitudes { not shape.rate.is_negative() }
+
+    prove identical(alike, lasting.filter(term => term.shape.pole() == _pole))
+    proof order.filter_keeps_order(lasting, term => term.shape.pole() == _pole)
     total.add_all(restarted(alike, alike[alike.size - 1].shape.start).terms)
   }
 

@@ -115,6 +115,8 @@ internal fn Term.standard(take self) -> Term {
     @cosine_is_all(curve)
   }
 
+  claim result.shape.start == @shape.start and result.shape.rate == @shape.rate
+
   if @shape.frequency.is_negative() { return @conjugate() }
   if @shape.frequency.is_zero() {
     return Term { shape: @shape, amplitude: Amplitude { cosine: @amplitude.cosine } }
@@ -156,7 +158,8 @@ internal fn Term.amplitude_after(self, elapsed: Fraction) -> Amplitude {
 
 // Returns terms that begin at a later start, and from then on add up to this one.
 internal fn Term.restarted(self, start: Fraction) -> List<Term> {
-  require start.compare(@shape.start) >= 0
+  proved require not start.value().is_below(@shape.start.value())
+  claim every term in result { term.shape.start == start and term.shape.rate == @shape.rate }
 
   elapsed = start.sub(@shape.start)
   if elapsed.is_zero() { return [self] }
@@ -174,7 +177,7 @@ internal fn Term.restarted(self, start: Fraction) -> List<Term> {
 
 // Returns terms that add up to the product of two that start together.
 internal fn Term.mul(self, other: Term) -> List<Term> {
-  require @shape.start == other.shape.start
+  proved require @shape.start == other.shape.start
 
   other.halves().map(half => Term {
     shape: Shape {
