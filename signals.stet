@@ -5,6 +5,9 @@
 
 pub module
 
+// README.md lists each call of `panic`, and says which a user can reach.
+must only panic explicitly
+
 import ./src/constant
 import ./src/fraction
 import ./src/signal

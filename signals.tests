@@ -170,3 +170,10 @@ test "a spring goes on ringing after it's pushed" {
   expect "{parts.persisting}" == "((1 - cos(2)) cos(t - 2) + sin(2) sin(t - 2)) u(t - 2)"
   expect parts.fading == step().sub(cosine("1")).mul(pulse("2"))
 }
+
+test "a power of t can reach its limit" {
+  (highest, below) = (power(1 << 56), power((1 << 56) - 1))
+  expect below.mul(power(1)) == highest
+  expect below.integral() == highest.scale(Fraction(1, 1 << 56))
+  expect highest.derivative().integral() == highest and highest.at("1") == 1.0
+}

@@ -16,22 +16,33 @@ const series_bits = 8
 // These absorb the errors of rounding, of which there are a few for each term of a series.
 const spare_bits = 32
 
+// No Integer has more bits than this.
+type Bits = Int where 1 <= it <= 1 << 54
+
+// A shift in either direction.
+type Places = Int where -(1 << 56) <= it <= 1 << 56
+
 // Stands for (real + i imaginary) 2^shift. The shift has no limit, so nothing overflows or
 // underflows before the final rounding.
 type Wide { real: Integer, imaginary: Integer, shift: Integer }
 
 // Returns the sum of a Constant's pieces. There has to be at least one, so that the sum isn't 0,
 // which no number of bits would settle.
-pub fn sum_to_float(pieces: [Piece]) -> F64 {
+internal fn sum_to_float(pieces: [Piece]) -> F64 {
   require not pieces.is_empty()
+  proved require every piece in pieces { not piece.weight.is_zero() }
 
   // Each piece is off by less than 4 in the last place of the largest.
   error_bits = bit_length(Integer.from_int(4 * pieces.size))
-  var bits = 96
+  var bits: Bits = 96
   loop {
+    decreases (1 << 54) - bits
+
     values = pieces.map(piece => value_of(piece, bits))
     var shift = copy values[0].shift
-    for value in values {
+    for at, value in values {
+      invariant every i in 0..at { values[i].shift.value() <= shift.value() }
+
       if value.shift.compare(shift) > 0 { shift = value.shift }
     }
 
@@ -44,19 +55,23 @@ pub fn sum_to_float(pieces: [Piece]) -> F64 {
     }
 
     if bit_length(total) > error_bits + trusted_bits { return to_float(total, shift) }
-    bits *= 2
+    bits = Bits.of(bits * 2) else panic("a sum that isn't 0 settles before memory runs out")
   }
 }
 
 // Returns `weight * e^exponent` to `bits` bits, off by less than 2 in the last place.
-fn value_of(piece: Piece, bits: Int) -> Wide {
+fn value_of(piece: Piece, bits: Bits) -> Wide {
+  proved require not piece.weight.is_zero()
+
   width = bits + spare_bits
   weight = fixed_point(piece.weight, width - size_in_bits(piece.weight))
   weight.mul(exponential(piece.exponent, width)).with_width(bits)
 }
 
 // Returns e^z as (e^(z / 2^n))^(2^n), which needs no value of pi however large the angle is.
-fn exponential(z: Complex, bits: Int) -> Wide {
+fn exponential(z: Complex, bits: Size) -> Wide {
+  require bits <= 1 << 55
+
   if z.is_zero() { return one(0) }
 
   // Each squaring doubles the relative error, and so costs a bit.
@@ -78,16 +93,20 @@ fn exponential(z: Complex, bits: Int) -> Wide {
 
 // Returns an n for which 2^(n - 3) < |z| < 2^n. The number can't be 0.
 fn size_in_bits(z: Complex) -> Int {
-  sizes = [z.real, z.imaginary]
-    .filter(part => not part.is_zero())
-    .map(part => bit_length(part.numerator) - bit_length(part.denominator) + 2)
-  sizes.max() else panic("0 has no size")
+  proved require not z.is_zero()
+  claim -(1 << 54) <= result <= (1 << 54) + 2
+
+  if z.imaginary.is_zero() { return size_of_part(z.real) }
+  if z.real.is_zero() { return size_of_part(z.imaginary) }
+  max(size_of_part(z.real), size_of_part(z.imaginary))
 }
 
-fn one(places: Int) -> Wide { fixed_point(Complex { real: "1" }, places) }
+fn size_of_part(x: Fraction) -> Int { bit_length(x.numerator) - bit_length(x.denominator) + 2 }
+
+fn one(places: Places) -> Wide { fixed_point(Complex { real: "1" }, places) }
 
 // Returns `z` with that many binary places after the point, which may be fewer than none.
-fn fixed_point(z: Complex, places: Int) -> Wide {
+fn fixed_point(z: Complex, places: Places) -> Wide {
   Wide {
     real: fixed_part(z.real, places),
     imaginary: fixed_part(z.imaginary, places),
@@ -95,7 +114,7 @@ fn fixed_point(z: Complex, places: Int) -> Wide {
   }
 }
 
-fn fixed_part(x: Fraction, places: Int) -> Integer {
+fn fixed_part(x: Fraction, places: Places) -> Integer {
   quotient(times_power_of_two(x.numerator, places), x.denominator)
 }
 
@@ -110,12 +129,14 @@ fn Wide.mul(self, other: Wide) -> Wide {
 }
 
 fn Wide.divided(take self, n: Int) -> Wide {
+  proved require n > 0
+
   divisor = Integer.from_int(n)
   Wide { real: quotient(@real, divisor), imaginary: quotient(@imaginary, divisor), shift: @shift }
 }
 
 // Returns the same number with more binary places, or rounded down to fewer.
-fn Wide.shifted(self, places: Int) -> Wide {
+fn Wide.shifted(self, places: Places) -> Wide {
   Wide {
     real: times_power_of_two(@real, places),
     imaginary: times_power_of_two(@imaginary, places),
@@ -123,7 +144,7 @@ fn Wide.shifted(self, places: Int) -> Wide {
   }
 }
 
-fn Wide.with_width(self, width: Int) -> Wide { @shifted(width - @width()) }
+fn Wide.with_width(self, width: Size) -> Wide { @shifted(width - @width()) }
 
 // Returns `digits * 2^shift`, which is an infinity or a zero if it's beyond the range of floats.
 fn to_float(digits: Integer, shift: Integer) -> F64 {
@@ -135,10 +156,12 @@ fn to_float(digits: Integer, shift: Integer) -> F64 {
 
 fn bit_length(n: Integer) -> Int { n.magnitude.bit_length() }
 
-fn times_power_of_two(n: Integer, power: Int) -> Integer {
+fn times_power_of_two(n: Integer, power: Places) -> Integer {
   if power >= 0 { n.shl(power) } else { n.shr(-power) }
 }
 
 fn quotient(n: Integer, divisor: Integer) -> Integer {
-  (n.div_rem_truncated(divisor) else panic("every divisor here is positive")).quotient
+  proved require divisor.value() > 0
+
+  (n.div_rem_truncated(divisor) else never).quotient
 }

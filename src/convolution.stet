@@ -9,7 +9,8 @@ import ./algebra/sums { sum_of }
 import ./complex { Complex }
 import ./fraction { Fraction }
 import ./term {
-  Amplitude, Curve, Form, Shape, Term, coefficient_of, complex_coefficient_of, real_parts_add_up,
+  Amplitude, Curve, Form, Shape, Term, as_power, coefficient_of, complex_coefficient_of,
+  real_parts_add_up,
 }
 
 // Whether the rates have exactly the same value, and so do the frequencies.
@@ -96,7 +97,7 @@ fn convolve(a: Term, b: Term) -> List<Term> {
   start = a.shape.start.add(b.shape.start)
   amplitude = a.amplitude.mul(b.amplitude)
   inverse = inverse_gap(a.shape, b.shape) else {
-    shape = Shape { ..a.shape, power: m + n + 1, start }
+    shape = Shape { ..a.shape, power: as_power(m + n + 1), start }
     growing = Term { shape, amplitude: amplitude.scale(resonant_weight(m, n)) }
     proof resonance_is_whole(a, b, growing)
     return [growing]

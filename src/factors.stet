@@ -39,10 +39,13 @@ type Leading = Int where 0 <= it < 1 << 62
 // the leading bits, and then taken at once. A poor guess can only cost time.
 pub fn greatest(first: Nat, second: Nat) -> Nat {
   claim result.value() == gcd(first.value(), second.value())
+  claim terminates
 
   if greatest_of_words(first, second) is some(divisor) { return Nat.from_u64(divisor) }
 
   var x = copy first, y = copy second
+
+  // allow(may-not-terminate): the claim above proves that it ends.
   while not y.is_zero() {
     invariant gcd(x.value(), y.value()) == gcd(first.value(), second.value())
     decreases y.value()
@@ -135,7 +138,7 @@ pub spec fn Cancelled.comes_from(self, first: Int, second: Int) -> Bool {
     and gcd(@first.value(), @second.value()) == 1
 }
 
-pub fn cancel(first: Integer, second: Integer) -> Cancelled {
+internal fn cancel(first: Integer, second: Integer) -> Cancelled {
   proved require second.value() > 0
   claim result.comes_from(first.value(), second.value())
 

@@ -14,7 +14,9 @@ pub fn of_constant(pieces: [Piece]) -> Text {
 }
 
 // The terms have to be in order of their starts. Those that start together share one step.
-pub fn of_signal(terms: [Term]) -> Text {
+internal fn of_signal(terms: [Term]) -> Text {
+  proved require every term in terms { not term.amplitude.is_zero() }
+
   var products = List<Product>()
   for run in terms.chunks_by(term => term.shape.start) {
     var product = grouped(run.flat_map(term => term_products(term)))
@@ -26,6 +28,8 @@ pub fn of_signal(terms: [Term]) -> Text {
 }
 
 fn piece_products(piece: Piece) -> List<Product> {
+  claim piece.weight.is_zero() or result.size > 0
+
   Piece { weight, exponent } = piece
   growth = call_of("e^", exponent.real, "")
   [
@@ -38,6 +42,8 @@ fn piece_products(piece: Piece) -> List<Product> {
 }
 
 fn term_products(term: Term) -> List<Product> {
+  claim term.amplitude.is_zero() or result.size > 0
+
   Term { shape, amplitude } = term
   x = elapsed_text(shape.start)
   envelope = power_of(x, shape.power) + call_of("e^", shape.rate, x)
@@ -98,6 +104,8 @@ fn multiple_text(multiple: Fraction, x: Str) -> Text {
 
 // Turns a sum into one product. A leading minus sign goes outside the parentheses.
 fn grouped(take products: List<Product>) -> Product {
+  proved require products.size > 0
+
   if products.size == 1 { return products.remove(0) }
   sign: Fraction = if products[0].size.is_negative() { "-1" } else { "1" }
   for edit product in products { product.size = product.size.mul(sign) }

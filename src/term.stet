@@ -183,7 +183,7 @@ internal fn Term.mul(self, other: Term) -> List<Term> {
     shape: Shape {
       rate: @shape.rate.add(half.shape.rate),
       frequency: @shape.frequency.add(half.shape.frequency),
-      power: @shape.power + half.shape.power,
+      power: as_power(@shape.power + half.shape.power),
       start: @shape.start,
     },
     amplitude: @amplitude.mul(half.amplitude),
@@ -234,6 +234,8 @@ internal fn Term.derivative(self) -> List<Term> {
   lower = Shape { ..@shape, power: @shape.power - 1 }
   [from_exponential, Term { shape: lower, amplitude: @amplitude.scale(Fraction(@shape.power)) }]
 }
+
+internal fn as_power(n: Int) -> Size { Size.of(n) else panic("a power of t is at most 2^56") }
 
 internal fn Shape.pole(self) -> Complex { Complex { real: @rate, imaginary: @frequency } }
 
