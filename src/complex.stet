@@ -58,7 +58,6 @@ pub fn Complex.inverse(self) -> Complex? {
   if @is_zero() { return none }
   norm = @real.mul(@real).add(@imaginary.mul(@imaginary))
   proof rational.squares_never_cancel(@real.value(), @imaginary.value())
-  proof unfold @value().inverse()
   @conjugate().scale(norm.inverse())
 }
 

@@ -290,7 +290,6 @@ pub fn Constant.mul(self, other: Constant) -> Constant {
     proof has_one_more_product(products, before, [], @pieces, done, other.modes())
   }
 
-  proof unfold @modes()
   merged(products)
 }
 

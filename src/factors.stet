@@ -76,7 +76,6 @@ fn greatest_of_words(first: Nat, second: Nat) -> u64? {
     x = replace(edit y, remainder)
   }
 
-  proof unfold euclid(x, 0)
   x
 }
 
@@ -148,9 +147,6 @@ internal fn cancel(first: Integer, second: Integer) -> Cancelled {
     return Cancelled { first: copy first, second: copy second, divisor }
   }
 
-  spec factors = euclid(first.value(), second.value())
-  proof multiple_leaves_nothing(factors.first, factors.divisor)
-  proof multiple_leaves_nothing(factors.second, factors.divisor)
   (a, b) = (divide_exactly(first, divisor), divide_exactly(second, divisor))
   proof cancelling_leaves_coprime(a.value(), b.value(), divisor.value())
   Cancelled { first: a, second: b, divisor }

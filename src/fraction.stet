@@ -24,7 +24,6 @@ pub fn Fraction.from_int(n: Int) -> Fraction {
 pub fn Fraction.from_integer(take n: Integer) -> Fraction {
   claim result.value() == ratio((old n).value(), 1)
 
-  proof factors.one_is_coprime(n.value())
   Fraction { numerator: n, denominator: Integer.from_int(1) }
 }
 
@@ -129,8 +128,6 @@ pub fn Fraction.compare(self, other: Fraction) -> Int {
 
   claim result == if x.is_below(y) { -1 } else if y.is_below(x) { 1 } else { 0 }
 
-  proof unfold x.is_below(y)
-  proof unfold y.is_below(x)
   if @denominator == other.denominator { return @numerator.compare(other.numerator) }
   @numerator.mul(other.denominator).compare(other.numerator.mul(@denominator))
 }

@@ -20,9 +20,7 @@ pub fn sorted<T: Ranked>(take items: List<T>) -> List<T> {
   claim result.sorted((a, b) => a.precedes(b))
 
   if items.size < 2 or is_sorted(items) { return items }
-  spec all = items
   rest = items.split_off(items.size / 2)
-  prove identical(all, items + rest)
   merged(sorted(items), sorted(rest))
 }
 
@@ -74,9 +72,6 @@ proof fn moving_keeps_items<T: Exact>(left: [T], right: [T], taken: [T]) {
   claim if right.last() is some(item) {
     is_permutation(left + right[..right.size - 1] + (taken + [item]), left + right + taken)
   }
-
-  if left.last() is some(item) { prove identical(left, left[..left.size - 1] + [item]) }
-  if right.last() is some(item) { prove identical(right, right[..right.size - 1] + [item]) }
 }
 
 pub proof fn filter_keeps_order<T: Ranked + Copy>(items: [T], keep: fn(T) -> Bool) {

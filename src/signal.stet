@@ -73,9 +73,6 @@ internal fn Total.add(edit self, take term: Term) {
     @coefficient(curve) == (old self).coefficient(curve).add(added.coefficient(curve))
   } by {
     like_terms_add(before, added, after, curve)
-    unfold before.coefficient(curve)
-    unfold @coefficient(curve)
-    unfold (old self).coefficient(curve)
     sums.updated(
       (old @amplitudes).entry_list(),
       shape,
@@ -93,11 +90,6 @@ internal fn Total.add_all(edit self, take terms: List<Term>) {
   }
 
   for done, term in take terms {
-    invariant @has_gained(old self, (old terms)[..done])
-    invariant every shape, _ in @amplitudes {
-      (old @amplitudes).has(shape) or (old terms).any(item => is_from(item, shape))
-    }
-
     @add(term)
     proof gains_one_more(old self, old terms, done)
   }
@@ -277,6 +269,7 @@ pub fn Signal.convolve(self, input: Signal) -> Signal {
 
   var total = Total()
   for done, driver in input.terms {
+    // The total is the response to the input's terms so far.
     invariant every curve: Curve {
       total.coefficient(curve) == convolution.of_sums(@terms, input.terms[..done], curve)
     }

@@ -109,8 +109,6 @@ pub spec fn is_standard(shape: Shape, amplitude: Amplitude) -> Bool {
 internal fn Term.standard(take self) -> Term {
   claim is_standard(result.shape, result.amplitude)
   claim every curve: Curve { result.coefficient(curve) == @coefficient(curve) } by {
-    unfold result.coefficient(curve)
-    unfold @coefficient(curve)
     result.cosine_is_all(curve)
     @cosine_is_all(curve)
   }

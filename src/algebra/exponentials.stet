@@ -135,9 +135,6 @@ pub proof fn product_of_pairs(a: Mode, b: Mode, c: Mode, d: Mode, z: Gaussian) {
     .add(b.mul(d).coefficient(z))
     .add(a.mul(d).coefficient(z).add(b.mul(c).coefficient(z)))
 
-  pair: [Mode] = [c, d]
-  unfold product([a, b], pair, z)
-  sums.of_two(a, b, left => row(left, pair, z))
   sums.of_two(c, d, right => a.mul(right).coefficient(z))
   sums.of_two(c, d, right => b.mul(right).coefficient(z))
   gaussian.add_regroups(
@@ -168,8 +165,6 @@ pub proof fn product_is_linear(
   } by {
     (in_a, in_b) = (coefficient(a, z.sub(left.exponent)), coefficient(b, z.sub(left.exponent)))
     row_shifts(left, whole, z)
-    row_shifts(left, a, z)
-    row_shifts(left, b, z)
     gaussian.mul_distributes(left.weight, in_a, in_b.mul(factor))
     gaussian.mul_associates(left.weight, in_b, factor)
   }
@@ -267,9 +262,6 @@ proof fn row_conjugates(left: Mode, b: [Mode], z: Gaussian) {
 
 pub proof fn conjugate_undoes_itself(modes: [Mode]) {
   claim identical(conjugate(conjugate(modes)), modes)
-
-  unfold conjugate(modes)
-  unfold conjugate(conjugate(modes))
 }
 
 // A product of sums that aren't 0 isn't 0, since nothing cancels the product of their first modes.
@@ -337,7 +329,6 @@ proof fn first_modes_multiply(a: [Mode], b: [Mode], first_a: Gaussian, first_b: 
   }
 
   product_scales(b, kept, a, Gaussian.one(), z)
-  product_commutes(a, b, z)
   product_commutes(kept, b, z)
 
   prove every left in kept {
@@ -345,12 +336,10 @@ proof fn first_modes_multiply(a: [Mode], b: [Mode], first_a: Gaussian, first_b: 
   } by {
     row_shifts(left, b, z)
     gaussian.sub_undoes_add(z, left.exponent)
-    gaussian.sub_undoes_add(first_b, first_a)
     gaussian.add_keeps_order(first_a, left.exponent, first_b)
     gaussian.add_keeps_order(z.sub(left.exponent), first_b, left.exponent)
   }
 
-  unfold product(kept, b, z)
   sums.scaled(
     kept,
     mode => mode.coefficient(first_a),

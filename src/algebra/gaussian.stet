@@ -75,9 +75,6 @@ pub proof fn add_commutes(x: Gaussian, y: Gaussian) {
   claim x.add(y) == y.add(x)
   claim if y == Gaussian.zero() { x.add(y) == x }
   claim if x == Gaussian.zero() { x.add(y) == y }
-
-  unfold x.add(y)
-  unfold y.add(x)
 }
 
 pub proof fn mul_commutes(x: Gaussian, y: Gaussian) {
@@ -85,9 +82,6 @@ pub proof fn mul_commutes(x: Gaussian, y: Gaussian) {
   claim x.mul(y) == y.mul(x)
   claim if x == Gaussian.zero() or y == Gaussian.zero() { x.mul(y) == Gaussian.zero() }
   claim if y == Gaussian.one() { x.mul(y) == x }
-
-  unfold x.mul(y)
-  unfold y.mul(x)
 }
 
 pub proof fn add_associates(x: Gaussian, y: Gaussian, z: Gaussian) {
@@ -100,9 +94,7 @@ pub proof fn add_associates(x: Gaussian, y: Gaussian, z: Gaussian) {
 pub proof fn add_regroups(a: Gaussian, b: Gaussian, c: Gaussian, d: Gaussian) {
   claim a.add(b).add(c.add(d)) == a.add(c).add(b.add(d))
 
-  add_associates(a, b, c.add(d))
   add_associates(b, d, c)
-  add_associates(a, c, b.add(d))
 }
 
 pub proof fn mul_distributes(x: Gaussian, y: Gaussian, z: Gaussian) {
@@ -159,9 +151,7 @@ pub proof fn mul_associates(x: Gaussian, y: Gaussian, z: Gaussian) {
 pub proof fn mul_regroups(a: Gaussian, b: Gaussian, c: Gaussian, d: Gaussian) {
   claim a.mul(b).mul(c.mul(d)) == a.mul(c).mul(b.mul(d))
 
-  mul_associates(a, b, c.mul(d))
   mul_associates(b, d, c)
-  mul_associates(a, c, b.mul(d))
 }
 
 pub proof fn neg_cancels(x: Gaussian) {
@@ -177,7 +167,6 @@ pub proof fn sub_undoes_add(x: Gaussian, y: Gaussian) {
   claim (x.sub(y) == Gaussian.zero()) == (x == y)
 
   neg_cancels(y)
-  add_associates(x, y, y.neg())
   add_associates(x, y.neg(), y)
 }
 
@@ -201,8 +190,6 @@ pub proof fn conjugate_flips(x: Gaussian) {
   claim x.conjugate().imaginary.top == -x.imaginary.top
   claim x.conjugate().imaginary.bottom == x.imaginary.bottom
   claim (x.imaginary == Rational.zero()) == (x.imaginary.top == 0)
-
-  unfold x.conjugate()
 }
 
 pub proof fn conjugate_distributes(x: Gaussian, y: Gaussian) {
@@ -212,7 +199,6 @@ pub proof fn conjugate_distributes(x: Gaussian, y: Gaussian) {
 
   (a, b, c, d) = (x.real, x.imaginary, y.real, y.imaginary)
   rational.neg_distributes(b, d)
-  rational.neg_distributes(b.neg(), d)
   rational.neg_distributes(a, d)
   rational.neg_distributes(b, c)
   rational.neg_distributes(a.mul(d), b.mul(c))
@@ -225,8 +211,6 @@ pub proof fn inverse_cancels(x: Gaussian) {
   (a, b) = (x.real, x.imaginary)
   norm = a.mul(a).add(b.mul(b))
   prove x.mul(x.conjugate()) == Gaussian.from_real(norm) by {
-    unfold x.conjugate()
-    unfold x.mul(x.conjugate())
     rational.neg_distributes(b, b)
     rational.neg_distributes(a, b)
     rational.neg_cancels(a.mul(b))
@@ -234,26 +218,17 @@ pub proof fn inverse_cancels(x: Gaussian) {
 
   rational.squares_never_cancel(a, b)
   rational.inverse_cancels(norm)
-  unfold x.inverse()
-  unfold Gaussian.from_real(norm).mul(Gaussian.from_real(norm.inverse()))
   mul_associates(x, x.conjugate(), Gaussian.from_real(norm.inverse()))
 }
 
 pub proof fn order_is_total(x: Gaussian, y: Gaussian) {
   about x.precedes(y)
   claim x.precedes(y) == (x != y and not y.precedes(x))
-
-  unfold x.precedes(y)
-  unfold y.precedes(x)
 }
 
 pub proof fn order_is_transitive(x: Gaussian, y: Gaussian, z: Gaussian) {
   about x.precedes(y), y.precedes(z)
   claim if x.precedes(y) and y.precedes(z) { x.precedes(z) }
-
-  unfold x.precedes(y)
-  unfold y.precedes(z)
-  unfold x.precedes(z)
 }
 
 pub proof fn mean_commutes(x: Gaussian, y: Gaussian) {
@@ -262,9 +237,6 @@ pub proof fn mean_commutes(x: Gaussian, y: Gaussian) {
   claim if x == y { mean(x, y) == x }
 
   half = Gaussian.half()
-  unfold mean(x, y)
-  unfold mean(y, x)
-  unfold half.add(half)
   rational.sum_of_ratios(1, 2, 1, 2)
   rational.ratios_are_equal(4, 4, 1, 1)
   mul_distributes(half, x, x)
@@ -275,7 +247,6 @@ pub proof fn mean_is_halves(x: Gaussian, y: Gaussian) {
   claim mean(x, y) == x.mul(Gaussian.half()).add(y.mul(Gaussian.half()))
   claim mean(x, y).add(mean(x, y)) == x.add(y)
 
-  unfold mean(x, y)
   unfold mean(x.add(y), x.add(y))
   mul_distributes(Gaussian.half(), x, y)
   mul_distributes(Gaussian.half(), x.add(y), x.add(y))
@@ -284,9 +255,6 @@ pub proof fn mean_is_halves(x: Gaussian, y: Gaussian) {
 pub proof fn means_add(a: Gaussian, b: Gaussian, c: Gaussian, d: Gaussian) {
   claim mean(a, b).add(mean(c, d)) == mean(a.add(c), b.add(d))
 
-  unfold mean(a, b)
-  unfold mean(c, d)
-  unfold mean(a.add(c), b.add(d))
   mul_distributes(Gaussian.half(), a.add(b), c.add(d))
   add_regroups(a, b, c, d)
 }
@@ -295,17 +263,12 @@ pub proof fn means_regroup(a: Gaussian, b: Gaussian, c: Gaussian, d: Gaussian) {
   claim mean(mean(a, b), mean(c, d)) == mean(mean(a, c), mean(b, d))
 
   means_add(a, b, c, d)
-  unfold mean(mean(a, b), mean(c, d))
-  unfold mean(a, c)
-  unfold mean(b, d)
   mean_scales(a.add(c), b.add(d), Gaussian.half())
 }
 
 pub proof fn mean_scales(x: Gaussian, y: Gaussian, factor: Gaussian) {
   claim mean(x, y).mul(factor) == mean(x.mul(factor), y.mul(factor))
 
-  unfold mean(x, y)
-  unfold mean(x.mul(factor), y.mul(factor))
   mul_distributes(factor, x, y)
   mul_associates(factor, x.add(y), Gaussian.half())
 }
@@ -315,18 +278,12 @@ pub proof fn mean_with_conjugate(x: Gaussian) {
 
   real = Gaussian.from_real(x.real)
   rational.neg_cancels(x.imaginary)
-  unfold x.conjugate()
-  unfold x.add(x.conjugate())
-  unfold real.add(real)
-  unfold mean(x, x.conjugate())
   unfold mean(real, real)
 }
 
 pub proof fn mean_conjugates(x: Gaussian, y: Gaussian) {
   claim mean(x, y).conjugate() == mean(x.conjugate(), y.conjugate())
 
-  unfold mean(x, y)
-  unfold mean(x.conjugate(), y.conjugate())
   conjugate_distributes(x, y)
   conjugate_distributes(x.add(y), Gaussian.half())
 }
@@ -349,9 +306,7 @@ pub proof fn opposite_gaps(x: Gaussian, y: Gaussian) {
   sub_undoes_add(x, y)
   sub_undoes_add(y, x)
   neg_distributes(x, y.neg())
-  neg_cancels(y)
   inverse_cancels(gap)
-  inverse_cancels(opposite)
   neg_cancels(gap.inverse())
   neg_distributes(gap, gap.inverse().neg())
   mul_cancels(opposite.inverse(), gap.inverse().neg(), opposite)
@@ -362,7 +317,6 @@ pub proof fn inverse_conjugates(x: Gaussian) {
   claim x.conjugate().inverse() == x.inverse().conjugate()
 
   inverse_cancels(x)
-  inverse_cancels(x.conjugate())
   conjugate_distributes(x, x.inverse())
   mul_cancels(x.conjugate().inverse(), x.inverse().conjugate(), x.conjugate())
 }
@@ -379,10 +333,6 @@ pub proof fn power_conjugates(x: Gaussian, n: Int) {
 pub proof fn add_keeps_order(x: Gaussian, y: Gaussian, z: Gaussian) {
   claim x.add(z).precedes(y.add(z)) == x.precedes(y)
 
-  unfold x.add(z)
-  unfold y.add(z)
-  unfold x.precedes(y)
-  unfold x.add(z).precedes(y.add(z))
   rational.add_keeps_order(x.real, y.real, z.real)
   rational.add_keeps_order(y.real, x.real, z.real)
   rational.add_keeps_order(x.imaginary, y.imaginary, z.imaginary)

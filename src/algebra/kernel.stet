@@ -55,23 +55,17 @@ spec fn factorial(n: Int) -> Int {
 pub proof fn resonance_is_not_zero(m: Int, n: Int) {
   claim at_resonance(m, n) != Rational.zero()
 
-  unfold at_resonance(m, n)
   rational.ratios_are_equal(factorial(m) * factorial(n), factorial(m + n + 1), 0, 1)
 }
 
 pub proof fn weight_commutes(a: Form, b: Form, part: Form) {
   claim weight(a, b, part) == weight(b, a, part)
-
-  unfold weight(a, b, part)
-  unfold weight(b, a, part)
-  resonance_commutes(a.power, b.power)
 }
 
 pub proof fn weight_conjugates(a: Form, b: Form, part: Form) {
   claim weight(a.conjugate(), b.conjugate(), part) == weight(a, b, part.conjugate()).conjugate()
 
   unfold weight(a.conjugate(), b.conjugate(), part)
-  unfold weight(a, b, part.conjugate())
   if a.pole != b.pole {
     pole_conjugates(a.power, b.power, a.power - part.power, a.pole, b.pole)
     pole_conjugates(b.power, a.power, b.power - part.power, b.pole, a.pole)
@@ -85,8 +79,6 @@ proof fn pole_conjugates(m: Int, n: Int, k: Int, p: Gaussian, q: Gaussian) {
 
   inverse = p.sub(q).inverse()
   size = ratio(sign(k) * factorial(m) * factorial(n + k), factorial(k) * factorial(m - k))
-  unfold at_pole(m, n, k, inverse)
-  unfold at_pole(m, n, k, inverse.conjugate())
   gaussian.sub_undoes_add(p, q)
   gaussian.conjugate_distributes(p, q)
   gaussian.conjugate_distributes(p, q.neg())
@@ -101,7 +93,6 @@ pub proof fn first_at_resonance(m: Int) {
   require m >= 0
   claim at_resonance(m, 0) == ratio(1, m + 1)
 
-  unfold at_resonance(m, 0)
   rational.ratios_are_equal(factorial(m), factorial(m + 1), 1, m + 1)
 }
 
@@ -109,7 +100,6 @@ pub proof fn next_at_resonance(m: Int, n: Int) {
   require m >= 0, n >= 0
   claim at_resonance(m, n + 1) == at_resonance(m, n).mul(ratio(n + 1, m + n + 2))
 
-  unfold at_resonance(m, n)
   unfold at_resonance(m, n + 1)
   rational.product_of_ratios(factorial(m) * factorial(n), factorial(m + n + 1), n + 1, m + n + 2)
 }
@@ -119,7 +109,6 @@ pub proof fn resonance_commutes(m: Int, n: Int) { claim at_resonance(m, n) == at
 pub proof fn first_at_pole(m: Int, inverse: Gaussian) {
   claim at_pole(m, 0, 0, inverse) == inverse
 
-  unfold at_pole(m, 0, 0, inverse)
   rational.ratios_are_equal(factorial(m), factorial(m), 1, 1)
 }
 

@@ -69,23 +69,11 @@ pub spec fn Rational.is_below(self, other: Rational) -> Bool {
 proof fn ratio_has_value(a: Int, b: Int) {
   require b != 0
   claim ratio(a, b).top * b == a * ratio(a, b).bottom
-
-  unfold ratio(a, b)
-}
-
-proof fn same_value_is_transitive(a: Int, b: Int, c: Int, d: Int, e: Int, f: Int) {
-  require d != 0, a * d == c * b, c * f == e * d
-  claim a * f == e * b
-
-  factors.cancel_factor(a * f, e * b, d)
 }
 
 pub proof fn lowest_is_kept(a: Int, b: Int) {
   require is_lowest(a, b)
   claim ratio(a, b).top == a and ratio(a, b).bottom == b
-
-  ratio_has_value(a, b)
-  factors.lowest_terms_are_unique(ratio(a, b).top, ratio(a, b).bottom, a, b)
 }
 
 pub proof fn ratios_are_equal(a: Int, b: Int, c: Int, d: Int) {
@@ -94,20 +82,12 @@ pub proof fn ratios_are_equal(a: Int, b: Int, c: Int, d: Int) {
 
   (x, y) = (ratio(a, b), ratio(c, d))
   ratio_has_value(a, b)
-  ratio_has_value(c, d)
-  if x == y { same_value_is_transitive(a, b, x.top, x.bottom, c, d) }
   if a * d == c * b {
-    same_value_is_transitive(x.top, x.bottom, a, b, c, d)
-    same_value_is_transitive(x.top, x.bottom, c, d, y.top, y.bottom)
     factors.lowest_terms_are_unique(x.top, x.bottom, y.top, y.bottom)
   }
 }
 
-proof fn is_own_ratio(x: Rational) {
-  claim x == ratio(x.top, x.bottom)
-
-  lowest_is_kept(x.top, x.bottom)
-}
+proof fn is_own_ratio(x: Rational) { claim x == ratio(x.top, x.bottom) }
 
 // Any ratio is its lowest terms, with both parts multiplied by this.
 spec fn common_factor(a: Int, b: Int) -> Int {
@@ -127,8 +107,6 @@ pub proof fn sum_of_ratios(a: Int, b: Int, c: Int, d: Int) {
 
   (x, y, g, h) = (ratio(a, b), ratio(c, d), common_factor(a, b), common_factor(c, d))
   (top, bottom) = (x.top * y.bottom + y.top * x.bottom, x.bottom * y.bottom)
-  unfold x.add(y)
-  prove a * d + c * b == top * g * h and b * d == bottom * g * h
   ratios_are_equal(top, bottom, top * g * h, bottom * g * h)
 }
 
@@ -138,8 +116,6 @@ pub proof fn product_of_ratios(a: Int, b: Int, c: Int, d: Int) {
 
   (x, y, g, h) = (ratio(a, b), ratio(c, d), common_factor(a, b), common_factor(c, d))
   (top, bottom) = (x.top * y.top, x.bottom * y.bottom)
-  unfold x.mul(y)
-  prove a * c == top * g * h and b * d == bottom * g * h
   ratios_are_equal(top, bottom, top * g * h, bottom * g * h)
 }
 
@@ -147,11 +123,6 @@ pub proof fn add_commutes(x: Rational, y: Rational) {
   about x.add(y)
   claim x.add(y) == y.add(x)
   claim if y == Rational.zero() { x.add(y) == x }
-
-  unfold x.add(y)
-  unfold y.add(x)
-  is_own_ratio(x)
-  sum_of_ratios(x.top, x.bottom, 0, 1)
 }
 
 pub proof fn mul_commutes(x: Rational, y: Rational) {
@@ -160,10 +131,7 @@ pub proof fn mul_commutes(x: Rational, y: Rational) {
   claim (x.mul(y) == Rational.zero()) == (x == Rational.zero() or y == Rational.zero())
   claim if y == Rational.one() { x.mul(y) == x }
 
-  unfold x.mul(y)
-  unfold y.mul(x)
   is_own_ratio(x)
-  product_of_ratios(x.top, x.bottom, 1, 1)
   zero_has_no_top(x)
   zero_has_no_top(y)
   ratios_are_equal(x.top * y.top, x.bottom * y.bottom, 0, 1)
@@ -172,10 +140,7 @@ pub proof fn mul_commutes(x: Rational, y: Rational) {
 pub proof fn add_associates(x: Rational, y: Rational, z: Rational) {
   claim x.add(y).add(z) == x.add(y.add(z))
 
-  unfold x.add(y)
-  unfold y.add(z)
   is_own_ratio(x)
-  is_own_ratio(z)
   sum_of_ratios(x.top * y.bottom + y.top * x.bottom, x.bottom * y.bottom, z.top, z.bottom)
   sum_of_ratios(x.top, x.bottom, y.top * z.bottom + z.top * y.bottom, y.bottom * z.bottom)
 }
@@ -183,9 +148,6 @@ pub proof fn add_associates(x: Rational, y: Rational, z: Rational) {
 pub proof fn mul_associates(x: Rational, y: Rational, z: Rational) {
   claim x.mul(y).mul(z) == x.mul(y.mul(z))
 
-  unfold x.mul(y)
-  unfold y.mul(z)
-  is_own_ratio(x)
   is_own_ratio(z)
   product_of_ratios(x.top * y.top, x.bottom * y.bottom, z.top, z.bottom)
   product_of_ratios(x.top, x.bottom, y.top * z.top, y.bottom * z.bottom)
@@ -195,9 +157,6 @@ pub proof fn mul_distributes(x: Rational, y: Rational, z: Rational) {
   claim x.mul(y.add(z)) == x.mul(y).add(x.mul(z))
 
   (top, bottom) = (y.top * z.bottom + z.top * y.bottom, y.bottom * z.bottom)
-  unfold x.mul(y)
-  unfold x.mul(z)
-  unfold y.add(z)
   is_own_ratio(x)
   product_of_ratios(x.top, x.bottom, top, bottom)
   sum_of_ratios(x.top * y.top, x.bottom * y.bottom, x.top * z.top, x.bottom * z.bottom)
@@ -212,10 +171,6 @@ pub proof fn mul_distributes(x: Rational, y: Rational, z: Rational) {
 pub proof fn neg_cancels(x: Rational) {
   claim x.add(x.neg()) == Rational.zero() and x.neg() == x.mul(ratio(-1, 1))
 
-  unfold x.neg()
-  is_own_ratio(x)
-  product_of_ratios(x.top, x.bottom, -1, 1)
-  sum_of_ratios(x.top, x.bottom, -x.top, x.bottom)
   ratios_are_equal(0, x.bottom * x.bottom, 0, 1)
 }
 
@@ -224,24 +179,16 @@ pub proof fn sub_undoes_add(x: Rational, y: Rational) {
   claim (x.sub(y) == Rational.zero()) == (x == y)
 
   neg_cancels(y)
-  add_associates(x, y, y.neg())
   add_associates(x, y.neg(), y)
 }
 
-pub proof fn zero_has_no_top(x: Rational) {
-  claim (x == Rational.zero()) == (x.top == 0)
-
-  is_own_ratio(x)
-  ratios_are_equal(x.top, x.bottom, 0, 1)
-}
+pub proof fn zero_has_no_top(x: Rational) { claim (x == Rational.zero()) == (x.top == 0) }
 
 pub proof fn neg_flips_top(x: Rational) {
   about x.neg()
   claim x.neg().top == -x.top and x.neg().bottom == x.bottom
   claim (x == Rational.zero()) == (x.top == 0)
 
-  unfold x.neg()
-  zero_has_no_top(x)
   factors.signs_keep_gcd(x.top, x.bottom)
   lowest_is_kept(-x.top, x.bottom)
 }
@@ -256,23 +203,18 @@ pub proof fn neg_distributes(x: Rational, y: Rational) {
   neg_cancels(x.mul(y))
   mul_distributes(ratio(-1, 1), x, y)
   mul_associates(ratio(-1, 1), x, y)
-  mul_associates(x, y, ratio(-1, 1))
 }
 
 pub proof fn add_regroups(a: Rational, b: Rational, c: Rational, d: Rational) {
   claim a.add(b).add(c.add(d)) == a.add(c).add(b.add(d))
 
-  add_associates(a, b, c.add(d))
   add_associates(b, d, c)
-  add_associates(a, c, b.add(d))
 }
 
 pub proof fn inverse_cancels(x: Rational) {
   require x != Rational.zero()
   claim x.mul(x.inverse()) == Rational.one()
 
-  unfold x.inverse()
-  zero_has_no_top(x)
   is_own_ratio(x)
   product_of_ratios(x.top, x.bottom, x.bottom, x.top)
   ratios_are_equal(x.top * x.bottom, x.bottom * x.top, 1, 1)
@@ -282,12 +224,8 @@ pub proof fn squares_never_cancel(x: Rational, y: Rational) {
   require x != Rational.zero() or y != Rational.zero()
   claim x.mul(x).add(y.mul(y)) != Rational.zero()
 
-  unfold x.mul(x)
-  unfold y.mul(y)
   zero_has_no_top(x)
-  zero_has_no_top(y)
   (a, b, c, d) = (x.top * x.top, x.bottom * x.bottom, y.top * y.top, y.bottom * y.bottom)
-  prove a >= 0 and c >= 0 and a + c > 0 and b > 0 and d > 0
   sum_of_ratios(a, b, c, d)
   ratios_are_equal(a * d + c * b, b * d, 0, 1)
 }
@@ -296,40 +234,24 @@ pub proof fn order_is_total(x: Rational, y: Rational) {
   about x.is_below(y)
   claim x.is_below(y) == (x != y and not y.is_below(x))
 
-  unfold x.is_below(y)
-  unfold y.is_below(x)
-  is_own_ratio(x)
-  is_own_ratio(y)
   ratios_are_equal(x.top, x.bottom, y.top, y.bottom)
 }
 
 pub proof fn order_is_transitive(x: Rational, y: Rational, z: Rational) {
   about x.is_below(y), y.is_below(z)
   claim if x.is_below(y) and y.is_below(z) { x.is_below(z) }
-
-  unfold x.is_below(y)
-  unfold y.is_below(z)
-  unfold x.is_below(z)
-  if x.is_below(y) and y.is_below(z) {
-    prove x.top * y.bottom * z.bottom < y.top * x.bottom * z.bottom
-    prove y.top * z.bottom * x.bottom < z.top * y.bottom * x.bottom
-  }
 }
 
 proof fn is_below_by_difference(x: Rational, y: Rational) {
   claim x.is_below(y) == (y.sub(x).top > 0)
 
-  (above, below) = (y.top * x.bottom - x.top * y.bottom, y.bottom * x.bottom)
-  unfold x.is_below(y)
   unfold y.add(x.neg())
-  prove y.sub(x) == ratio(above, below) and common_factor(above, below) > 0
 }
 
 pub proof fn add_keeps_order(x: Rational, y: Rational, z: Rational) {
   claim x.add(z).is_below(y.add(z)) == x.is_below(y)
 
   is_below_by_difference(x, y)
-  is_below_by_difference(x.add(z), y.add(z))
   neg_distributes(x, z)
   add_regroups(y, z, x.neg(), z.neg())
   neg_cancels(z)

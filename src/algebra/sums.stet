@@ -9,8 +9,6 @@ pub spec fn sum_of<T: Exact>(items: [T], f: fn(T) -> Gaussian) -> Gaussian {
 
 pub proof fn of_two<T: Exact>(a: T, b: T, f: fn(T) -> Gaussian) {
   claim sum_of([a, b], f) == f(a).add(f(b))
-
-  unfold sum_of([a, b], f) 3
 }
 
 // The step of a loop that adds each item to a total that began as `initial`.
@@ -28,7 +26,6 @@ pub proof fn joined<T: Exact>(a: [T], b: [T], f: fn(T) -> Gaussian) {
   if b.size > 0 {
     rest = b[..b.size - 1]
     joined(a, rest, f)
-    prove identical((a + b)[..(a + b).size - 1], a + rest)
     add_associates(sum_of(a, f), sum_of(rest, f), f(b[b.size - 1]))
   }
 }
@@ -52,7 +49,6 @@ pub proof fn reordered<T: Exact>(a: [T], b: [T], f: fn(T) -> Gaussian) {
   if a.size > 0 and b.find_where(item => identical(item, a[a.size - 1])) is some(at) {
     without(b, at, f)
     reordered(a.without(a.size - 1), b.without(at), f)
-    without(a, a.size - 1, f)
   }
 }
 
@@ -83,8 +79,6 @@ pub proof fn matched<A: Exact, B: Exact>(
 ) {
   require a.size == b.size, every i in 0..a.size { g(b[i]) == f(a[i]) }
   claim sum_of(b, g) == sum_of(a, f)
-
-  scaled(a, f, b, g, Gaussian.one())
 }
 
 pub proof fn conjugated<T: Exact>(items: [T], f: fn(T) -> Gaussian, g: fn(T) -> Gaussian) {
@@ -107,9 +101,6 @@ pub proof fn all_zero<T: Exact>(items: [T], f: fn(T) -> Gaussian) {
 pub proof fn only_one<T: Exact>(items: [T], at: Int, f: fn(T) -> Gaussian) {
   require 0 <= at < items.size, every i, item in items { i == at or f(item) == Gaussian.zero() }
   claim sum_of(items, f) == f(items[at])
-
-  without(items, at, f)
-  all_zero(items.without(at), f)
 }
 
 pub proof fn filtered<T: Exact>(items: [T], keep: fn(T) -> Bool, f: fn(T) -> Gaussian) {

@@ -50,8 +50,8 @@ proof fn terms_commute(a: Term, b: Term, curve: Curve) {
   claim of_terms(a, b, curve) == of_terms(b, a, curve)
 
   (x, y) = (wave(a), wave(b))
-  unfold of_terms(a, b, curve)
-  unfold of_terms(b, a, curve)
+
+  // Each of the four pairs of waves commutes, and the two mixed pairs change places.
   waves_commute(x, y, curve)
   waves_commute(x, y.conjugate(), curve)
   waves_commute(x.conjugate(), y, curve)
@@ -67,6 +67,7 @@ proof fn terms_commute(a: Term, b: Term, curve: Curve) {
 pub proof fn waves_commute(x: Wave, y: Wave, curve: Curve) {
   claim of_waves(x, y, curve) == of_waves(y, x, curve)
 
-  exponentials.product_commutes(x.modes, y.modes, curve.exponent)
+  // Both factors are the same in either order.
   kernel.weight_commutes(x.form, y.form, curve.form)
+  exponentials.product_commutes(x.modes, y.modes, curve.exponent)
 }

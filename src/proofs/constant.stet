@@ -57,7 +57,6 @@ proof fn scaling_keeps_form(constant: Constant, scaled: [Piece], factor: Rationa
       piece_scales(piece, scaled[i], factor, z)
     }
 
-    unfold constant.coefficient(z)
     sums.scaled(
       constant.pieces,
       piece => piece.coefficient(z),
@@ -109,7 +108,6 @@ pub proof fn Constant.piece_stands_alone(self, piece: Piece) {
   claim piece.weight.value()
     == if z == z.conjugate() { @coefficient(z) } else { @coefficient(z).add(@coefficient(z)) }
 
-  unfold @coefficient(z)
   sums.only_one(@pieces, @pieces.find(piece) else never, item => item.coefficient(z))
   gaussian.mean_is_halves(piece.weight.value(), Gaussian.zero())
 }
@@ -124,9 +122,7 @@ proof fn has_same_piece(a: Constant, b: Constant, piece: Piece) {
   a.piece_stands_alone(piece)
   if b.pieces.first_where(item => item.exponent.value() == z) is some(found) {
     b.piece_stands_alone(found)
-    prove found == piece
   } else {
-    unfold b.coefficient(z)
     sums.all_zero(b.pieces, item => item.coefficient(z))
   }
 }
@@ -170,7 +166,6 @@ proof fn modes_add_up(pieces: [Piece], z: Gaussian) {
     piece.coefficient(z) == exponentials.coefficient(piece.modes(), z)
   } by {
     piece.is_two_halves(z)
-    unfold piece.modes()
     sums.of_two(piece.half(), piece.half().conjugate(), mode => mode.coefficient(z))
   }
 
@@ -253,8 +248,6 @@ proof fn real_parts_multiply(
   a.conjugate_distributes(b.conjugate())
   prove direct.half() == a.mul(b) and crossed.half() == a.mul(b.conjugate())
   prove b.conjugate().conjugate() == b
-  unfold left.modes()
-  unfold right.modes()
   prove every z: Gaussian {
     coefficient_of(before + [direct] + [crossed], z)
       == coefficient_of(before, z).add(product(left.modes(), right.modes(), z))
@@ -264,6 +257,5 @@ proof fn real_parts_multiply(
     exponentials.product_of_pairs(a, a.conjugate(), b, b.conjugate(), z)
     sums.of_two(direct, crossed, piece => piece.coefficient(z))
     sums.joined(before, [direct, crossed], piece => piece.coefficient(z))
-    prove identical(before + [direct] + [crossed], before + [direct, crossed])
   }
 }

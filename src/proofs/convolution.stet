@@ -36,12 +36,6 @@ proof fn pole_adds_up(
     == amplitude.coefficient(curve.exponent)
       .mul(kernel.at_pole(own.power, n, k, inverse))
       .only_if(is_among)
-
-  if is_among {
-    sums.only_one(terms, k, term => term.complex_coefficient(curve))
-  } else {
-    sums.all_zero(terms, term => term.complex_coefficient(curve))
-  }
 }
 
 proof fn both_poles_are_whole(
@@ -67,7 +61,6 @@ proof fn both_poles_are_whole(
     complex_coefficient_of(first + second, curve) == of_waves(wave(a), wave(b), curve)
   } by {
     unfold of_waves(wave(a), wave(b), curve)
-    unfold kernel.weight(p, q, curve.form)
     pole_adds_up(
       first,
       Form { ..p, start },
@@ -104,8 +97,6 @@ proof fn resonance_is_whole(a: Term, b: Term, growing: Term) {
     complex_coefficient_of([growing], curve) == of_waves(wave(a), wave(b), curve)
   } by {
     unfold of_waves(wave(a), wave(b), curve)
-    unfold kernel.weight(p, q, curve.form)
-    sums.only_one([growing], 0, term => term.complex_coefficient(curve))
   }
 }
 
@@ -133,15 +124,11 @@ proof fn halves_give_mean(term: Term, driver: Term, halves: [Term], curve: Curve
 
   if halves.size == 1 {
     (both, mirror, z) = (wave(halves[0]), y.conjugate(), curve.exponent)
-    unfold of_waves(x, both, curve)
-    unfold of_waves(x, y, curve)
-    unfold of_waves(x, mirror, curve)
     sums.only_one(halves, 0, half => of_waves(wave(term), wave(half), curve))
     exponentials.product_with_mean(x.modes, both.modes, y.modes, mirror.modes, z)
     weight = kernel.weight(x.form, y.form, curve.form)
     gaussian.mean_scales(product(x.modes, y.modes, z), product(x.modes, mirror.modes, z), weight)
   } else {
-    prove identical(halves, [halves[0], halves[1]])
     sums.of_two(halves[0], halves[1], half => of_waves(wave(term), wave(half), curve))
     half_gives_half(x, wave(halves[0]), y.conjugate(), curve)
     half_gives_half(x, wave(halves[1]), y, curve)
@@ -158,8 +145,6 @@ proof fn half_gives_half(x: Wave, half: Wave, whole: Wave, curve: Curve) {
 
   claim of_waves(x, half, curve) == of_waves(x, whole, curve).mul(Gaussian.half())
 
-  unfold of_waves(x, half, curve)
-  unfold of_waves(x, whole, curve)
   exponentials.product_scales(x.modes, half.modes, whole.modes, Gaussian.half(), curve.exponent)
   weight = kernel.weight(x.form, whole.form, curve.form)
   gaussian.mul_associates(Gaussian.half(), product(x.modes, whole.modes, curve.exponent), weight)
@@ -170,8 +155,6 @@ proof fn waves_conjugate(x: Wave, y: Wave, curve: Curve) {
     == of_waves(x, y, curve.conjugate()).conjugate()
 
   mirror = curve.conjugate()
-  unfold of_waves(x.conjugate(), y.conjugate(), curve)
-  unfold of_waves(x, y, mirror)
   exponentials.product_conjugates(x.modes, y.modes, curve.exponent)
   kernel.weight_conjugates(x.form, y.form, curve.form)
   gaussian.conjugate_distributes(
@@ -201,6 +184,5 @@ proof fn halves_give_real_part(term: Term, driver: Term, halves: [Term], respons
     waves_conjugate(x, y, curve)
     waves_conjugate(x, y.conjugate(), curve)
     exponentials.conjugate_undoes_itself(y.modes)
-    prove identical(y.conjugate().conjugate(), y)
   }
 }

@@ -11,8 +11,6 @@ pub proof fn gcd_from_factors(a: Int, b: Int, found: Factors) {
   own = euclid(a, b)
   (up, down) =
     (own.first * found.x + own.second * found.y, found.first * own.x + found.second * own.y)
-  prove found.divisor == a * found.x + b * found.y
-  prove own.divisor == a * own.x + b * own.y
   divide_each_other(own.divisor, found.divisor, up, down)
 }
 
@@ -28,8 +26,6 @@ proof fn steps_keep_gcd(x: Int, y: Int, a: Int, b: Int, c: Int, d: Int) {
   (own, sign) = (euclid(x, y), a * d - b * c)
   (first, second) = (a * own.first + b * own.second, c * own.first + d * own.second)
   (u, v) = (d * own.x - c * own.y, a * own.y - b * own.x)
-  prove first * u + second * v == sign * (own.first * own.x + own.second * own.y)
-  prove first * u + second * v == sign
   found = Factors { divisor: own.divisor, first, second, x: u, y: v }
   gcd_from_factors(
     a * x + b * y,
@@ -51,10 +47,7 @@ pub proof fn coprime_factor_keeps_gcd(n: Int, factor: Int, rest: Int) {
   claim gcd(n, factor * rest) == gcd(n, rest)
 
   (p, q) = (euclid(n, factor), euclid(n, rest))
-  prove n * p.x + factor * p.y == 1
   (x, y) = (q.x + q.second * q.y * q.divisor * p.x, q.y * p.y)
-  prove q.first * x + factor * q.second * y
-    == q.first * q.x + q.second * q.y * (q.first * q.divisor * p.x + factor * p.y)
   gcd_from_factors(n, factor * rest, Factors { ..q, second: factor * q.second, x, y })
 }
 
@@ -64,11 +57,7 @@ pub proof fn gcd_commutes(x: Int, y: Int) {
   steps_keep_gcd(x, y, 0, 1, 1, 0)
 }
 
-pub proof fn one_is_coprime(n: Int) {
-  claim gcd(n, 1) == 1
-
-  gcd_from_factors(n, 1, Factors { divisor: 1, first: n, second: 1, x: 0, y: 1 })
-}
+pub proof fn one_is_coprime(n: Int) { claim gcd(n, 1) == 1 }
 
 pub proof fn factors_are_coprime(a: Int, a_rest: Int, b: Int, b_rest: Int) {
   require gcd(a * a_rest, b * b_rest) == 1
@@ -89,8 +78,6 @@ proof fn cancelling_leaves_coprime(a: Int, b: Int, divisor: Int) {
   claim gcd(a, b) == 1
 
   own = euclid(a * divisor, b * divisor)
-  cancel_factor(a, own.first, divisor)
-  cancel_factor(b, own.second, divisor)
   gcd_from_factors(a, b, Factors { ..own, divisor: 1 })
 }
 
@@ -105,10 +92,8 @@ pub proof fn products_are_coprime(a: Int, b: Int, c: Int, d: Int) {
 
   coprime_factor_keeps_gcd(a, c, d)
   coprime_factor_keeps_gcd(b, c, d)
-  gcd_commutes(a, c * d)
   gcd_commutes(b, c * d)
   coprime_factor_keeps_gcd(c * d, a, b)
-  gcd_commutes(a * b, c * d)
 }
 
 pub proof fn power_is_coprime(a: Int, b: Int, n: Int) {
@@ -121,7 +106,6 @@ pub proof fn power_is_coprime(a: Int, b: Int, n: Int) {
     one_is_coprime(a)
   } else {
     power_is_coprime(a, b, n - 1)
-    gcd_commutes(a, big.power(b, n - 1))
     coprime_factor_keeps_gcd(a, b, big.power(b, n - 1))
   }
 }
@@ -152,13 +136,5 @@ pub proof fn lowest_terms_are_unique(a: Int, b: Int, c: Int, d: Int) {
   claim a == c and b == d
 
   (p, q) = (euclid(a, b), euclid(c, d))
-  prove d == d * (a * p.x + b * p.y) and b == b * (c * q.x + d * q.y)
   divide_each_other(b, d, c * p.x + d * p.y, a * q.x + b * q.y)
-}
-
-proof fn multiple_leaves_nothing(n: Int, divisor: Int) {
-  require divisor > 0
-  claim max(n * divisor, -n * divisor) % divisor == 0
-
-  division_is_unique(max(n, -n) * divisor, divisor, max(n, -n), 0)
 }

@@ -17,9 +17,7 @@ proof fn sum_is_exact(x: Rational, y: Rational, below: Cancelled, sum: Cancelled
   factors.factors_are_coprime(top, sum.divisor.value(), b * d, 1)
   factors.coprime_factor_keeps_gcd(top, b * d, sum.second.value())
 
-  unfold x.add(y)
   common = sum.divisor.value() * below.divisor.value()
-  prove x.top * y.bottom + y.top * x.bottom == (x.top * d + y.top * b) * below.divisor.value()
   prove x.top * y.bottom + y.top * x.bottom == top * common
   prove x.bottom * y.bottom == bottom * common
   common_factor_cancels(top, bottom, common)
@@ -39,8 +37,6 @@ proof fn product_is_exact(x: Rational, y: Rational, left: Cancelled, right: Canc
   factors.factors_are_coprime(c, h, d, g)
   factors.products_are_coprime(a, c, d, b)
 
-  unfold x.mul(y)
-  prove x.top * y.top == top * g * h and x.bottom * y.bottom == bottom * g * h
   common_factor_cancels(top, bottom, g * h)
 }
 
@@ -49,7 +45,6 @@ proof fn inverse_is_exact(x: Rational) {
   claim x.inverse().top == if x.top < 0 { -x.bottom } else { x.bottom }
   claim x.inverse().bottom == max(x.top, -x.top)
 
-  unfold x.inverse()
   factors.gcd_commutes(x.top, x.bottom)
   factors.signs_keep_gcd(x.bottom, x.top)
   if x.top < 0 {
@@ -65,5 +60,4 @@ proof fn common_factor_cancels(top: Int, bottom: Int, common: Int) {
   claim ratio(top * common, bottom * common).bottom == bottom
 
   ratios_are_equal(top, bottom, top * common, bottom * common)
-  rational.lowest_is_kept(top, bottom)
 }

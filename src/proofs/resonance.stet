@@ -50,7 +50,8 @@ proof fn pair_gives_no_other(a: Term, b: Term, curve: Curve) {
     or of_terms(a, b, curve) == Gaussian.zero()
 
   (x, y) = (wave(a), wave(b))
-  unfold of_terms(a, b, curve)
+
+  // None of the four pairs of waves gives any other curve.
   waves_give_no_other(x, y, curve)
   waves_give_no_other(x, y.conjugate(), curve)
   waves_give_no_other(x.conjugate(), y, curve)
@@ -59,9 +60,6 @@ proof fn pair_gives_no_other(a: Term, b: Term, curve: Curve) {
 
 proof fn waves_give_no_other(x: Wave, y: Wave, curve: Curve) {
   claim can_give(x.form, y.form, curve.form) or of_waves(x, y, curve) == Gaussian.zero()
-
-  unfold of_waves(x, y, curve)
-  unfold kernel.weight(x.form, y.form, curve.form)
 }
 
 pub spec fn has_grown(response: Signal, x: Term, y: Term) -> Bool {
@@ -148,7 +146,6 @@ proof fn only_strongest_give(x: Form, y: Form, a: Form, b: Form) {
   require x.pole == y.pole, x.power >= 0, y.power >= 0, not is_stronger(a, x), not is_stronger(b, y)
   claim if can_give(a, b, grown(x, y)) { a == x and b == y }
 
-  rational.add_keeps_order(x.start, a.start, y.start)
   rational.add_keeps_order(y.start, b.start, a.start)
 }
 
@@ -162,13 +159,7 @@ proof fn pair_grows(a: Term, b: Term, curve: Curve) {
   (x, y, zero) = (wave(a), wave(b), Gaussian.zero())
   prove of_waves(x, y, curve) != zero by {
     unfold of_waves(x, y, curve)
-    unfold kernel.weight(x.form, y.form, curve.form)
     kernel.resonance_is_not_zero(a.shape.power, b.shape.power)
-    gaussian.mul_cancels(
-      product(x.modes, y.modes, curve.exponent),
-      zero,
-      kernel.weight(x.form, y.form, curve.form),
-    )
   }
 
   // With no frequency, all four pairs of waves are the same. Otherwise just that one resonates.
@@ -198,13 +189,8 @@ proof fn is_own_conjugate(term: Term, other: Wave, curve: Curve) {
     term.amplitude.conjugate_coefficient(z) == term.amplitude.coefficient(z)
   } by {
     term.amplitude.conjugate_flips_sine(z)
-    unfold term.amplitude.coefficient(z)
-    unfold term.amplitude.sine.coefficient(z)
-    gaussian.neg_cancels(Gaussian.zero())
   }
 
-  unfold of_waves(other, own, curve)
-  unfold of_waves(other, own.conjugate(), curve)
   exponentials.product_scales(
     other.modes,
     own.conjugate().modes,
@@ -213,5 +199,4 @@ proof fn is_own_conjugate(term: Term, other: Wave, curve: Curve) {
     curve.exponent,
   )
   commuting.waves_commute(own, other, curve)
-  commuting.waves_commute(own.conjugate(), other, curve)
 }

@@ -37,12 +37,10 @@ proof fn has_same_term(a: Signal, b: Signal, term: Term) {
     prove every z: Gaussian {
       term.amplitude.coefficient(z) == found.amplitude.coefficient(z)
     } by {
-      a.term_stands_alone(term, z)
       b.term_stands_alone(found, z)
     }
 
     term.amplitude.equals_by_coefficients(found.amplitude)
-    prove found == term
   } else {
     curve = Curve { form: term.shape.form(), exponent: term.amplitude.some_exponent() }
     a.term_stands_alone(term, curve.exponent)
@@ -96,12 +94,5 @@ proof fn gains_one_more_response(total: Total, terms: [Term], driver: Term, done
     after =
       total.coefficient(curve).add(convolution.of_sum_and_term(terms[..done + 1], driver, curve))
     after == before.add(convolution.of_terms(terms[done], driver, curve))
-  } by {
-    sums.one_more(
-      total.coefficient(curve),
-      terms,
-      done,
-      term => convolution.of_terms(term, driver, curve),
-    )
   }
 }

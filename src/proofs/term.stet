@@ -11,15 +11,11 @@ pub proof fn Amplitude.conjugate_flips_sine(self, z: Gaussian) {
   turned = sine.mul(Gaussian.i())
   @cosine.is_real(z)
   @sine.is_real(z)
-  unfold @coefficient(z)
-  unfold @coefficient(z.conjugate())
-  prove Gaussian.i().conjugate() == Gaussian.i().neg()
   gaussian.conjugate_distributes(cosine, turned)
   gaussian.conjugate_distributes(sine, Gaussian.i())
   gaussian.neg_distributes(sine.conjugate(), Gaussian.i())
   gaussian.neg_distributes(sine, Gaussian.i())
   gaussian.neg_cancels(turned)
-  gaussian.neg_cancels(sine.conjugate().mul(Gaussian.i()))
   prove @coefficient(z.conjugate()) == cosine.add(turned).conjugate()
   gaussian.means_add(cosine, cosine, turned.neg(), turned)
   unfold mean(turned.neg(), turned)
@@ -29,7 +25,6 @@ proof fn phasors_add(a: Gaussian, b: Gaussian, c: Gaussian, d: Gaussian) {
   claim phasor(a.add(c), b.add(d)) == phasor(a, b).add(phasor(c, d))
 
   i = Gaussian.i()
-  gaussian.mul_distributes(i, b, d)
   gaussian.neg_distributes(b.mul(i), d.mul(i))
   gaussian.add_regroups(a, c, b.mul(i).neg(), d.mul(i).neg())
 }
@@ -66,11 +61,6 @@ pub proof fn like_terms_add(a: Term, b: Term, sum: Term, curve: Curve) {
 pub proof fn Amplitude.zero_has_no_coefficient(self, z: Gaussian) {
   about @coefficient(z)
   claim if @is_zero() { @coefficient(z) == Gaussian.zero() }
-
-  unfold @coefficient(z)
-  unfold @cosine.coefficient(z)
-  unfold @sine.coefficient(z)
-  gaussian.neg_cancels(Gaussian.zero())
 }
 
 // With no frequency, the sine doesn't count.
@@ -80,7 +70,6 @@ pub proof fn Term.cosine_is_all(self, curve: Curve) {
       == @amplitude.cosine.coefficient(curve.exponent).only_if(@shape.form() == curve.form)
   }
 
-  unfold @coefficient(curve)
   @amplitude.conjugate_flips_sine(curve.exponent)
 }
 
@@ -94,8 +83,6 @@ pub proof fn Amplitude.equals_by_coefficients(self, other: Amplitude) {
   } by {
     @conjugate_flips_sine(z)
     other.conjugate_flips_sine(z)
-    unfold @coefficient(z)
-    unfold other.coefficient(z)
     phasor_gives_sine(@cosine.coefficient(z), @sine.coefficient(z), other.sine.coefficient(z))
   }
 
@@ -110,9 +97,6 @@ proof fn phasor_gives_sine(cosine: Gaussian, a: Gaussian, b: Gaussian) {
   i = Gaussian.i()
   gaussian.sub_undoes_add(a.mul(i).neg(), cosine)
   gaussian.sub_undoes_add(b.mul(i).neg(), cosine)
-  gaussian.neg_cancels(a.mul(i))
-  gaussian.neg_cancels(b.mul(i))
-  gaussian.mul_cancels(a, b, i)
 }
 
 // How much a term's amplitude has of e^z, if the term has this much of a curve with that exponent.
@@ -128,10 +112,8 @@ pub proof fn Term.coefficient_gives_amplitude(self, z: Gaussian) {
   claim @amplitude.coefficient(z) == curve.form.undivided(@coefficient(curve))
 
   @cosine_is_all(curve)
-  unfold @coefficient(curve)
   unfold @amplitude.coefficient(z)
   unfold @amplitude.sine.coefficient(z)
-  gaussian.neg_cancels(Gaussian.zero())
   gaussian.mean_is_halves(@amplitude.coefficient(z), Gaussian.zero())
 }
 
@@ -140,8 +122,6 @@ pub proof fn Term.has_only_its_form(self, curve: Curve) {
   claim @coefficient(curve) == Gaussian.zero()
     or @shape.form() == curve.form
     or @shape.form() == curve.form.conjugate()
-
-  unfold @coefficient(curve)
 }
 
 // Returns an exponent at which the amplitude's coefficient isn't 0.
@@ -169,10 +149,8 @@ proof fn Amplitude.product_splits(self, other: [Mode], z: Gaussian) {
     == phasor(product(@cosine.modes(), other, z), product(@sine.modes(), other, z))
 
   (cosine, sine) = (@cosine.modes(), @sine.modes())
-  unfold @modes()
   exponentials.product_is_linear(other, @modes(), cosine, sine, Gaussian.i().neg(), z)
   exponentials.product_commutes(other, cosine, z)
-  exponentials.product_commutes(other, sine, z)
   gaussian.neg_distributes(product(other, sine, z), Gaussian.i())
 }
 
@@ -195,9 +173,6 @@ proof fn phasors_nest(a: Gaussian, b: Gaussian, c: Gaussian, d: Gaussian) {
   claim phasor(phasor(a, b), phasor(c, d)) == phasor(a.sub(d), c.add(b))
 
   i = Gaussian.i()
-  prove d.mul(i).mul(i) == d.neg()
-  phasor_scales(c, d, i)
-  gaussian.neg_cancels(d)
   gaussian.neg_distributes(c.mul(i), d)
   phasors_add(a, b, d.neg(), c)
 }
@@ -216,11 +191,6 @@ pub proof fn Amplitude.number_only_scales(self, other: Amplitude, number: Gaussi
   prove phasor(Gaussian.from_real(number.real), Gaussian.from_real(number.imaginary.neg()))
     == number
 
-  gaussian.neg_cancels(Gaussian.zero())
-  prove every z: Gaussian { other.coefficient(z) == number.only_if(z == Gaussian.zero()) } by {
-    unfold other.coefficient(z)
-  }
-
   prove every z: Gaussian {
     product(@modes(), other.modes(), z) == @coefficient(z).mul(number)
   } by {
@@ -235,8 +205,6 @@ proof fn Amplitude.cosine_is_real_part(self, real: Amplitude) {
   } by {
     @conjugate_flips_sine(z)
     unfold real.coefficient(z)
-    unfold real.sine.coefficient(z)
-    gaussian.neg_cancels(Gaussian.zero())
   }
 }
 
@@ -272,8 +240,6 @@ pub proof fn Term.multiple_scales(self, other: Term, factor: Rational, curve: Cu
   claim @coefficient(curve) == other.coefficient(curve).scale(factor)
 
   (real, mirror) = (Gaussian.from_real(factor), other.complex_coefficient(curve.conjugate()))
-  unfold @coefficient(curve)
-  unfold other.coefficient(curve)
   gaussian.conjugate_distributes(mirror, real)
   gaussian.mean_scales(other.complex_coefficient(curve), mirror.conjugate(), real)
 }
