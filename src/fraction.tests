@@ -23,6 +23,14 @@ test parsed {
   "1e3"    => "refused"
 }
 
+type Places = Int where 5 <= it <= 30
+
+test "each digit of a decimal keeps its place" (whole: u16, digits: u16, places: Places) {
+  text = "{whole}.{Int(digits).zero_pad(places)}"
+  expected = Fraction(whole).add(Fraction(digits).mul(Fraction(1, 10).pow(places)))
+  expect Fraction.parse(text) == expected and Fraction.parse("-{text}") == expected.neg()
+}
+
 test "a literal is a fraction" {
   tenth: Fraction = "0.1"
   expect tenth == Fraction(1, 10) and tenth.add("1/5") == "3/10"
