@@ -9,7 +9,8 @@
   the signal does in the long run, and not term by term, so a pulse fades.
 
 ## Rules that must always hold
-1. Terms with the same rate, frequency, power and start are merged, and no term is zero.
+1. Terms with the same rate, frequency, power and start are merged, and no term is zero. Fractions are
+   in lowest terms, and terms are in one fixed order, which `==`, `mul`, `split` and printing rely on.
 2. Two signals that have the same values have the same formula, however they were built. So
    convolution gives exactly the same formula in either order.
 3. Resonance happens when rates and frequencies are exactly equal, and never when they're only close.

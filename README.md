@@ -65,21 +65,68 @@ cancel. That costs about 10 µs for a small signal. Convolution takes time for e
 100 ringing terms with 100 others take under a second.
 
 ## What's proved
-- No signal has two terms with equal rate, frequency, power and start, a term whose coefficients are
-  both zero, or a negative frequency. Constants are merged in the same way. That equal numbers always
-  reduce to the same fraction, and that merging keeps the sum, are only tested.
-- When two terms are convolved, a power of t higher than both of theirs appears exactly when their
-  rates and their frequencies are equal in value. Pairing up the terms of two signals, and the
-  coefficients that result, are only tested.
-- Adding, subtracting, multiplying, dividing and comparing fractions is exact. This relies on a check
-  on every call that the common divisor leaves no remainder.
+These hold for all inputs, in every call that returns. "Panics", below, says which calls may not.
+
+- **Fractions are in lowest terms,** so two are `==` exactly when their values are equal. Adding,
+  subtracting, multiplying, dividing and comparing them is exact.
+- **Like terms are merged, and zero terms vanish.** No signal has two terms whose rates, frequencies,
+  powers and starts are equal in value, a term that's zero, or a negative frequency. Its terms are in
+  order of rising start, then falling rate, rising frequency and falling power. A constant's parts
+  are merged and ordered too.
+- **Merging keeps the sum.** `Signal(terms)` is the sum of those terms, and `add`, `sum`, `sub`, `neg`
+  and `scale` are exact. So are the same five on constants, and the product of two constants.
+- **A sum has one formula.** Signals with the same coefficients are `==`, and so are constants.
+- **`a.convolve(b) == b.convolve(a)`.** Both are the sum, over every pair of terms, of the textbook's
+  formula for that pair.
+- **Resonance happens on an exact match, and only then.** If a term of `a` and a term of `b` have the
+  same rate and frequency, `a.convolve(b)` has such a term whose power is above the sum of theirs,
+  whatever else the signals hold. At any rate and frequency that they don't share, no power rises.
+- **The two parts of a split add up to the signal,** and no term of `persisting` decays.
+
+The rules on convolution are in proved.stet, and the others are beside their code. src/algebra/ and
+src/proofs/ hold definitions and lemmas, and none of that is built into a program.
+
+### Where the proofs stop
+They're about coefficients: how much a signal has of each complex exponential times a power of t. They
+know nothing of real numbers, limits or integrals. So two facts come from mathematics, and aren't
+proved here. One is that the formula in src/algebra/kernel.stet is the convolution integral. The other
+is that different coefficients give different values, which is the Lindemann-Weierstrass theorem. The
+proofs also take the claims of Stet's `big` and std as given.
 
 ## What's only tested
-- Convolution gives the same formula in either order. Generated signals also have to obey the other
-  laws of sums, products, convolution and calculus, with exact equality.
-- Values, products, integrals and convolutions agree with a plain model in floats, which integrates
-  numerically. Derivatives agree with difference quotients.
-- Printed formulas have the right values when a separate reader works them out.
-- Floats agree with references of 1,500 digits, in hard cases of cancellation and range.
-- The two parts of a split add up to the signal, and only what tends to 0 is in `fading`.
+- The values of `step`, `exponential` and the other basic signals, of `Constant.exp`, `cos` and `sin`,
+  and of `mul`, `mul_constant`, `delay`, `derivative`, `jumps`, `integral` and `exact_at`. They agree
+  with a plain model in floats or with difference quotients, and obey the laws of products and
+  calculus with exact equality.
+- Convolutions agree with numerical integration, and multiply Laplace transforms exactly.
+- `fading` tends to 0, and `persisting` is zero if the signal tends to 0.
+- Printed formulas have the right values when a separate reader works them out, in floats and exactly.
+- Floats agree with Taylor series of 1,600 bits, and with references of 1,500 digits in hard cases of
+  cancellation and range.
+- Reading a fraction from text or a float, and writing one as either.
 - test/large.stet runs trains of 10,000 pulses, chains of 100 lags and powers of 500.
+
+Generated signals are of two kinds. One has up to four terms, with numbers that are halves. The other
+has up to ten, with powers up to 7, thirds, misses as near as 10^-40, arbitrary fractions, and numbers
+from practice such as a rate of -10000/47 and a frequency of 314.159265.
+
+## Panics
+You can cause a panic in three ways:
+- By passing a denominator of 0 to `Fraction(n, d)`, or a power that's negative or above 2^56. Your own
+  program checks those at the call. `div` and `parse` return none for a divisor of 0.
+- By a `mul`, `convolve` or `integral` that would give a power of t above 2^56.
+- By running out of memory. Exact numbers have no limit on their size, so `power(1 << 56).at("2")` runs
+  until time or memory is gone. Limit the powers and the digits that you take from outside.
+
+`stet add` warns of 4 calls of `panic` and 1 loop that may not terminate. Every other index, sum and
+conversion in the package is proved to be in range.
+
+| The warning | Can you reach it? |
+|-|-|
+| "a power of t is at most 2^56" | Yes, as above |
+| "a sum that isn't 0 settles before memory runs out" | No. Rounding to a float doubles its bits until the digits are sure, and memory would run out long before this limit of 2^54 |
+| "it's at most 1" | No. It would take a number between -1 and 1 that's too large for a float |
+| "the literal was checked when the program was built" | No. A literal that isn't a fraction stops the build |
+| The loop that finds a common divisor | It's proved to end, by a claim that `stet add` doesn't try |
+
+The three that say "No" are reasoned, and not proved.
