@@ -81,11 +81,6 @@ proof fn cancelling_leaves_coprime(a: Int, b: Int, divisor: Int) {
   gcd_from_factors(a, b, Factors { ..own, divisor: 1 })
 }
 
-pub proof fn cancel_factor(a: Int, b: Int, factor: Int) {
-  require factor != 0, a * factor == b * factor
-  claim a == b
-}
-
 pub proof fn products_are_coprime(a: Int, b: Int, c: Int, d: Int) {
   require gcd(a, c) == 1, gcd(a, d) == 1, gcd(b, c) == 1, gcd(b, d) == 1
   claim gcd(a * b, c * d) == 1
