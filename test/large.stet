@@ -1,12 +1,22 @@
 // Runs each operation on signals far larger than those in the other tests, and logs the times.
 
 import signals { Fraction, Signal }
+import tasks
 
 data Wrong { what: Text }
+data Stopped { what: Text, why: Text }
+
+// This is over ten times what the slowest case needs.
+const cpu_limit = 10s
 
 fn timed(what: Str, is_right: fn() -> Bool) {
   began = Clock.monotonic()
-  if not is_right() { fail Wrong { what } }
+  limits = tasks.Limits { cpu: :total(cpu_limit) }
+  was_right = tasks.isolated(limits: limits, () => is_right()) catch tasks.StopReport(report) {
+    fail Stopped { what, why: "{report}" }
+  }
+
+  if not was_right { fail Wrong { what } }
   Log.line("{what}: {Clock.monotonic() - began}")
 }
 
@@ -34,6 +44,12 @@ fn main() {
   timed("splitting that response", () => response.split().persisting.is_zero())
   timed("printing it", () => "{response}".count("u(") == 20_000)
   timed("its last value", () => response.at("10000").is_near(1.0 / ((0.5).exp() + 1.0), 1e-15))
+
+  timed("the ringing that 10,000 pulses leave in a spring", () => {
+    motion = signals.sine("1").convolve(train)
+    ringing = motion.split().persisting
+    ringing.terms.size == 1 and ringing.exact_at("10000") == motion.exact_at("10000")
+  })
 
   timed("100 pulses convolved with themselves", () => {
     pulse_train(100).convolve(pulse_train(100)).at("99.5") == 50.0
