@@ -1,0 +1,96 @@
+// Tries every operation on signals that are each large in a different way. No answer here is much
+// larger than its signal, so each should take a fraction of a second. One whose time grew as the
+// square of the size would take a minute or so.
+
+import signals { Constant, Fraction, Signal }
+import tasks
+
+const size = 10_000
+const cpu_limit = 10s
+
+type Family = pulses | bursts | ringing | many_frequencies | many_phases
+
+type Operation =
+  | merge
+  | add
+  | scale
+  | delay
+  | mul
+  | convolve
+  | integrate
+  | differentiate
+  | split
+  | evaluate
+  | print
+
+data Failed { cases: List<Text> }
+
+fn main() {
+  var failed = List<Text>()
+  for family in Family.all {
+    parts = List.filled_by(size, n => family.part(Fraction(n + 1)))
+    signal = sum_by_halves(parts)
+    for operation in Operation.all {
+      began = Clock.monotonic()
+      outcome = try_in_time(() => operation.is_right(signal, parts))
+      case = "{family.name}, {operation.name}: {outcome}"
+      Log.line("{case} after {Clock.monotonic() - began}")
+      if outcome != "right" { failed.push(case) }
+    }
+  }
+
+  if not failed.is_empty() { fail Failed { cases: failed } }
+}
+
+fn try_in_time(is_right: fn() -> Bool) -> Text {
+  limits = tasks.Limits { cpu: :total(cpu_limit) }
+  was_right = tasks.isolated(limits: limits, () => is_right()) catch tasks.StopReport(report) {
+    return "{report}"
+  }
+
+  if was_right { "right" } else { "wrong" }
+}
+
+// Returns the nth of the small signals that a family's large one is the sum of.
+fn Family.part(self, n: Fraction) -> Signal {
+  match self {
+    :pulses => signals.pulse("1/2").delay(n)
+    :bursts => signals.exponential("-1").mul(signals.pulse("1/2").delay(n))
+    :ringing => signals.sine("1").delay(n)
+    :many_frequencies => signals.cosine(n).mul(signals.step().delay("1"))
+    :many_phases => signals.cosine("1").delay(n.neg()).mul(signals.step())
+  }
+}
+
+// Only adds two signals at a time, so that it doesn't depend on how fast many terms are merged.
+fn sum_by_halves(parts: [Signal]) -> Signal {
+  decreases parts.size
+
+  if parts.size < 2 { return Signal.sum(parts) }
+  sum_by_halves(parts[..parts.size / 2]).add(sum_by_halves(parts[parts.size / 2..]))
+}
+
+// Applies the operation to f, which is the sum of the parts, and checks the answer by a law.
+fn Operation.is_right(self, f: Signal, parts: [Signal]) -> Bool {
+  // Every part has started by then.
+  late = Fraction(size + 1)
+  match self {
+    :merge => Signal.sum(parts) == f
+    :add => f.add(f).sub(f) == f
+    :scale => f.scale("1/3") == f.mul_constant(Constant("1/3"))
+    :delay => f.delay("1/3").delay("-1/3") == f
+    :mul => f.mul(signals.step().delay(late)).exact_at(late) == f.exact_at(late)
+    :convolve => {
+      response = f.convolve(signals.exponential("-2"))
+      response.derivative().add(response.scale("2")) == f
+    }
+    :integrate => f.integral().derivative() == f
+    :differentiate => f.derivative().integral().add(f.jumps()) == f
+    :split => {
+      sides = f.split()
+      sides.fading.add(sides.persisting) == f
+    }
+    :evaluate => f.at(late).is_finite()
+    :print => "{f}".size > size
+  }
+}
