@@ -95,31 +95,83 @@ fn Piece.mul(self, other: Piece) -> Piece {
   Piece { weight: @weight.mul(other.weight), exponent: @exponent.add(other.exponent) }
 }
 
-fn merged(take pieces: List<Piece>) -> Constant {
-  claim every z: Gaussian { result.coefficient(z) == coefficient_of(pieces, z) }
+// A sum that's still being added to. `Constant.add` takes time for every piece of both numbers, but
+// adding to this takes time only for the new ones.
+internal type ConstantTotal { weights: Map<Complex, Complex> = Map() }
+  claim every exponent, weight in @weights { is_standard(exponent, weight) }
 
-  var weights = Map<Complex, Complex>()
-  for done, piece in take pieces {
-    invariant every exponent, weight in weights { is_standard(exponent, weight) }
-    invariant every z: Gaussian {
-      weights_coefficient(weights, z) == coefficient_of((old pieces)[..done], z)
-    }
+internal spec fn ConstantTotal.coefficient(self, z: Gaussian) -> Gaussian {
+  opaque
+  sum_of(@weights.entry_list(), entry => entry_coefficient(entry, z))
+}
 
-    add_piece(edit weights, piece.standard())
+internal spec fn ConstantTotal.is_empty(self) -> Bool { @weights.size == 0 }
+
+internal fn ConstantTotal.new() -> ConstantTotal {
+  claim result.is_empty() and every z: Gaussian { result.coefficient(z) == Gaussian.zero() }
+
+  ConstantTotal {}
+}
+
+fn ConstantTotal.add(edit self, take piece: Piece) {
+  claim every z: Gaussian {
+    @coefficient(z) == (old self).coefficient(z).add(piece.coefficient(z))
   }
 
-  spec all = weights
+  added = piece.standard()
+  edit sum = @weights.get_or_insert(added.exponent, Complex {})
+  spec before = Piece { weight: sum, exponent: added.exponent }
+  sum = sum.add(added.weight)
+  spec after = Piece { weight: sum, exponent: added.exponent }
+  prove every z: Gaussian {
+    @coefficient(z) == (old self).coefficient(z).add(added.coefficient(z))
+  } by {
+    like_pieces_add(before, added, after, z)
+    prove if before.weight.is_zero() { before.coefficient(z) == Gaussian.zero() }
+    sums.updated(
+      (old @weights).entry_list(),
+      added.exponent,
+      after.weight,
+      added.coefficient(z),
+      entry => entry_coefficient(entry, z),
+    )
+  }
+}
+
+internal fn ConstantTotal.add_all(edit self, take pieces: List<Piece>) {
+  claim every z: Gaussian {
+    @coefficient(z) == (old self).coefficient(z).add(coefficient_of(pieces, z))
+  }
+
+  claim if pieces.size == 0 { @is_empty() == (old self).is_empty() }
+
+  for done, piece in take pieces {
+    invariant every z: Gaussian {
+      @coefficient(z) == (old self).coefficient(z).add(coefficient_of((old pieces)[..done], z))
+    }
+
+    @add(piece)
+    proof gains_one_more(old self, old pieces, done)
+  }
+}
+
+internal fn ConstantTotal.finish(take self) -> Constant {
+  claim every z: Gaussian { result.coefficient(z) == @coefficient(z) }
+  claim if @is_empty() { result.pieces.size == 0 }
+
+  var weights = take @weights
+  spec all = weights.entry_list()
   weights.retain((_, weight) => not weight.is_zero())
   kept = weights.map((exponent, weight) => Piece { weight, exponent })
   spec unsorted = kept
-  constant = Constant { pieces: order.sorted(kept) }
-  prove every z: Gaussian { constant.coefficient(z) == weights_coefficient(all, z) } by {
+  pieces = order.sorted(kept)
+  proof sorting_leaves_no_ties(pieces, unsorted)
+  constant = Constant { pieces }
+  prove every z: Gaussian {
+    constant.coefficient(z) == sum_of(all, entry => entry_coefficient(entry, z))
+  } by {
     unfold constant.coefficient(z)
-    sums.filtered(
-      all.entry_list(),
-      entry => not entry.value.is_zero(),
-      entry => entry_coefficient(entry, z),
-    )
+    sums.filtered(all, entry => not entry.value.is_zero(), entry => entry_coefficient(entry, z))
     sums.matched(
       weights.entry_list(),
       entry => entry_coefficient(entry, z),
@@ -132,31 +184,12 @@ fn merged(take pieces: List<Piece>) -> Constant {
   constant
 }
 
-fn add_piece(edit weights: Map<Complex, Complex>, piece: Piece) {
-  proved require is_standard(piece.exponent, piece.weight)
-  proved require every exponent, weight in weights { is_standard(exponent, weight) }
-  claim every exponent, weight in weights { is_standard(exponent, weight) }
-  claim every z: Gaussian {
-    weights_coefficient(weights, z) == weights_coefficient(old weights, z).add(piece.coefficient(z))
-  } by {
-    sums.updated(
-      (old weights).entry_list(),
-      piece.exponent,
-      weights[piece.exponent],
-      piece.coefficient(z),
-      entry => entry_coefficient(entry, z),
-    )
-  }
+fn merged(take pieces: List<Piece>) -> Constant {
+  claim every z: Gaussian { result.coefficient(z) == coefficient_of(pieces, z) }
 
-  edit total = weights.get_or_insert(piece.exponent, Complex {})
-  spec before = Piece { weight: total, exponent: piece.exponent }
-  total = total.add(piece.weight)
-  spec after = Piece { weight: total, exponent: piece.exponent }
-  prove every z: Gaussian {
-    after.coefficient(z) == before.coefficient(z).add(piece.coefficient(z))
-  } by {
-    like_pieces_add(before, piece, after, z)
-  }
+  var total = ConstantTotal()
+  total.add_all(pieces)
+  total.finish()
 }
 
 pub fn Constant.zero() -> Constant {
@@ -186,6 +219,7 @@ pub fn Constant.sin(radians: Fraction) -> Constant {
   merged([Piece { weight: Complex { imaginary: "-1" }, exponent: Complex { imaginary: radians } }])
 }
 
+// Adds many numbers faster than calling `add` for each would.
 pub fn Constant.sum(constants: [Constant]) -> Constant {
   claim every z: Gaussian {
     result.coefficient(z) == sum_of(constants, constant => constant.coefficient(z))

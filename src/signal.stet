@@ -2,7 +2,7 @@
 
 part proofs/signal
 
-import ./algebra/gaussian { Gaussian }
+import ./algebra/gaussian { Gaussian, mean }
 import ./algebra/rational { Rational }
 import ./algebra/sums { sum_of }
 import ./constant { Constant }
@@ -10,7 +10,7 @@ import ./convolution
 import ./formula
 import ./fraction { Fraction }
 import ./order { is_in_order }
-import ./term { Amplitude, Curve, Shape, Term, coefficient_of, is_standard, like_terms_add }
+import ./term { Amplitude, AmplitudeTotal, Curve, Shape, Term, coefficient_of, is_standard }
 
 // The terms are in order of rising start, then falling rate, rising frequency and falling power. A
 // function of time has only one such list, so `==` says whether two signals are the same function.
@@ -31,8 +31,10 @@ Signal is Shown {
 pub spec fn Signal.coefficient(self, curve: Curve) -> Gaussian { coefficient_of(@terms, curve) }
 
 // A sum that's still being added to.
-internal type Total { amplitudes: Map<Shape, Amplitude> = Map() }
-  claim every shape, amplitude in @amplitudes { is_standard(shape, amplitude) }
+internal type Total { amplitudes: Map<Shape, AmplitudeTotal> = Map() }
+  claim every shape, amplitude in @amplitudes {
+    shape.frequency.top() > 0 or (shape.frequency.top() == 0 and amplitude.has_no_sine())
+  }
 
 internal spec fn Total.coefficient(self, curve: Curve) -> Gaussian {
   opaque
@@ -65,18 +67,19 @@ internal fn Total.add(edit self, take term: Term) {
   standard = term.standard()
   spec added = standard
   Term { shape, amplitude } = standard
-  edit sum = @amplitudes.get_or_insert(shape, Amplitude {})
-  spec before = Term { shape, amplitude: sum }
-  sum = sum.add(amplitude)
-  spec after = Term { shape, amplitude: sum }
+  edit sum = @amplitudes.get_or_insert(shape, AmplitudeTotal())
+  spec before = sum
+  sum.add(amplitude)
+  spec after = sum
   prove every curve: Curve {
     @coefficient(curve) == (old self).coefficient(curve).add(added.coefficient(curve))
   } by {
     like_terms_add(before, added, after, curve)
+    unfold entry_coefficient(MapEntry { key: shape, value: before }, curve)
     sums.updated(
       (old @amplitudes).entry_list(),
       shape,
-      after.amplitude,
+      after,
       added.coefficient(curve),
       entry => entry_coefficient(entry, curve),
     )
@@ -99,22 +102,23 @@ internal fn Total.finish(take self) -> Signal {
   claim every curve: Curve { result.coefficient(curve) == @coefficient(curve) }
   claim every term in result.terms { @amplitudes.has(term.shape) }
 
-  var amplitudes = take @amplitudes
-  spec all = amplitudes.entry_list()
-  amplitudes.retain((_, amplitude) => not amplitude.is_zero())
-  kept = amplitudes.map((shape, amplitude) => Term { shape, amplitude })
-  spec unsorted = kept
-  signal = Signal { terms: order.sorted(kept) }
+  spec entries = @amplitudes.entry_list()
+  var terms = List<Term>()
+  for done, (shape, amplitude) in take @amplitudes.into_list() {
+    invariant are_finished(terms, entries[..done])
+
+    terms.push(Term { shape, amplitude: amplitude.finish() })
+  }
+
+  spec all = terms
+  terms.retain(term => not term.amplitude.is_zero())
+  spec unsorted = terms
+  signal = Signal { terms: order.sorted(terms) }
   prove every curve: Curve {
-    signal.coefficient(curve) == sum_of(all, entry => entry_coefficient(entry, curve))
+    signal.coefficient(curve) == sum_of(entries, entry => entry_coefficient(entry, curve))
   } by {
-    sums.filtered(all, entry => not entry.value.is_zero(), entry => entry_coefficient(entry, curve))
-    sums.matched(
-      amplitudes.entry_list(),
-      entry => entry_coefficient(entry, curve),
-      unsorted,
-      term => term.coefficient(curve),
-    )
+    finishing_keeps_sum(all, entries, curve)
+    sums.filtered(all, term => not term.amplitude.is_zero(), term => term.coefficient(curve))
     sums.reordered(signal.terms, unsorted, term => term.coefficient(curve))
   }
 

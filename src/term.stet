@@ -7,7 +7,7 @@ import ./algebra/gaussian { Gaussian, mean }
 import ./algebra/rational { Rational }
 import ./algebra/sums { sum_of }
 import ./complex { Complex }
-import ./constant { Constant }
+import ./constant { Constant, ConstantTotal }
 import ./fraction { Fraction }
 import ./order { Ranked }
 
@@ -251,21 +251,6 @@ pub fn Amplitude.is_zero(self) -> Bool {
   @cosine.is_zero() and @sine.is_zero()
 }
 
-internal fn Amplitude.add(take self, other: Amplitude) -> Amplitude {
-  claim every z: Gaussian {
-    result.coefficient(z) == @coefficient(z).add(other.coefficient(z))
-  } by {
-    phasors_add(
-      @cosine.coefficient(z),
-      @sine.coefficient(z),
-      other.cosine.coefficient(z),
-      other.sine.coefficient(z),
-    )
-  }
-
-  Amplitude { cosine: @cosine.add(other.cosine), sine: @sine.add(other.sine) }
-}
-
 internal fn Amplitude.scale(self, factor: Fraction) -> Amplitude {
   claim every z: Gaussian {
     result.coefficient(z) == @coefficient(z).scale(factor.value())
@@ -293,4 +278,47 @@ internal fn Amplitude.mul_complex(self, factor: Complex) -> Amplitude {
   other = Amplitude { cosine: Constant(factor.real), sine: Constant(factor.imaginary.neg()) }
   proof @number_only_scales(other, factor.value())
   @mul(other)
+}
+
+// A sum of amplitudes that's still being added to.
+internal type AmplitudeTotal { cosine: ConstantTotal, sine: ConstantTotal }
+
+internal spec fn AmplitudeTotal.coefficient(self, z: Gaussian) -> Gaussian {
+  opaque
+  phasor(@cosine.coefficient(z), @sine.coefficient(z))
+}
+
+internal spec fn AmplitudeTotal.has_no_sine(self) -> Bool { @sine.is_empty() }
+
+internal fn AmplitudeTotal.new() -> AmplitudeTotal {
+  claim result.has_no_sine() and every z: Gaussian { result.coefficient(z) == Gaussian.zero() }
+
+  AmplitudeTotal { cosine: ConstantTotal(), sine: ConstantTotal() }
+}
+
+internal fn AmplitudeTotal.add(edit self, amplitude: Amplitude) {
+  claim every z: Gaussian {
+    @coefficient(z) == (old self).coefficient(z).add(amplitude.coefficient(z))
+  } by {
+    unfold amplitude.cosine.coefficient(z)
+    unfold amplitude.sine.coefficient(z)
+    phasors_add(
+      (old @cosine).coefficient(z),
+      (old @sine).coefficient(z),
+      amplitude.cosine.coefficient(z),
+      amplitude.sine.coefficient(z),
+    )
+  }
+
+  claim if amplitude.sine.is_zero() { @has_no_sine() == (old self).has_no_sine() }
+
+  @cosine.add_all(amplitude.cosine.pieces)
+  @sine.add_all(amplitude.sine.pieces)
+}
+
+internal fn AmplitudeTotal.finish(take self) -> Amplitude {
+  claim every z: Gaussian { result.coefficient(z) == @coefficient(z) }
+  claim if @has_no_sine() { result.sine.pieces.size == 0 }
+
+  Amplitude { cosine: @cosine.finish(), sine: @sine.finish() }
 }

@@ -6,8 +6,15 @@ spec fn entry_coefficient(entry: MapEntry<Complex, Complex>, z: Gaussian) -> Gau
   Piece { weight: entry.value, exponent: entry.key }.coefficient(z)
 }
 
-spec fn weights_coefficient(weights: Map<Complex, Complex>, z: Gaussian) -> Gaussian {
-  sum_of(weights.entry_list(), entry => entry_coefficient(entry, z))
+proof fn gains_one_more(total: ConstantTotal, pieces: [Piece], done: Int) {
+  require 0 <= done < pieces.size
+  claim every z: Gaussian {
+    before = total.coefficient(z).add(coefficient_of(pieces[..done], z))
+    after = total.coefficient(z).add(coefficient_of(pieces[..done + 1], z))
+    after == before.add(pieces[done].coefficient(z))
+  } by {
+    sums.one_more(total.coefficient(z), pieces, done, piece => piece.coefficient(z))
+  }
 }
 
 proof fn like_pieces_add(a: Piece, b: Piece, sum: Piece, z: Gaussian) {
@@ -24,6 +31,13 @@ proof fn like_pieces_add(a: Piece, b: Piece, sum: Piece, z: Gaussian) {
     y.only_if(is_own),
     y.conjugate().only_if(is_mirror),
   )
+}
+
+proof fn sorting_leaves_no_ties(pieces: [Piece], unsorted: [Piece]) {
+  require unsorted.all_distinct(piece => piece.exponent.value())
+  require is_permutation(pieces, unsorted), pieces.sorted((a, b) => a.precedes(b))
+  claim pieces.all_distinct(piece => piece.exponent.value())
+  claim is_in_order(pieces)
 }
 
 proof fn scaling_keeps_form(constant: Constant, scaled: [Piece], factor: Rational) {

@@ -38,26 +38,6 @@ proof fn phasor_scales(cosine: Gaussian, sine: Gaussian, factor: Gaussian) {
   gaussian.mul_associates(factor, sine, i)
 }
 
-pub proof fn like_terms_add(a: Term, b: Term, sum: Term, curve: Curve) {
-  spec z = curve.exponent
-
-  require a.shape == sum.shape, b.shape == sum.shape
-  require sum.amplitude.coefficient(z) == a.amplitude.coefficient(z).add(b.amplitude.coefficient(z))
-  require sum.amplitude.coefficient(z.conjugate())
-    == a.amplitude.coefficient(z.conjugate()).add(b.amplitude.coefficient(z.conjugate()))
-
-  claim sum.coefficient(curve) == a.coefficient(curve).add(b.coefficient(curve))
-
-  (x, y) = (a.complex_coefficient(curve.conjugate()), b.complex_coefficient(curve.conjugate()))
-  gaussian.conjugate_distributes(x, y)
-  gaussian.means_add(
-    a.complex_coefficient(curve),
-    x.conjugate(),
-    b.complex_coefficient(curve),
-    y.conjugate(),
-  )
-}
-
 pub proof fn Amplitude.zero_has_no_coefficient(self, z: Gaussian) {
   about @coefficient(z)
   claim if @is_zero() { @coefficient(z) == Gaussian.zero() }
