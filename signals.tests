@@ -165,6 +165,13 @@ test "a level persists from when it's reached" {
   expect parts.fading == power(1).mul(pulse("2"))
 }
 
+test "each rate and frequency persists from its own last start" {
+  other = each(sine("1"), exponential("1"), exponential("1").mul(sine("1"))).delay("3")
+  signal = Signal.sum([step(), step().delay("1"), other])
+  expect signal.split()
+    == Split { fading: pulse("1"), persisting: step().scale("2").delay("1").add(other) }
+}
+
 test "a spring goes on ringing after it's pushed" {
   parts = sine("1").convolve(pulse("2")).split()
   expect "{parts.persisting}" == "((1 - cos(2)) cos(t - 2) + sin(2) sin(t - 2)) u(t - 2)"
