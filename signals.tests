@@ -70,6 +70,11 @@ test "a product begins at the later start, with exact coefficients" {
   expect pulse("2").mul(later).is_zero()
 }
 
+test "switching on a high power keeps its values" (n: u8) {
+  switched = power(n).mul(step().delay("2/3"))
+  expect switched.exact_at("7/5") == Constant(Fraction(7, 5).pow(n))
+}
+
 test "a signal that's switched off is exactly zero, however fast it was growing" {
   burst = exponential("50").mul(sine("7")).mul(pulse("1/3"))
   expect burst.exact_at("1000").is_zero()

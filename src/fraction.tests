@@ -31,6 +31,13 @@ test "each digit of a decimal keeps its place" (whole: u16, digits: u16, places:
   expect Fraction.parse(text) == expected and Fraction.parse("-{text}") == expected.neg()
 }
 
+test "a fraction may have more than the 5,000 digits that big reads by default" {
+  zeros = "0".repeat(6000)
+  expect Fraction.parse("1{zeros}/3{zeros}") == Fraction(1, 3)
+  expect Fraction.parse("1{zeros}") == Fraction(10).pow(6000)
+  expect Fraction.parse("0.{zeros}1") == Fraction(1, 10).pow(6001)
+}
+
 test "a literal is a fraction" {
   tenth: Fraction = "0.1"
   expect tenth == Fraction(1, 10) and tenth.add("1/5") == "3/10"
