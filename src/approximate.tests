@@ -74,18 +74,24 @@ fn series(x: Fraction, signs: [Int; 4]) -> Fraction {
 data AwkwardPiece { size: Number, growth: Number, angle: Number, is_sine: Bool }
 type AwkwardPieces = List<AwkwardPiece> where it.size <= 3
 
+fn AwkwardPiece.exact(self) -> Constant {
+  angle = @angle.as_frequency()
+  wave = if @is_sine { Constant.sin(angle) } else { Constant.cos(angle) }
+  Constant.exp(@growth.as_rate()).mul(wave).scale(@size.as_size())
+}
+
+fn AwkwardPiece.modeled(self) -> Fraction {
+  wave = series(@angle.as_frequency(), if @is_sine { [0, 1, 0, -1] } else { [1, 0, -1, 0] })
+  series(@growth.as_rate(), [1, 1, 1, 1]).mul(wave).mul(@size.as_size())
+}
+
 test "a float is right to its last digit, even once the first digits cancel" (
   sample: AwkwardPieces,
 ) {
   var constant = Constant.zero(), modeled = Fraction(0)
   for piece in sample {
-    (size, growth, angle) =
-      (piece.size.as_size(), piece.growth.as_rate(), piece.angle.as_frequency())
-    wave = if piece.is_sine { Constant.sin(angle) } else { Constant.cos(angle) }
-    constant = constant.add(Constant.exp(growth).mul(wave).scale(size))
-
-    modeled_wave = series(angle, if piece.is_sine { [0, 1, 0, -1] } else { [1, 0, -1, 0] })
-    modeled = modeled.add(series(growth, [1, 1, 1, 1]).mul(modeled_wave).mul(size))
+    constant = constant.add(piece.exact())
+    modeled = modeled.add(piece.modeled())
   }
 
   // Each round takes away the float that was found, so 53 more bits cancel in the next.
@@ -96,5 +102,27 @@ test "a float is right to its last digit, even once the first digits cancel" (
     rounded = Fraction.from_float(found) else panic("no sample is too large for a float")
     constant = constant.sub(Constant(rounded))
     modeled = modeled.sub(rounded)
+  }
+}
+
+test "a small piece counts, however many bits of the large ones cancel" {
+  (e, cosine) = (series("1", [1, 1, 1, 1]), series("1", [1, 0, -1, 0]))
+  for cancelled in 0..200 {
+    left = Fraction(1, 2).pow(cancelled)
+    small = left.mul(Fraction(1, 2).pow(45))
+    found = Constant.exp("1").sub(Constant(e.sub(left))).add(Constant.cos("1").scale(small))
+    expect found.to_float() == left.add(cosine.mul(small)).to_float()
+  }
+}
+
+// sum_to_float relies on this to know when its digits are sure. A float has too few to show it.
+test "each piece is off by less than 2 in its last place" (sample: AwkwardPiece) {
+  modeled = sample.modeled()
+  for piece in sample.exact().pieces {
+    value = value_of(piece, each(96, 192, 384))
+    shift = value.shift.to_int() else panic("no sample is that large or small")
+    units_in_one = if shift < 0 { Fraction(2).pow(-shift) } else { Fraction(1, 2).pow(shift) }
+    error = Fraction.from_integer(value.real).sub(modeled.mul(units_in_one))
+    expect error.to_float().abs() < 2.0
   }
 }
