@@ -38,8 +38,6 @@ pub fn Fraction.new(numerator: Int, denominator: Int = 1) -> Fraction {
 // Returns a float's exact value, or none for an infinity or a NaN. The float 0.1 isn't exactly a
 // tenth, so write a rate or a frequency that has to resonate as "0.1".
 pub fn Fraction.from_float(x: F64) -> Fraction? {
-  if not x.is_finite() { return none }
-
   (mantissa, exponent) = x.frexp()
   digits = try Integer.from_float(mantissa.ldexp(53))
   shift = exponent - 53

@@ -75,7 +75,7 @@ test "a float converts exactly" (x: F64) {
 test "floats at the ends of their range" {
   expect Fraction.from_float(0.1) == Fraction(3602879701896397, 36028797018963968)
   expect Fraction.from_float(5e-324) == Fraction(1, 2).pow(1074)
-  expect Fraction.from_float(F64.nan()) is none
+  expect Fraction.from_float(each(F64.nan(), F64.infinity(), -F64.infinity())) is none
   expect Fraction(-10).pow(401).to_float() == -F64.infinity()
   expect Fraction(1, 10).pow(400).to_float() == 0.0
 }
