@@ -146,10 +146,6 @@ internal fn ConstantTotal.add_all(edit self, take pieces: List<Piece>) {
   claim if pieces.size == 0 { @is_empty() == (old self).is_empty() }
 
   for done, piece in take pieces {
-    invariant every z: Gaussian {
-      @coefficient(z) == (old self).coefficient(z).add(coefficient_of((old pieces)[..done], z))
-    }
-
     @add(piece)
     proof gains_one_more(old self, old pieces, done)
   }

@@ -75,7 +75,6 @@ internal fn Total.add(edit self, take term: Term) {
     @coefficient(curve) == (old self).coefficient(curve).add(added.coefficient(curve))
   } by {
     like_terms_add(before, added, after, curve)
-    unfold entry_coefficient(MapEntry { key: shape, value: before }, curve)
     sums.updated(
       (old @amplitudes).entry_list(),
       shape,
@@ -111,6 +110,7 @@ internal fn Total.finish(take self) -> Signal {
   }
 
   spec all = terms
+  prove all.all_distinct(term => term.shape.form())  // This saves a long search.
   terms.retain(term => not term.amplitude.is_zero())
   spec unsorted = terms
   signal = Signal { terms: order.sorted(terms) }

@@ -300,8 +300,6 @@ internal fn AmplitudeTotal.add(edit self, amplitude: Amplitude) {
   claim every z: Gaussian {
     @coefficient(z) == (old self).coefficient(z).add(amplitude.coefficient(z))
   } by {
-    unfold amplitude.cosine.coefficient(z)
-    unfold amplitude.sine.coefficient(z)
     phasors_add(
       (old @cosine).coefficient(z),
       (old @sine).coefficient(z),

@@ -303,7 +303,6 @@ pub proof fn opposite_gaps(x: Gaussian, y: Gaussian) {
   claim y.sub(x).inverse() == x.sub(y).inverse().scale(ratio(-1, 1))
 
   (gap, opposite) = (x.sub(y), y.sub(x))
-  sub_undoes_add(x, y)
   sub_undoes_add(y, x)
   neg_distributes(x, y.neg())
   inverse_cancels(gap)

@@ -131,7 +131,6 @@ pub proof fn next_at_pole(m: Int, n: Int, k: Int, inverse: Gaussian) {
   (next_above, next_below) =
     (sign(k + 1) * factorial(m) * factorial(n + k + 1), factorial(k + 1) * factorial(m - k - 1))
   unfold at_pole(m, n, k, inverse)
-  unfold at_pole(m, n, k + 1, inverse)
   prove next_above == -above * (n + k + 1)
   prove below * (k + 1) == next_below * (m - k)
   rational.product_of_ratios(k - m, k + 1, n + k + 1, 1)

@@ -56,12 +56,6 @@ proof fn scaling_keeps_form(constant: Constant, scaled: [Piece], factor: Rationa
     coefficient_of(scaled, z) == constant.coefficient(z).scale(factor)
   }
 
-  prove every i, piece in scaled {
-    not piece.weight.is_zero() and is_standard(piece.exponent, piece.weight)
-  } by {
-    unfold constant.pieces[i].weight.value().mul(Gaussian.from_real(factor))
-  }
-
   prove every z: Gaussian {
     coefficient_of(scaled, z) == constant.coefficient(z).scale(factor)
   } by {

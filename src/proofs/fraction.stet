@@ -47,11 +47,7 @@ proof fn inverse_is_exact(x: Rational) {
 
   factors.gcd_commutes(x.top, x.bottom)
   factors.signs_keep_gcd(x.bottom, x.top)
-  if x.top < 0 {
-    common_factor_cancels(-x.bottom, -x.top, -1)
-  } else {
-    rational.lowest_is_kept(x.bottom, x.top)
-  }
+  if x.top < 0 { common_factor_cancels(-x.bottom, -x.top, -1) }
 }
 
 proof fn common_factor_cancels(top: Int, bottom: Int, common: Int) {

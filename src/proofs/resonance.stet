@@ -158,7 +158,6 @@ proof fn pair_grows(a: Term, b: Term, curve: Curve) {
 
   (x, y, zero) = (wave(a), wave(b), Gaussian.zero())
   prove of_waves(x, y, curve) != zero by {
-    unfold of_waves(x, y, curve)
     kernel.resonance_is_not_zero(a.shape.power, b.shape.power)
   }
 

@@ -48,20 +48,6 @@ proof fn finishing_keeps_sum(
 ) {
   require are_finished(terms, entries)
   claim coefficient_of(terms, curve) == sum_of(entries, entry => entry_coefficient(entry, curve))
-
-  prove every i, term in terms {
-    term.coefficient(curve) == entry_coefficient(entries[i], curve)
-  } by {
-    unfold term.coefficient(curve)
-    unfold entry_coefficient(entries[i], curve)
-  }
-
-  sums.matched(
-    entries,
-    entry => entry_coefficient(entry, curve),
-    terms,
-    term => term.coefficient(curve),
-  )
 }
 
 proof fn gains_one_more(total: Total, terms: [Term], done: Int) {

@@ -10,7 +10,6 @@ pub proof fn Amplitude.conjugate_flips_sine(self, z: Gaussian) {
   (cosine, sine) = (@cosine.coefficient(z), @sine.coefficient(z))
   turned = sine.mul(Gaussian.i())
   @cosine.is_real(z)
-  @sine.is_real(z)
   gaussian.conjugate_distributes(cosine, turned)
   gaussian.conjugate_distributes(sine, Gaussian.i())
   gaussian.neg_distributes(sine.conjugate(), Gaussian.i())
@@ -18,7 +17,6 @@ pub proof fn Amplitude.conjugate_flips_sine(self, z: Gaussian) {
   gaussian.neg_cancels(turned)
   prove @coefficient(z.conjugate()) == cosine.add(turned).conjugate()
   gaussian.means_add(cosine, cosine, turned.neg(), turned)
-  unfold mean(turned.neg(), turned)
 }
 
 proof fn phasors_add(a: Gaussian, b: Gaussian, c: Gaussian, d: Gaussian) {
