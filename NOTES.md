@@ -7,6 +7,15 @@
   to fail.
 - **Does a pulse fade?** Its two steps each last forever, but their sum doesn't. `split` goes by what
   the signal does in the long run, and not term by term, so a pulse fades.
+- **When should what persists begin?** SPEC.md doesn't say. Each level or wave persists from the last
+  start of its terms, so a pulse can move it. A step with a pulse from t = 1000 to 1001 persists as
+  `u(t - 1001)`, and all that came before counts as fading. The alternative is to write the long-run
+  formula from t = 0, here `u(t)`. The split of a sum would then be the sum of the splits, but a
+  signal that starts late would persist from before it began.
+- **Should `at` answer for powers in the billions?** It rounds the exact value, whose digits grow with
+  the power. `power(10_000_000).at("0.999")` takes about a second to return 0, and a power of 2^56
+  runs until memory is gone. The alternatives are a lower limit on powers, or a second way to
+  evaluate that rounds as it goes.
 
 ## Rules that must always hold
 1. Terms with the same rate, frequency, power and start are merged, and no term is zero. Fractions are
@@ -20,6 +29,7 @@
 6. What fades and what persists add up to the signal. The first tends to zero, and the second is zero
    if the signal tends to zero.
 7. The printed formula means the signal that it was printed from.
+8. Merging terms takes time roughly in proportion to their size, however many of them are alike.
 
 ## Other rules
 - Every signal has a start, which may be negative. There's no wave that has been going forever.

@@ -62,7 +62,8 @@ Each of these is 0 before t = 0.
 
 `at` uses as many bits as it takes to get a float's last digit, even near resonance, where huge terms
 cancel. That costs about 10 µs for a small signal. Convolution takes time for each pair of terms, and
-100 ringing terms with 100 others take under a second.
+100 ringing terms with 100 others take under a second. Each `add` takes time for both whole signals, so
+to add many, use `Signal.sum`.
 
 ## What's proved
 These hold for all inputs, in every call that returns. "Panics", below, says which calls may not.
@@ -99,12 +100,14 @@ proofs also take the claims of Stet's `big` and std as given.
   with a plain model in floats or with difference quotients, and obey the laws of products and
   calculus with exact equality.
 - Convolutions agree with numerical integration, and multiply Laplace transforms exactly.
-- `fading` tends to 0, and `persisting` is zero if the signal tends to 0.
+- `fading` tends to 0, and `persisting` is zero if the signal tends to 0. The proofs alone would allow
+  a split that called everything fading.
 - Printed formulas have the right values when a separate reader works them out, in floats and exactly.
 - Floats agree with Taylor series of 1,600 bits, and with references of 1,500 digits in hard cases of
   cancellation and range.
 - Reading a fraction from text or a float, and writing one as either.
 - test/large.stet runs trains of 10,000 pulses, chains of 100 lags and powers of 500.
+  test/growth.stet gives each operation 10 seconds of CPU on five kinds of signal with 10,000 parts.
 
 Generated signals are of two kinds. One has up to four terms, with numbers that are halves. The other
 has up to ten, with powers up to 7, thirds, misses as near as 10^-40, arbitrary fractions, and numbers
