@@ -1,21 +1,7 @@
 # Notes
 
 ## Open questions
-- **Should the derivative of a jump be an impulse?** SPEC.md lists no impulses among the signals,
-  and they have no value and no product with a step. So `derivative` is the ordinary slope, and
-  `jumps` returns what the slope leaves out. If impulses are wanted, `mul` and `at` have to be able
-  to fail.
-- **Does a pulse fade?** Its two steps each last forever, but their sum doesn't. `split` goes by what
-  the signal does in the long run, and not term by term, so a pulse fades.
-- **When should what persists begin?** SPEC.md doesn't say. Each level or wave persists from the last
-  start of its terms, so a pulse can move it. A step with a pulse from t = 1000 to 1001 persists as
-  `u(t - 1001)`, and all that came before counts as fading. The alternative is to write the long-run
-  formula from t = 0, here `u(t)`. The split of a sum would then be the sum of the splits, but a
-  signal that starts late would persist from before it began.
-- **Should `at` answer for powers in the billions?** It rounds the exact value, whose digits grow with
-  the power. `power(10_000_000).at("0.999")` takes about a second to return 0, and a power of 2^56
-  runs until memory is gone. The alternatives are a lower limit on powers, or a second way to
-  evaluate that rounds as it goes.
+None.
 
 ## Rules that must always hold
 1. Terms with the same rate, frequency, power and start are merged, and no term is zero. Fractions are
@@ -29,12 +15,23 @@
 6. What fades and what persists add up to the signal. The first tends to zero, and the second is zero
    if the signal tends to zero.
 7. The printed formula means the signal that it was printed from.
-8. Merging terms takes time roughly in proportion to their size, however many of them are alike.
+8. Merging terms takes time roughly in proportion to their size, however many of them are alike. So
+   does splitting a train of pulses.
+9. Adding a signal that tends to zero, and that starts after every part of what persists has begun,
+   leaves what persists exactly as it was.
+10. Delaying a signal delays both parts of its split by the same time, and splitting what persists
+    leaves nothing to fade.
 
 ## Other rules
 - Every signal has a start, which may be negative. There's no wave that has been going forever.
-- In a split, the terms of one rate and frequency that don't decay persist from the last of their
-  starts. So `u(t) + u(t - 1)` is `2 u(t - 1)` and a pulse that fades.
+- Settled: in a split, the terms of one rate and frequency that don't decay have a long-run formula,
+  which is their sum once all have started. It persists from the first of their starts at which those
+  that have started so far add up to exactly that formula, and any later departure from it fades.
+- Settled: a pulse fades. Its two steps each last forever, but their long-run formula is zero.
+- Settled: the derivative of a jump is no impulse. `derivative` is the ordinary slope, and `jumps`
+  returns what it leaves out.
+- Settled: `at` rounds the exact value, however long a huge power makes that take, and powers keep
+  their limit.
 - A value that's too large for a float is an infinity of the right sign, and one that's too small is
   0. `exact_at` has it either way.
 - A pulse of negative width is -1 from that time until 0.
