@@ -126,3 +126,16 @@ test "each piece is off by less than 2 in its last place" (sample: AwkwardPiece)
     expect error.to_float().abs() < 2.0
   }
 }
+
+fn real_piece(weight: Fraction) -> Piece {
+  Piece { weight: Complex { real: weight }, exponent: Complex {} }
+}
+
+// In the first round, each small piece is just under the last place of the 1, and is lost whole.
+// The sum still has more than `trusted_bits` bits, so only `error_bits` calls for another round.
+test "the errors of many pieces don't add up to a wrong digit" {
+  (left, small) = (Fraction(1, 2).pow(31), Fraction(1, 2).pow(95).mul("0.99"))
+  large = [real_piece("1"), real_piece(left.sub("1"))]
+  found = sum_to_float(List.filled(10_000, real_piece(small)) + large)
+  expect found == left.add(small.mul("10000")).to_float()
+}

@@ -6,10 +6,8 @@ import tasks
 data Wrong { what: Text }
 data Stopped { what: Text, why: Text }
 
-// This is over ten times what the slowest case needs.
-const cpu_limit = 10s
-
-fn timed(what: Str, is_right: fn() -> Bool) {
+// Each case's limit is about ten times what it needs, or more.
+fn timed(what: Str, is_right: fn() -> Bool, cpu_limit: Duration = 10s) {
   began = Clock.monotonic()
   limits = tasks.Limits { cpu: :total(cpu_limit) }
   was_right = tasks.isolated(limits: limits, () => is_right()) catch tasks.StopReport(report) {
@@ -81,4 +79,10 @@ fn main() {
     ringing = chord(1, 7).convolve(signals.step())
     List.filled_by(10_000, n => ringing.at(Fraction(n, 100))).all(value => value >= 0.0)
   })
+
+  // Each wave is rounded, and they cancel so closely that their errors together could show.
+  waves = Signal.sum(List.filled_by(100_000, k => signals.cosine(Fraction(k + 1))))
+  timed("the value of 100,000 waves that nearly cancel", () => {
+    waves.add(signals.step().scale("0.966961535")).at("1") == -8.422286151256831e-10
+  }, cpu_limit: 30s)
 }
