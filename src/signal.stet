@@ -30,11 +30,12 @@ Signal is Shown {
 
 pub spec fn Signal.coefficient(self, curve: Curve) -> Gaussian { coefficient_of(@terms, curve) }
 
-// A sum that's still being added to.
+// A sum that's still being added to. Terms that cancel are dropped at once.
 internal type Total { amplitudes: Map<Shape, AmplitudeTotal> = Map() }
   claim every shape, amplitude in @amplitudes {
     shape.frequency.top() > 0 or (shape.frequency.top() == 0 and amplitude.has_no_sine())
   }
+  claim every _, amplitude in @amplitudes { not amplitude.is_zero() }
 
 internal spec fn Total.coefficient(self, curve: Curve) -> Gaussian {
   opaque
@@ -57,6 +58,8 @@ internal fn Total.new() -> Total {
   Total {}
 }
 
+internal fn Total.is_zero(self) -> Bool { @amplitudes.is_empty() }
+
 internal fn Total.add(edit self, take term: Term) {
   claim every curve: Curve {
     @coefficient(curve) == (old self).coefficient(curve).add(term.coefficient(curve))
@@ -71,6 +74,7 @@ internal fn Total.add(edit self, take term: Term) {
   spec before = sum
   sum.add(amplitude)
   spec after = sum
+  if sum.is_zero() { @amplitudes.swap_remove(shape) }
   prove every curve: Curve {
     @coefficient(curve) == (old self).coefficient(curve).add(added.coefficient(curve))
   } by {
@@ -100,6 +104,7 @@ internal fn Total.add_all(edit self, take terms: List<Term>) {
 internal fn Total.finish(take self) -> Signal {
   claim every curve: Curve { result.coefficient(curve) == @coefficient(curve) }
   claim every term in result.terms { @amplitudes.has(term.shape) }
+  claim result.is_zero() == @is_zero()
 
   spec entries = @amplitudes.entry_list()
   var terms = List<Term>()
@@ -109,16 +114,13 @@ internal fn Total.finish(take self) -> Signal {
     terms.push(Term { shape, amplitude: amplitude.finish() })
   }
 
-  spec all = terms
-  prove all.all_distinct(term => term.shape.form())  // This saves a long search.
-  terms.retain(term => not term.amplitude.is_zero())
   spec unsorted = terms
+  prove unsorted.all_distinct(term => term.shape.form())  // This saves a long search.
   signal = Signal { terms: order.sorted(terms) }
   prove every curve: Curve {
     signal.coefficient(curve) == sum_of(entries, entry => entry_coefficient(entry, curve))
   } by {
-    finishing_keeps_sum(all, entries, curve)
-    sums.filtered(all, term => not term.amplitude.is_zero(), term => term.coefficient(curve))
+    finishing_keeps_sum(unsorted, entries, curve)
     sums.reordered(signal.terms, unsorted, term => term.coefficient(curve))
   }
 

@@ -296,6 +296,8 @@ internal fn AmplitudeTotal.new() -> AmplitudeTotal {
   AmplitudeTotal { cosine: ConstantTotal(), sine: ConstantTotal() }
 }
 
+internal fn AmplitudeTotal.is_zero(self) -> Bool { @cosine.is_empty() and @sine.is_empty() }
+
 internal fn AmplitudeTotal.add(edit self, amplitude: Amplitude) {
   claim every z: Gaussian {
     @coefficient(z) == (old self).coefficient(z).add(amplitude.coefficient(z))
