@@ -65,6 +65,20 @@ cancel. That costs about 10 µs for a small signal. Convolution takes time for e
 100 ringing terms with 100 others take under a second. Each `add` takes time for both whole signals, so
 to add many, use `Signal.sum`.
 
+### When what persists begins
+`split` takes the terms of one rate and frequency that don't decay together, whatever their powers.
+Their sum, once all have started, is their long-run formula. It persists **from the first of their
+starts at which those that have started so far add up to it**, and from then on without a break. Any
+later departure from it fades. So a step with a glitch from 100 to 101 persists as `u(t)`, and
+`u(t) + u(t - 1)` persists as `2 u(t - 1)`.
+
+- The formulas must be exactly equal. The same value at one moment isn't enough.
+- Each rate and frequency finds its own time, which is its last start if no earlier one qualifies.
+- A long-run formula of zero leaves nothing to persist, so a pulse fades.
+
+The rule has a limit. A pulse of height 1 followed by a step can't be told from a step with a dropout,
+so it persists from the pulse's start, however long the gap.
+
 ## What's proved
 These hold for all inputs, in every call that returns. "Panics", below, says which calls may not.
 

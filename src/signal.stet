@@ -330,8 +330,9 @@ pub data Split { fading: Signal, persisting: Signal }
 // the long run. `persisting` is zero exactly when the whole signal tends to 0.
 //
 // Terms that never decay can still cancel, as a pulse's two steps do. So those of one rate and
-// frequency are added up from the last of their starts, and what they do before it counts as
-// fading.
+// frequency are taken together, and their sum once all have started is their long-run formula. It
+// persists from the first of their starts at which those so far add up to exactly that formula.
+// What they do before then fades, and so does any later departure from it.
 pub fn Signal.split(self) -> Split {
   claim every curve: Curve {
     result.fading.coefficient(curve).add(result.persisting.coefficient(curve))
@@ -350,11 +351,29 @@ pub fn Signal.split(self) -> Split {
 
     prove identical(alike, lasting.filter(term => term.shape.pole() == _pole))
     proof order.filter_keeps_order(lasting, term => term.shape.pole() == _pole)
-    total.add_all(restarted(alike, alike[alike.size - 1].shape.start).terms)
+    total.add_all(persisting_part(alike).terms)
   }
 
   persisting = total.finish()
   Split { fading: @sub(persisting), persisting }
+}
+
+// Returns what persists of terms that have one rate and frequency.
+fn persisting_part(alike: [Term]) -> Signal {
+  proved require alike.size > 0, is_in_order(alike)
+
+  // The terms so far add up to the long-run formula when all the later ones cancel. Those are
+  // summed from the back, and written from the last start so that each is only restarted once.
+  var later = Total(), settled = alike.size - 1
+  (first, last) = (alike[0].shape.start, alike[settled].shape.start)
+  for at in reverse 1..alike.size {
+    start = alike[at].shape.start
+    if start == first { break }
+    later.add_all(alike[at].restarted(last))
+    if later.is_zero() and alike[at - 1].shape.start != start { settled = at - 1 }
+  }
+
+  restarted(alike[..settled + 1], alike[settled].shape.start)
 }
 
 // Returns the exact value at that time. At a jump, it's the value just after.
