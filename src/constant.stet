@@ -96,24 +96,25 @@ fn Piece.mul(self, other: Piece) -> Piece {
 }
 
 // A sum that's still being added to. `Constant.add` takes time for every piece of both numbers, but
-// adding to this takes time only for the new ones. Pieces that cancel are dropped at once.
-internal type ConstantTotal { weights: Map<Complex, Complex> = Map() }
-  claim every exponent, weight in @weights {
-    not weight.is_zero() and is_standard(exponent, weight)
-  }
+// adding to this takes time only for the new ones.
+internal type ConstantTotal { weights: Map<Complex, Complex> = Map(), nonzero: Size = 0 }
+  claim every exponent, weight in @weights { is_standard(exponent, weight) }
+  claim @nonzero == @weights.values().count(weight => not weight.is_zero())
 
 internal spec fn ConstantTotal.coefficient(self, z: Gaussian) -> Gaussian {
   opaque
   sum_of(@weights.entry_list(), entry => entry_coefficient(entry, z))
 }
 
-internal fn ConstantTotal.is_empty(self) -> Bool { @weights.size == 0 }
+internal spec fn ConstantTotal.is_empty(self) -> Bool { @weights.size == 0 }
 
 internal fn ConstantTotal.new() -> ConstantTotal {
   claim result.is_empty() and every z: Gaussian { result.coefficient(z) == Gaussian.zero() }
 
   ConstantTotal {}
 }
+
+internal fn ConstantTotal.is_zero(self) -> Bool { @nonzero == 0 }
 
 fn ConstantTotal.add(edit self, take piece: Piece) {
   claim every z: Gaussian {
@@ -123,9 +124,10 @@ fn ConstantTotal.add(edit self, take piece: Piece) {
   added = piece.standard()
   edit sum = @weights.get_or_insert(added.exponent, Complex {})
   spec before = Piece { weight: sum, exponent: added.exponent }
+  if not sum.is_zero() { @nonzero -= 1 }
   sum = sum.add(added.weight)
+  if not sum.is_zero() { @nonzero += 1 }
   spec after = Piece { weight: sum, exponent: added.exponent }
-  if sum.is_zero() { @weights.swap_remove(added.exponent) }
   prove every z: Gaussian {
     @coefficient(z) == (old self).coefficient(z).add(added.coefficient(z))
   } by {
@@ -157,9 +159,11 @@ internal fn ConstantTotal.add_all(edit self, take pieces: List<Piece>) {
 internal fn ConstantTotal.finish(take self) -> Constant {
   claim every z: Gaussian { result.coefficient(z) == @coefficient(z) }
   claim if @is_empty() { result.pieces.size == 0 }
+  claim result.is_zero() == @is_zero()
 
-  weights = take @weights
+  var weights = take @weights
   spec all = weights.entry_list()
+  weights.retain((_, weight) => not weight.is_zero())
   kept = weights.map((exponent, weight) => Piece { weight, exponent })
   spec unsorted = kept
   pieces = order.sorted(kept)
@@ -169,7 +173,13 @@ internal fn ConstantTotal.finish(take self) -> Constant {
     constant.coefficient(z) == sum_of(all, entry => entry_coefficient(entry, z))
   } by {
     unfold constant.coefficient(z)
-    sums.matched(all, entry => entry_coefficient(entry, z), unsorted, piece => piece.coefficient(z))
+    sums.filtered(all, entry => not entry.value.is_zero(), entry => entry_coefficient(entry, z))
+    sums.matched(
+      weights.entry_list(),
+      entry => entry_coefficient(entry, z),
+      unsorted,
+      piece => piece.coefficient(z),
+    )
     sums.reordered(constant.pieces, unsorted, piece => piece.coefficient(z))
   }
 

@@ -30,12 +30,12 @@ Signal is Shown {
 
 pub spec fn Signal.coefficient(self, curve: Curve) -> Gaussian { coefficient_of(@terms, curve) }
 
-// A sum that's still being added to. Terms that cancel are dropped at once.
-internal type Total { amplitudes: Map<Shape, AmplitudeTotal> = Map() }
+// A sum that's still being added to.
+internal type Total { amplitudes: Map<Shape, AmplitudeTotal> = Map(), nonzero: Size = 0 }
   claim every shape, amplitude in @amplitudes {
     shape.frequency.top() > 0 or (shape.frequency.top() == 0 and amplitude.has_no_sine())
   }
-  claim every _, amplitude in @amplitudes { not amplitude.is_zero() }
+  claim @nonzero == @amplitudes.values().count(amplitude => not amplitude.is_zero())
 
 internal spec fn Total.coefficient(self, curve: Curve) -> Gaussian {
   opaque
@@ -58,7 +58,7 @@ internal fn Total.new() -> Total {
   Total {}
 }
 
-internal fn Total.is_zero(self) -> Bool { @amplitudes.is_empty() }
+internal fn Total.is_zero(self) -> Bool { @nonzero == 0 }
 
 internal fn Total.add(edit self, take term: Term) {
   claim every curve: Curve {
@@ -72,9 +72,10 @@ internal fn Total.add(edit self, take term: Term) {
   Term { shape, amplitude } = standard
   edit sum = @amplitudes.get_or_insert(shape, AmplitudeTotal())
   spec before = sum
+  if not sum.is_zero() { @nonzero -= 1 }
   sum.add(amplitude)
+  if not sum.is_zero() { @nonzero += 1 }
   spec after = sum
-  if sum.is_zero() { @amplitudes.swap_remove(shape) }
   prove every curve: Curve {
     @coefficient(curve) == (old self).coefficient(curve).add(added.coefficient(curve))
   } by {
@@ -114,13 +115,16 @@ internal fn Total.finish(take self) -> Signal {
     terms.push(Term { shape, amplitude: amplitude.finish() })
   }
 
+  spec all = terms
+  prove all.all_distinct(term => term.shape.form())  // This saves a long search.
+  terms.retain(term => not term.amplitude.is_zero())
   spec unsorted = terms
-  prove unsorted.all_distinct(term => term.shape.form())  // This saves a long search.
   signal = Signal { terms: order.sorted(terms) }
   prove every curve: Curve {
     signal.coefficient(curve) == sum_of(entries, entry => entry_coefficient(entry, curve))
   } by {
-    finishing_keeps_sum(unsorted, entries, curve)
+    finishing_keeps_sum(all, entries, curve)
+    sums.filtered(all, term => not term.amplitude.is_zero(), term => term.coefficient(curve))
     sums.reordered(signal.terms, unsorted, term => term.coefficient(curve))
   }
 
@@ -362,18 +366,24 @@ pub fn Signal.split(self) -> Split {
 fn persisting_part(alike: [Term]) -> Signal {
   proved require alike.size > 0, is_in_order(alike)
 
+  last = alike[alike.size - 1].shape.start
+  opening = alike.find_where(term => term.shape.start != alike[0].shape.start) else alike.size
+
   // The terms so far add up to the long-run formula when all the later ones cancel. Those are
-  // summed from the back, and written from the last start so that each is only restarted once.
-  var later = Total(), settled = alike.size - 1
-  (first, last) = (alike[0].shape.start, alike[settled].shape.start)
-  for at in reverse 1..alike.size {
-    start = alike[at].shape.start
-    if start == first { break }
+  // summed from the back, and all written from the last start, so that one total serves throughout.
+  var later = Total(), needed = alike.size
+  for at in reverse opening..alike.size {
     later.add_all(alike[at].restarted(last))
-    if later.is_zero() and alike[at - 1].shape.start != start { settled = at - 1 }
+    if later.is_zero() and alike[at - 1].shape.start != alike[at].shape.start { needed = at }
   }
 
-  restarted(alike[..settled + 1], alike[settled].shape.start)
+  if needed < alike.size {
+    return restarted(alike[..needed], alike[needed - 1].shape.start)
+  }
+
+  // Only the last start qualifies, and the total lacks just the terms of the first.
+  for term in alike[..opening] { later.add_all(term.restarted(last)) }
+  later.finish()
 }
 
 // Returns the exact value at that time. At a jump, it's the value just after.

@@ -296,7 +296,7 @@ internal fn AmplitudeTotal.new() -> AmplitudeTotal {
   AmplitudeTotal { cosine: ConstantTotal(), sine: ConstantTotal() }
 }
 
-internal fn AmplitudeTotal.is_zero(self) -> Bool { @cosine.is_empty() and @sine.is_empty() }
+internal fn AmplitudeTotal.is_zero(self) -> Bool { @cosine.is_zero() and @sine.is_zero() }
 
 internal fn AmplitudeTotal.add(edit self, amplitude: Amplitude) {
   claim every z: Gaussian {
@@ -319,6 +319,7 @@ internal fn AmplitudeTotal.add(edit self, amplitude: Amplitude) {
 internal fn AmplitudeTotal.finish(take self) -> Amplitude {
   claim every z: Gaussian { result.coefficient(z) == @coefficient(z) }
   claim if @has_no_sine() { result.sine.pieces.size == 0 }
+  claim result.is_zero() == @is_zero()
 
   Amplitude { cosine: @cosine.finish(), sine: @sine.finish() }
 }
