@@ -49,6 +49,18 @@ fn main() {
     ringing.terms.size == 1 and ringing.exact_at("10000") == motion.exact_at("10000")
   })
 
+  timed("a level with 100,000 glitches", () => {
+    signals.step().add(pulse_train(100_000).delay("1")).split().persisting == signals.step()
+  }, cpu_limit: 30s)
+
+  // Each burst has its own phase, so each leaves one more part of the running total at zero.
+  timed("a wave with 100,000 bursts of its own frequency", () => {
+    wave = signals.sine("1")
+    burst = wave.mul(signals.pulse("1/2"))
+    bursts = Signal.sum(List.filled_by(100_000, n => burst.delay(Fraction(n + 1))))
+    wave.add(bursts).split().persisting == wave
+  }, cpu_limit: 40s)
+
   timed("100 pulses convolved with themselves", () => {
     pulse_train(100).convolve(pulse_train(100)).at("99.5") == 50.0
   })
