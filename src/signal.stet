@@ -117,6 +117,7 @@ internal fn Total.finish(take self) -> Signal {
 
   spec all = terms
   prove all.all_distinct(term => term.shape.form())  // This saves a long search.
+  prove (old self).is_zero() == all.all(term => term.amplitude.is_zero())
   terms.retain(term => not term.amplitude.is_zero())
   spec unsorted = terms
   signal = Signal { terms: order.sorted(terms) }
@@ -365,6 +366,7 @@ pub fn Signal.split(self) -> Split {
 // Returns what persists of terms that have one rate and frequency.
 fn persisting_part(alike: [Term]) -> Signal {
   proved require alike.size > 0, is_in_order(alike)
+  claim every term in result.terms { alike.any(source => source.shape.rate == term.shape.rate) }
 
   last = alike[alike.size - 1].shape.start
   opening = alike.find_where(term => term.shape.start != alike[0].shape.start) else alike.size
@@ -373,6 +375,8 @@ fn persisting_part(alike: [Term]) -> Signal {
   // summed from the back, and all written from the last start, so that one total serves throughout.
   var later = Total(), needed = alike.size
   for at in reverse opening..alike.size {
+    invariant every shape, _ in later.amplitudes { is_restarted(alike, last, shape) }
+
     later.add_all(alike[at].restarted(last))
     if later.is_zero() and alike[at - 1].shape.start != alike[at].shape.start { needed = at }
   }
@@ -382,7 +386,12 @@ fn persisting_part(alike: [Term]) -> Signal {
   }
 
   // Only the last start qualifies, and the total lacks just the terms of the first.
-  for term in alike[..opening] { later.add_all(term.restarted(last)) }
+  for term in alike[..opening] {
+    invariant every shape, _ in later.amplitudes { is_restarted(alike, last, shape) }
+
+    later.add_all(term.restarted(last))
+  }
+
   later.finish()
 }
 

@@ -35,9 +35,12 @@ proof fn like_terms_add(before: AmplitudeTotal, added: Term, after: AmplitudeTot
 
 spec fn are_finished(terms: [Term], entries: [MapEntry<Shape, AmplitudeTotal>]) -> Bool {
   terms.size == entries.size and every i, term in terms {
-    term.shape == entries[i].key and is_standard(term.shape, term.amplitude) and every z: Gaussian {
-      term.amplitude.coefficient(z) == entries[i].value.coefficient(z)
-    }
+    term.shape == entries[i].key
+      and is_standard(term.shape, term.amplitude)
+      and term.amplitude.is_zero() == entries[i].value.is_zero()
+      and every z: Gaussian {
+        term.amplitude.coefficient(z) == entries[i].value.coefficient(z)
+      }
   }
 }
 
