@@ -124,9 +124,9 @@ fn ConstantTotal.add(edit self, take piece: Piece) {
   added = piece.standard()
   edit sum = @weights.get_or_insert(added.exponent, Complex {})
   spec before = Piece { weight: sum, exponent: added.exponent }
-  if not sum.is_zero() { @nonzero -= 1 }
+  was_zero = sum.is_zero()
   sum = sum.add(added.weight)
-  if not sum.is_zero() { @nonzero += 1 }
+  @nonzero += Int(was_zero) - Int(sum.is_zero())
   spec after = Piece { weight: sum, exponent: added.exponent }
   prove every z: Gaussian {
     @coefficient(z) == (old self).coefficient(z).add(added.coefficient(z))

@@ -58,6 +58,7 @@ internal fn Total.new() -> Total {
   Total {}
 }
 
+// A split asks this at every start, so it mustn't take time for each term.
 internal fn Total.is_zero(self) -> Bool { @nonzero == 0 }
 
 internal fn Total.add(edit self, take term: Term) {
@@ -72,9 +73,9 @@ internal fn Total.add(edit self, take term: Term) {
   Term { shape, amplitude } = standard
   edit sum = @amplitudes.get_or_insert(shape, AmplitudeTotal())
   spec before = sum
-  if not sum.is_zero() { @nonzero -= 1 }
+  was_zero = sum.is_zero()
   sum.add(amplitude)
-  if not sum.is_zero() { @nonzero += 1 }
+  @nonzero += Int(was_zero) - Int(sum.is_zero())
   spec after = sum
   prove every curve: Curve {
     @coefficient(curve) == (old self).coefficient(curve).add(added.coefficient(curve))
@@ -224,8 +225,6 @@ fn add_products(edit total: Total, later: Signal, earlier: [Term], includes_ties
     start = term.shape.start
     if at == 0 or start != later.terms[at - 1].shape.start {
       while next < earlier.size {
-        invariant have_begun(begun, start)
-
         sign = earlier[next].shape.start.compare(start)
         if sign > 0 or (sign == 0 and not includes_ties) { break }
         begun.push(earlier[next])
