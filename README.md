@@ -3,7 +3,9 @@
 A Stet package for sums of polynomials times exponentials and sinusoids, with delayed starts. They
 stay in exact closed form under sums, products, delays, derivatives, integrals and convolution.
 
-Add it to a program with `stet add DIR local/signals`, where DIR is this folder.
+Add it to a program with `stet add DIR local/signals`, where DIR is this folder. The first use on a
+machine is slow. Adding the package and building a small program can take 50 seconds the first time,
+and under a second the next.
 
 ```stet
 import local/signals
@@ -116,11 +118,16 @@ proofs also take the claims of Stet's `big` and std as given.
 - Convolutions agree with numerical integration, and multiply Laplace transforms exactly.
 - `fading` tends to 0, and `persisting` is zero if the signal tends to 0. The proofs alone would allow
   a split that called everything fading.
+- When what persists begins. It agrees with a model that tries each start in turn.
+- Adding a signal that tends to 0, and that starts after every part of what persists has begun, leaves
+  `persisting` exactly as it was. A delay moves both parts of a split by the same time, and splitting
+  `persisting` leaves nothing to fade.
 - Printed formulas have the right values when a separate reader works them out, in floats and exactly.
 - Floats agree with Taylor series of 1,600 bits, and with references of 1,500 digits in hard cases of
   cancellation and range.
 - Reading a fraction from text or a float, and writing one as either.
-- test/large.stet runs trains of 10,000 pulses, chains of 100 lags and powers of 500.
+- test/large.stet runs trains of 10,000 pulses, chains of 100 lags and powers of 500. It also splits
+  signals with 100,000 glitches, and rounds a sum of 100,000 waves that nearly cancel.
   test/growth.stet gives each operation 10 seconds of CPU on five kinds of signal with 10,000 parts.
 
 Generated signals are of two kinds. One has up to four terms, with numbers that are halves. The other
