@@ -54,7 +54,7 @@ proof fn terms_commute(a: Term, b: Term, curve: Curve) {
   // Each of the four pairs of waves commutes, and the two mixed pairs change places.
   waves_commute(x, y, curve)
   waves_commute(x, y.conjugate(), curve)
-  waves_commute(x.conjugate(), y, curve)  // The mirror of the second pair.
+  waves_commute(x.conjugate(), y, curve)              // The mirror of the second pair.
   waves_commute(x.conjugate(), y.conjugate(), curve)  // The mirror of the first.
   gaussian.means_regroup(
     of_waves(x, y, curve),
