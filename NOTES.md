@@ -21,6 +21,14 @@ None.
    leaves what persists exactly as it was.
 10. Delaying a signal delays both parts of its split by the same time, and splitting what persists
     leaves nothing to fade.
+11. Every response satisfies its system's equation exactly, jumps and starting values included. From
+    rest, it's the same formula as the input convolved with the impulse response, where there is one.
+12. Started again at any later time from its own values just before then, a response goes on with
+    exactly the same formula.
+13. A system's roots are only rounded if the user allows it, and only as the system is made. A rate or
+    a frequency that's a fraction is never rounded, even if the other part of its root is.
+14. Rounding never changes whether a root decays, holds or grows, or whether it rings. If all roots
+    decay, a step's response settles at exactly b0/a0.
 
 ## Other rules
 - Every signal has a start, which may be negative. There's no wave that has been going forever.
@@ -35,7 +43,13 @@ None.
 - A value that's too large for a float is an infinity of the right sign, and one that's too small is
   0. `exact_at` has it either way.
 - A pulse of negative width is -1 from that time until 0.
-- `Fraction.parse` refuses spaces, exponents such as `1e3`, and a sign on a denominator. A literal that
-  it would refuse stops the build.
+- `Fraction.parse` refuses spaces, a sign on a denominator, and an exponent that's beside a slash or
+  outside -1000 to 1000. That limit is on the exponent as written, so `10e1000` is a number. It refuses
+  by returning none, and a literal that it would refuse stops the build.
+- A right side may be all zero. Its list is then empty and it has no order, so the impulse response is
+  zero, even where the left side has order 0.
+- A count of digits outside 1 to 100 is refused even if nothing needs rounding.
+- Where a system could be refused for several reasons, it's given the first of these: a zero left side,
+  a right side of higher order, the count of digits, and the roots.
 - A power of t is at most 2^56, and an operation that would pass that panics. Nothing else has a limit
   but time and memory.
