@@ -44,8 +44,11 @@ pub fn Fraction.from_float(x: F64) -> Fraction? {
   reduced(digits.shl(max(shift, 0)), Integer.from_int(1).shl(max(-shift, 0)))
 }
 
-// Reads a whole number, a ratio or a decimal, such as "3", "-1/2" or "0.25". Returns none for
-// anything else, including a ratio whose denominator is 0.
+type Exponent = Int where -1000 <= it <= 1000
+
+// Reads a whole number, a ratio or a decimal, such as "3", "-1/2" or "0.25". All but a ratio may
+// have an exponent from -1000 to 1000, as in "4.7e-6" or "1E+3". Returns none for anything else,
+// including a ratio whose denominator is 0.
 pub fn Fraction.parse(text: Str) -> Fraction? {
   if text.cut('/') is (above, some(below)) {
     denominator = try big.Nat.parse_decimal(below, below.size)
@@ -53,6 +56,14 @@ pub fn Fraction.parse(text: Str) -> Fraction? {
     return reduced(try Integer.parse_decimal(above, above.size), denominator.to_integer())
   }
 
+  (mantissa, after_mark) = text.cut(if text.has('E') { 'E' } else { 'e' })
+  written = after_mark else return parse_decimal(text)
+  exponent = try Exponent.of(try written.to_int())
+  base = if exponent < 0 { Fraction(1, 10) } else { Fraction(10) }
+  (try parse_decimal(mantissa)).mul(base.pow(exponent.abs()))
+}
+
+fn parse_decimal(text: Str) -> Fraction? {
   (whole, after_point) = text.cut('.')
   places = after_point else ""
   if not places.bytes.all(byte => byte.is_digit()) { return none }
@@ -64,7 +75,9 @@ pub Fraction is FromLiteral<()> {
   fn plan(pieces: [Str], _known: [type_parts.Nothing?]) -> Text fails Refused {
     text = pieces.join("")
     if Fraction.parse(text) is none {
-      fail Refused { message: "a fraction is written like 3, -1/2 or 0.25" }
+      fail Refused {
+        message: "a fraction is written like 3, -1/2, 0.25 or 4.7e-6, with exponents up to ±1000",
+      }
     }
 
     text

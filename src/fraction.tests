@@ -1,26 +1,53 @@
 fn parsed(text: Str) -> Text { Fraction.parse(text).map(found => "{found}") else "refused" }
 
 test parsed {
-  "3"      => "3"
-  "+3"     => "3"
-  "-0"     => "0"
-  "-6/4"   => "-3/2"
-  "0/7"    => "0"
-  "0.25"   => "1/4"
-  "-.5"    => "-1/2"
-  "-1.250" => "-5/4"
-  "2."     => "2"
-  ""       => "refused"
-  "."      => "refused"
-  "-"      => "refused"
-  ".-5"    => "refused"
-  "1/0"    => "refused"
-  "1/-2"   => "refused"
-  "1/2/3"  => "refused"
-  "1.5/2"  => "refused"
-  "1.2.3"  => "refused"
-  " 1"     => "refused"
-  "1e3"    => "refused"
+  "3"       => "3"
+  "+3"      => "3"
+  "-0"      => "0"
+  "-6/4"    => "-3/2"
+  "0/7"     => "0"
+  "0.25"    => "1/4"
+  "-.5"     => "-1/2"
+  "-1.250"  => "-5/4"
+  "2."      => "2"
+  ""        => "refused"
+  "."       => "refused"
+  "-"       => "refused"
+  ".-5"     => "refused"
+  "1/0"     => "refused"
+  "1/-2"    => "refused"
+  "1/2/3"   => "refused"
+  "1.5/2"   => "refused"
+  "1.2.3"   => "refused"
+  " 1"      => "refused"
+  "1e3"     => "1000"
+  "1E+3"    => "1000"
+  "4.7e-6"  => "47/10000000"
+  "-.5e1"   => "-5"
+  "2.e-0"   => "2"
+  "1e0003"  => "1000"
+  "0e1000"  => "0"
+  "1e1001"  => "refused"
+  "0e1001"  => "refused"
+  "1e-1001" => "refused"
+  "1e"      => "refused"
+  "1e+"     => "refused"
+  "e3"      => "refused"
+  ".e3"     => "refused"
+  "1/2e3"   => "refused"
+  "1e3/2"   => "refused"
+  "1e1.5"   => "refused"
+  "1e2e3"   => "refused"
+  "1e2E3"   => "refused"
+  "1e+-3"   => "refused"
+  "1e 3"    => "refused"
+  "1e1_0"   => "refused"
+}
+
+test "an exponent can reach its limits" {
+  expect Fraction.parse("10e1000") == Fraction(10).pow(1001)
+  expect Fraction.parse("0.1e-1000") == Fraction(1, 10).pow(1001)
+  expect Fraction.parse(each("1e18446744073709551617", "1e-9223372036854775808")) is none
 }
 
 type Places = Int where 5 <= it <= 30
@@ -41,6 +68,7 @@ test "a fraction may have more than the 5,000 digits that big reads by default" 
 test "a literal is a fraction" {
   tenth: Fraction = "0.1"
   expect tenth == Fraction(1, 10) and tenth.add("1/5") == "3/10"
+  expect tenth == "1e-1" and tenth.mul("1E+3") == "100"
 }
 
 test "fractions outgrow an Int" {
