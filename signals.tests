@@ -15,6 +15,12 @@ test "a pulse includes its start and not its end" {
   expect pulse("0").is_zero()
 }
 
+test "just before a time, a pulse includes its end and not its start" {
+  times: List<Fraction> = ["-1", "0", "1e-40", "1", "1.001"]
+  expect times.map(time => "{pulse("1").exact_before(time)}") == ["0", "0", "1", "1", "0"]
+  expect exponential("-1").mul(pulse("2")).exact_before("2") == Constant.exp("-2")
+}
+
 test "like terms merge, however their numbers were written" {
   expect exponential("-0.5").add(exponential("-2/4")) == exponential("-1/2").scale("2")
   expect cosine("3").add(sine("3")).add(cosine("-3")).terms.size == 1

@@ -399,5 +399,11 @@ pub fn Signal.exact_at(self, time: Fraction) -> Constant {
   Constant.sum(@terms.map(term => term.at(time)))
 }
 
+// Returns the exact value just before that time, which differs from `exact_at` only at a jump.
+pub fn Signal.exact_before(self, time: Fraction) -> Constant {
+  begun = @terms.filter(term => term.shape.start.compare(time) < 0)
+  Constant.sum(begun.map(term => term.at(time)))
+}
+
 // Returns the value at that time, rounded as `Constant.to_float` does.
 pub fn Signal.at(self, time: Fraction) -> F64 { @exact_at(time).to_float() }

@@ -57,6 +57,14 @@ test "a derivative is the slope just after each time" (f: Sample, time: Quarters
   expect is_close(signal.derivative().at(t), rise.to_float() * 1e20)
 }
 
+test "the value just before a time is the limit of earlier ones" (f: Sample, time: Quarters) {
+  (signal, t, tiny) = (signal_of(f), Fraction(time, 4), Fraction(1, 10).pow(20))
+  expect is_close(signal.exact_before(t).to_float(), signal.at(t.sub(tiny)))
+
+  jump = signal.jumps().exact_at(t).sub(signal.jumps().exact_at(t.sub(tiny)))
+  expect signal.exact_before(t).add(jump) == signal.exact_at(t)
+}
+
 test "derivatives and integrals undo each other" (f: Sample, g: Sample) {
   signal = each(signal_of(f), signal_of(f).mul(signal_of(g)))
   expect signal.integral().derivative() == signal
