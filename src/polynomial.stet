@@ -1,0 +1,142 @@
+// Polynomials of which only the roots matter. Each is scaled to the smallest whole numbers, whose
+// arithmetic is far faster than that of fractions.
+
+import big { Integer, Nat }
+import ./factors
+import ./fraction { Fraction }
+
+// The constant is first. The coefficients have no common factor, and the last is positive.
+pub type Polynomial { pub readonly coefficients: List<Integer> }
+
+pub fn Polynomial.new(coefficients: [Fraction]) -> Polynomial {
+  var multiple = Fraction(1)
+  for coefficient in coefficients {
+    multiple = multiple.mul(Fraction.from_integer(coefficient.mul(multiple).denominator))
+  }
+
+  smallest(coefficients.map(coefficient => coefficient.mul(multiple).numerator))
+}
+
+fn smallest(coefficients: [Integer]) -> Polynomial {
+  last = coefficients.find_last_where(n => not n.is_zero())
+    else return Polynomial { coefficients: [] }
+
+  var common = Nat.zero()
+  for n in coefficients { common = factors.greatest(common, n.magnitude) }
+  divisor = Integer.from_sign_and_magnitude(coefficients[last].negative, common)
+  Polynomial {
+    coefficients: coefficients[..=last].map(n => {
+      (n.div_rem_truncated(divisor)
+        else panic("a divisor of the last coefficient isn't 0")).quotient
+    }),
+  }
+}
+
+pub fn Polynomial.is_constant(self) -> Bool {
+  claim result == (@coefficients.size < 2)
+
+  @coefficients.size < 2
+}
+
+// Returns -1, 0 or 1.
+pub fn Polynomial.sign_at(self, x: Fraction) -> Int {
+  var value = Integer.from_int(0), scale = Integer.from_int(1)
+  for coefficient in reverse @coefficients {
+    value = value.mul(x.numerator).add(coefficient.mul(scale))
+    scale = scale.mul(x.denominator)
+  }
+
+  value.sign()
+}
+
+// Returns a polynomial for the roots that occur once, another for those that occur twice, and so
+// on. None of those has a repeated root itself.
+pub fn Polynomial.by_multiplicity(self) -> List<Polynomial> {
+  var repeats = @common_factor(@derivative()), parts = List<Polynomial>()
+  var distinct = @without(repeats)
+  for _ in @coefficients {
+    if distinct.is_constant() { break }
+    again = distinct.common_factor(repeats)
+    parts.push(distinct.without(again))
+    repeats = repeats.without(again)
+    distinct = again
+  }
+
+  parts
+}
+
+// Returns the greatest common divisor. Euclid's algorithm would make huge coefficients, so this
+// takes the divisor of the two values at a large power of 2, and reads coefficients from its
+// digits.
+//
+// Char, Geddes and Gonnet showed that if the base is more than 1 above twice either's largest
+// coefficient, a guess that divides both is the greatest. A large enough base always gives one.
+pub fn Polynomial.common_factor(self, other: Polynomial) -> Polynomial {
+  if @coefficients.is_empty() { return other }
+  if other.coefficients.is_empty() { return self }
+
+  var bits = 32
+  for n in other.coefficients { bits = max(bits, n.magnitude.bit_length() + 32) }
+  while bits <= 1 << 55 {
+    decreases (1 << 56) - bits
+
+    guess = from_digits(factors.greatest(@size_at_power(bits), other.size_at_power(bits)), bits)
+    if @div(guess) is not none and other.div(guess) is not none { return guess }
+    bits *= 2
+  }
+
+  panic("a common factor is found before memory runs out")
+}
+
+// Returns the value at 2^bits, without its sign.
+fn Polynomial.size_at_power(self, bits: Size) -> Nat {
+  var value = Integer.from_int(0)
+  for coefficient in reverse @coefficients { value = value.shl(bits).add(coefficient) }
+  value.magnitude
+}
+
+// The digits are in base 2^bits, and each is as near to 0 as it can be, on either side.
+fn from_digits(take number: Nat, bits: Size) -> Polynomial {
+  proved require bits > 0
+
+  count = number.bit_length() / bits + 2
+  half = Integer.from_int(1).shl(bits - 1)
+  var rest = number.to_integer(), digits = List<Integer>()
+  for _ in 0..count {
+    higher = rest.add(half).shr(bits)
+    digits.push(rest.sub(higher.shl(bits)))
+    rest = higher
+  }
+
+  smallest(digits)
+}
+
+fn Polynomial.derivative(self) -> Polynomial {
+  var slopes = List<Integer>()
+  for power in 1..@coefficients.size { slopes.push(@coefficients[power].mul_int(power)) }
+  smallest(slopes)
+}
+
+fn Polynomial.without(self, factor: Polynomial) -> Polynomial {
+  @div(factor) else panic("a common factor leaves no remainder")
+}
+
+// Returns none if there's a remainder. Otherwise, by Gauss's lemma, the quotient is in whole
+// numbers.
+fn Polynomial.div(self, divisor: Polynomial) -> Polynomial? {
+  if divisor.coefficients.is_empty() { return none }
+  degree = divisor.coefficients.size - 1
+  var rest = copy @coefficients, quotient = List<Integer>()
+  for top in reverse degree..@coefficients.size {
+    times = (try rest[top].div_rem_truncated(divisor.coefficients[degree])).quotient
+    for power, n in divisor.coefficients {
+      at = top - degree + power
+      rest[at] = rest[at].sub(n.mul(times))
+    }
+
+    quotient.push(times)
+  }
+
+  if rest.any(n => not n.is_zero()) { return none }
+  smallest(quotient.reversed())
+}

@@ -1,0 +1,57 @@
+import ./samples { Halves, exact }
+
+type Roots = List<Halves> where it.size <= 8
+
+fn with_roots(roots: [Fraction]) -> Polynomial {
+  var product: List<Fraction> = ["1"]
+  for root in roots {
+    product.insert(0, "0")
+    for power in 1..product.size {
+      product[power - 1] = product[power - 1].sub(product[power].mul(root))
+    }
+  }
+
+  Polynomial(product)
+}
+
+// Spreads the roots around 1, at distances that are multiples of `spacing`.
+fn spaced(roots: [Halves], spacing: Fraction) -> Polynomial {
+  with_roots(roots.map(root => exact(root).mul(spacing).add("1")))
+}
+
+test "a polynomial is scaled to the smallest whole numbers" {
+  expect "{Polynomial(["2/3", "0", "-4/5", "0"]).coefficients}" == "[-5, 0, 6]"
+  expect Polynomial(["0", "0"]).coefficients.is_empty()
+}
+
+test "the sign changes at each root" (roots: Roots, x: Halves) {
+  expected = if roots.has(x) { 0 } else if roots.count(root => root > x) % 2 == 0 { 1 } else { -1 }
+  expect with_roots(roots.map(root => exact(root))).sign_at(exact(x)) == expected
+}
+
+test "the common factor has the roots that both have" (a: Roots, b: Roots) {
+  var both = List<Halves>()
+  for root in a {
+    if both.count(other => other == root) < b.count(other => other == root) { both.push(root) }
+  }
+
+  spacing = each(Fraction(1), Fraction(1, 10).pow(30))
+  expect spaced(a, spacing).common_factor(spaced(b, spacing)) == spaced(both, spacing)
+}
+
+test "a factor that only the two values share is no common factor" {
+  // At 2^n, the first of these is twice the second.
+  far = with_roots([Fraction(2).pow(each(30..40)).neg()])
+  expect far.common_factor(with_roots(["0"])) == with_roots([])
+}
+
+test "roots are grouped by how often they occur" (roots: Roots) {
+  spacing = each(Fraction(1), Fraction(1, 10).pow(30))
+  groups = roots.group_by(root => root).values()
+  parts = spaced(roots, spacing).by_multiplicity()
+  expect parts.size == (groups.map(group => group.size).max() else 0)
+  for at, part in parts {
+    expect part
+      == spaced(groups.filter(group => group.size == at + 1).map(group => group[0]), spacing)
+  }
+}
