@@ -5,7 +5,9 @@ import ./complex { Complex }
 import ./fraction { Fraction }
 
 // No Integer has more bits than this.
-pub type Bits = Int where 1 <= it <= 1 << 54
+pub const all_bits = 1 << 54
+
+pub type Bits = Int where 1 <= it <= all_bits
 
 // A shift in either direction.
 type Places = Int where -(1 << 56) <= it <= 1 << 56
@@ -15,7 +17,7 @@ type Places = Int where -(1 << 56) <= it <= 1 << 56
 pub data Wide { real: Integer, imaginary: Integer, shift: Integer }
 
 // Returns an n for which 2^(n - 3) < |z| < 2^n. The number can't be 0.
-pub fn size_in_bits(z: Complex) -> Int {
+internal fn size_in_bits(z: Complex) -> Int {
   proved require not z.is_zero()
   claim -(1 << 54) <= result <= (1 << 54) + 2
 
@@ -25,6 +27,12 @@ pub fn size_in_bits(z: Complex) -> Int {
 }
 
 fn size_of_part(x: Fraction) -> Int { bit_length(x.numerator) - bit_length(x.denominator) + 2 }
+
+pub fn Wide.from_integer(take n: Integer) -> Wide {
+  Wide { real: n, imaginary: Integer.from_int(0), shift: Integer.from_int(0) }
+}
+
+pub fn Wide.zero() -> Wide { Wide.from_integer(Integer.from_int(0)) }
 
 pub fn one(places: Places) -> Wide { fixed_point(Complex { real: "1" }, places) }
 
@@ -43,6 +51,45 @@ fn fixed_part(x: Fraction, places: Places) -> Integer {
 
 pub fn Wide.width(self) -> Int { max(bit_length(@real), bit_length(@imaginary)) }
 
+pub fn Wide.is_zero(self) -> Bool { @width() == 0 }
+
+// Returns the logarithm of |z| to base 2, which is minus infinity for 0.
+pub fn Wide.log_size(self) -> F64 {
+  short = @with_width(53)
+  F64(to_places(short.real)).hypot(F64(to_places(short.imaginary))).log2()
+    + F64(to_places(short.shift))
+}
+
+pub fn Wide.to_complex(self) -> Complex {
+  shift = to_places(@shift)
+  base = if shift < 0 { Fraction(1, 2) } else { Fraction(2) }
+  digits = Complex {
+    real: Fraction.from_integer(@real),
+    imaginary: Fraction.from_integer(@imaginary),
+  }
+
+  digits.scale(base.pow(shift.abs()))
+}
+
+fn to_places(n: Integer) -> Places {
+  if n.to_int() is some(small) and Places.of(small) is some(places) { return places }
+  panic("memory runs out before a number has 2^56 binary places")
+}
+
+// Sums and products are exact, so they grow until they're trimmed.
+pub fn Wide.add(self, other: Wide) -> Wide {
+  if other.is_zero() { return self }
+  if @is_zero() { return other }
+
+  gap = to_places(@shift.sub(other.shift))
+  (a, b) = (@shifted(max(gap, 0)), other.shifted(max(-gap, 0)))
+  Wide { real: a.real.add(b.real), imaginary: a.imaginary.add(b.imaginary), shift: a.shift }
+}
+
+pub fn Wide.sub(self, other: Wide) -> Wide {
+  @add(Wide { real: other.real.neg(), imaginary: other.imaginary.neg(), shift: other.shift })
+}
+
 pub fn Wide.mul(self, other: Wide) -> Wide {
   Wide {
     real: @real.mul(other.real).sub(@imaginary.mul(other.imaginary)),
@@ -51,7 +98,19 @@ pub fn Wide.mul(self, other: Wide) -> Wide {
   }
 }
 
-pub fn Wide.divided(take self, n: Int) -> Wide {
+// Returns the quotient to about that many bits, or none if `divisor` is 0.
+pub fn Wide.div(self, divisor: Wide, bits: Bits) -> Wide? {
+  below = divisor.with_width(bits)
+  conjugate = Wide { ..below, imaginary: below.imaginary.neg() }
+  (above, norm) = (@mul(conjugate).with_width(2 * bits), below.mul(conjugate).with_width(bits))
+  Wide {
+    real: (try above.real.div_rem_truncated(norm.real)).quotient,
+    imaginary: (try above.imaginary.div_rem_truncated(norm.real)).quotient,
+    shift: above.shift.sub(norm.shift),
+  }
+}
+
+internal fn Wide.divided(take self, n: Int) -> Wide {
   proved require n > 0
 
   divisor = Integer.from_int(n)
@@ -68,6 +127,11 @@ pub fn Wide.shifted(self, places: Places) -> Wide {
 }
 
 pub fn Wide.with_width(self, width: Size) -> Wide { @shifted(width - @width()) }
+
+// Rounds down to that many bits, if it has more.
+pub fn Wide.trimmed(take self, bits: Bits) -> Wide {
+  if @width() > bits { @with_width(bits) } else { self }
+}
 
 pub fn bit_length(n: Integer) -> Int { n.magnitude.bit_length() }
 
