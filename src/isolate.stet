@@ -54,6 +54,8 @@ fn square_between(lower_left: Wide, upper_right: Wide) -> Square {
   }
 }
 
+pub fn Square.side(self) -> Fraction { @real.high.sub(@real.low) }
+
 fn Square.overlaps(self, other: Square) -> Bool {
   @real.overlaps(other.real) and @imaginary.overlaps(other.imaginary)
 }

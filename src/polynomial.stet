@@ -2,6 +2,7 @@
 // arithmetic is far faster than that of fractions.
 
 import big { Integer, Nat }
+import ./complex { Complex }
 import ./factors
 import ./fraction { Fraction }
 
@@ -38,6 +39,15 @@ pub fn Polynomial.is_constant(self) -> Bool {
   @coefficients.size < 2
 }
 
+pub fn Polynomial.at(self, z: Complex) -> Complex {
+  var value = Complex {}
+  for n in reverse @coefficients {
+    value = value.mul(z).add(Complex { real: Fraction.from_integer(n) })
+  }
+
+  value
+}
+
 // Returns -1, 0 or 1.
 pub fn Polynomial.sign_at(self, x: Fraction) -> Int {
   var value = Integer.from_int(0), scale = Integer.from_int(1)
@@ -47,6 +57,38 @@ pub fn Polynomial.sign_at(self, x: Fraction) -> Int {
   }
 
   value.sign()
+}
+
+// Returns a polynomial whose real roots are the frequencies of this one's roots that have that
+// rate.
+pub fn Polynomial.at_rate(self, rate: Fraction) -> Polynomial {
+  @along(Complex { real: rate }, Complex { imaginary: "1" })
+}
+
+// Returns a polynomial whose real roots are the rates of this one's roots that have that frequency.
+pub fn Polynomial.at_frequency(self, frequency: Fraction) -> Polynomial {
+  @along(Complex { imaginary: frequency }, Complex { real: "1" })
+}
+
+// For a real x, p(origin + direction x) is 0 where its real and imaginary parts both are.
+fn Polynomial.along(self, origin: Complex, direction: Complex) -> Polynomial {
+  var terms = @coefficients.map(n => Complex { real: Fraction.from_integer(n) })
+  if not origin.is_zero() {
+    for first in 1..@coefficients.size {
+      for power in reverse first..@coefficients.size {
+        terms[power - 1] = terms[power - 1].add(terms[power].mul(origin))
+      }
+    }
+  }
+
+  var turn = Complex { real: "1" }
+  for edit term in terms {
+    term = term.mul(turn)
+    turn = turn.mul(direction)
+  }
+
+  Polynomial(terms.map(term => term.real))
+    .common_factor(Polynomial(terms.map(term => term.imaginary)))
 }
 
 // Returns a polynomial for the roots that occur once, another for those that occur twice, and so
