@@ -9,7 +9,10 @@ pub module
 must only panic explicitly
 
 import ./src/constant
+import ./src/equation
 import ./src/fraction
+import ./src/refusal
+import ./src/roots
 import ./src/signal
 import ./src/term
 import ./src/algebra/rational
@@ -38,6 +41,9 @@ pub type Constant = constant.Constant
 pub type Term = term.Term
 pub type Shape = term.Shape
 pub type Amplitude = term.Amplitude
+pub type System = equation.System
+pub type Root = roots.Root
+pub type Refusal = refusal.Refusal
 
 // Returns u(t), which is 1 from t = 0 on.
 pub fn step() -> Signal { power(0) }

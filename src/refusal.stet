@@ -1,10 +1,13 @@
 // Why a system couldn't be made, or couldn't give what it was asked for.
 
-pub type Refusal = | needs_rounding
+pub type Refusal = left_side_is_zero | right_order_is_higher | digits_out_of_range | needs_rounding
 
 Refusal is Shown {
   fn text(self) -> Text {
     match self {
+      :left_side_is_zero => "the left side is all zero"
+      :right_order_is_higher => "the right side has a higher order than the left"
+      :digits_out_of_range => "rounding takes between 1 and 100 significant digits"
       :needs_rounding => "a rate or a frequency isn't a fraction, and rounding wasn't allowed"
     }
   }

@@ -14,7 +14,7 @@ import ./wide { Bits, bit_length }
 // conjugate.
 pub data Root { rate: Fraction = "0", frequency: Fraction = "0", count: Size = 1 }
 
-fn Root.pole(self) -> Complex { Complex { real: @rate, imaginary: @frequency } }
+internal fn Root.pole(self) -> Complex { Complex { real: @rate, imaginary: @frequency } }
 
 pub Root is Ranked {
   spec fn precedes(self, other: Root) -> Bool { @pole().value().precedes(other.pole().value()) }

@@ -1,0 +1,78 @@
+// A system that's known by its differential equation, where x is the input and y the response:
+//
+//     a0 y + a1 y' + a2 y'' + ... = b0 x + b1 x' + ...
+
+import ./complex { Complex }
+import ./fraction { Fraction }
+import ./refusal { Refusal }
+import ./roots { Root, find_roots }
+import ./rounding { Digits }
+
+// `left` is a0, a1 and so on, and `right` is b0, b1 and so on. The roots are exactly those of
+// a0 + a1 s + a2 s² + ..., by falling rate and then rising frequency. A conjugate pair appears
+// once, with its positive frequency.
+pub type System {
+  pub readonly left: List<Fraction>,
+  pub readonly right: List<Fraction>,
+  pub readonly roots: List<Root>,
+}
+  claim 0 < @left.size and @right.size <= @left.size
+
+System is Equal
+
+// Takes each side's coefficients with the lowest order first, and drops any trailing zeros.
+//
+// It's refused if a rate or a frequency isn't a fraction, unless `digits` allows those to be
+// rounded to that many significant digits, from 1 to 100. The left side then becomes the one that
+// has the rounded roots and the same lowest coefficient that isn't zero.
+pub fn System.new(left: [Fraction], right: [Fraction], digits: Int? = none) -> System
+    fails Refusal {
+  lowest = left.first_where(a => not a.is_zero()) else fail Refusal.left_side_is_zero
+  right_side = without_trailing_zeros(right)
+  if right_side.size > without_trailing_zeros(left).size { fail Refusal.right_order_is_higher }
+
+  allowed = if digits is some(count) {
+    some(Digits.of(count) else fail Refusal.digits_out_of_range)
+  } else {
+    none
+  }
+
+  found = find_roots(left, allowed)
+  left_side = side_with_roots(found).map(a => a.mul(lowest))
+  if left_side.size != without_trailing_zeros(left).size { panic("every root is found") }
+  System { left: left_side, right: right_side, roots: found }
+}
+
+fn without_trailing_zeros(side: [Fraction]) -> [Fraction] {
+  last = side.find_last_where(a => not a.is_zero()) else return side[..0]
+  side[..=last]
+}
+
+// Returns the side that has those roots, and whose lowest coefficient that isn't zero is 1.
+fn side_with_roots(found: [Root]) -> List<Fraction> {
+  var side: List<Fraction> = ["1"]
+  for root in found {
+    for _ in 0..root.count { side = product(side, factor_of(root)) }
+  }
+
+  side
+}
+
+// Returns 1 - s/z for the root z, times the same for its conjugate if it has one. For 0, it's s.
+fn factor_of(root: Root) -> List<Fraction> {
+  Complex { real, imaginary } = root.pole().inverse() else return ["0", "1"]
+  if imaginary.is_zero() { return ["1", real.neg()] }
+  ["1", real.mul("-2"), real.pow(2).add(imaginary.pow(2))]
+}
+
+fn product(first: [Fraction], second: [Fraction]) -> List<Fraction> {
+  var total = List.filled(first.size + second.size - 1, Fraction(0))
+  for i, a in first {
+    for j, b in second { total[i + j] = total[i + j].add(a.mul(b)) }
+  }
+
+  total
+}
+
+// Returns the order of the highest derivative of y.
+pub fn System.order(self) -> Size { @left.size - 1 }
