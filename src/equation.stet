@@ -3,10 +3,13 @@
 //     a0 y + a1 y' + a2 y'' + ... = b0 x + b1 x' + ...
 
 import ./complex { Complex }
+import ./constant { Constant }
 import ./fraction { Fraction }
 import ./refusal { Refusal }
 import ./roots { Root, find_roots }
 import ./rounding { Digits }
+import ./signal { Signal }
+import ./term { Amplitude, Shape, Term }
 
 // `left` is a0, a1 and so on, and `right` is b0, b1 and so on. The roots are exactly those of
 // a0 + a1 s + a2 s² + ..., by falling rate and then rising frequency. A conjugate pair appears
@@ -17,6 +20,7 @@ pub type System {
   pub readonly roots: List<Root>,
 }
   claim 0 < @left.size and @right.size <= @left.size
+  claim not @left[@left.size - 1].is_zero()
 
 System is Equal
 
@@ -76,3 +80,59 @@ fn product(first: [Fraction], second: [Fraction]) -> List<Fraction> {
 
 // Returns the order of the highest derivative of y.
 pub fn System.order(self) -> Size { @left.size - 1 }
+
+// It's refused if both sides have the same order, since the response would hold an impulse.
+pub fn System.impulse_response(self) -> Signal fails Refusal {
+  claim if @right.size == @left.size { fails :no_impulse_response } else { succeeds }
+
+  if @right.size == @left.size { fail :no_impulse_response }
+  @after_impulse(@fundamental())
+}
+
+// Returns the response from rest. The input's jumps count in full in x', x'' and so on, so the
+// response may jump too.
+pub fn System.response(self, input: Signal) -> Signal { @response_by(@fundamental(), input) }
+
+fn System.response_by(self, fundamental: Signal, input: Signal) -> Signal {
+  lagging = @after_impulse(fundamental).convolve(input)
+  if @right.size < @left.size { return lagging }
+
+  // With the same order on both sides, some of the input passes straight through.
+  lagging.add(input.scale(@over_highest(@right[@order()])))
+}
+
+// Returns the impulse response, without any impulse that it begins with.
+fn System.after_impulse(self, fundamental: Signal) -> Signal {
+  sum_of_derivatives(fundamental, @right.map(b => Constant(b)))
+}
+
+// Returns what the impulse response would be if the right side were just x. Each of the left side's
+// factors is a system of its own, and this chains them. At order 0 nothing follows the impulse.
+fn System.fundamental(self) -> Signal {
+  stages = @roots.flat_map(root => List.filled(root.count, stage_of(root)))
+  if stages.is_empty() { return Signal.zero() }
+
+  var chain = copy stages[0]
+  for stage in stages[1..] { chain = chain.convolve(stage) }
+  chain.scale(@over_highest("1"))
+}
+
+// Returns e^(rt), the impulse response for the factor s - r, or e^(rt) sin(wt) / w, which is that
+// for (s - r)² + w².
+fn stage_of(root: Root) -> Signal {
+  amplitude = match Fraction(1).div(root.frequency) {
+    some(size) => Amplitude { sine: Constant(size) }
+    none => Amplitude { cosine: Constant("1") }
+  }
+
+  Signal([Term { shape: Shape { rate: root.rate, frequency: root.frequency }, amplitude }])
+}
+
+fn System.over_highest(self, n: Fraction) -> Fraction { n.div(@left[@order()]) else never }
+
+// Returns w0 f + w1 f' + w2 f'' + ..., in which no jump becomes an impulse.
+fn sum_of_derivatives(f: Signal, weights: [Constant]) -> Signal {
+  var sum = Signal.zero()
+  for weight in reverse weights { sum = sum.derivative().add(f.mul_constant(weight)) }
+  sum
+}

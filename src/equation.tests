@@ -1,5 +1,6 @@
-import ./awkward { Number }
-import ./samples { Halves, exact }
+import ../signals { cosine, pulse, step }
+import ./awkward { Number, Short, awkward_signal }
+import ./samples { Few, Halves, Sample, exact, signal_of }
 import ./sides
 
 test "trailing zeros are dropped" {
@@ -95,4 +96,97 @@ fn kinds(system: System) -> List<(Int, Int)> {
       List.filled(root.count, (root.rate.compare("0"), root.frequency.compare("0")))
     })
     .sorted()
+}
+
+test "two lags respond to an impulse and to a step" {
+  lags = System(["2", "3", "1"], ["2"])
+  expect "{lags.impulse_response()}" == "(2 e^(-t) - 2 e^(-2t)) u(t)"
+  expect "{lags.response(step())}" == "(1 - 2 e^(-t) + e^(-2t)) u(t)"
+}
+
+test "order 0 is a plain gain" (f: Sample) {
+  gain = System(["2", "0"], ["6", "0", "0"])
+  expect gain.response(signal_of(f)) == signal_of(f).scale("3")
+  expect gain.impulse_response() fails :no_impulse_response
+}
+
+test "a right side of zero ignores its input" {
+  deaf = each(System(["2"], ["0"]), System(["2", "1"], []))
+  expect deaf.impulse_response().is_zero() and deaf.response(step()).is_zero()
+}
+
+test "a spring resonates with exactly its frequency, once that's rounded" {
+  expect "{System(["4", "0", "1"], ["1"]).response(cosine("2"))}" == "(1/4) t sin(2t) u(t)"
+
+  near = System(["4.000001", "0", "1"], ["1"], digits: 3)
+  expect near.roots == [Root { frequency: "2" }]
+  expect "{near.response(cosine("2"))}" == "(1000000/4000001) t sin(2t) u(t)"
+
+  finer = System(["4.000001", "0", "1"], ["1"], digits: 8)
+  expect finer.response(cosine("2")).terms.map(term => term.shape.power) == [0, 0]
+}
+
+test "the input's jumps can pass straight through" {
+  filter = System(["1", "1"], ["0", "1"])
+  expect filter.impulse_response() fails :no_impulse_response
+  expect "{filter.response(pulse("1"))}" == "e^(-t) u(t) - e^(-(t - 1)) u(t - 1)"
+}
+
+test "a rounded circuit overshoots, and settles at exactly its supply" {
+  voltage = System(["1", "4.7e-5", "4.7e-9"], ["1"], digits: 6).response(step().scale("5"))
+  expect voltage.at("2e-4") == 6.431450072010893
+  expect "{voltage.split().persisting}" == "5 u(t)"
+}
+
+type Positive = Int where 1 <= it <= 50
+type Dampers = List<(Positive, Positive)> where it.size <= 3
+
+test "if all roots decay, a step's response settles at exactly b0/a0" (dampers: Dampers, b: Side) {
+  left =
+    sides.product(dampers.map(((spring, drag)) => [Fraction(spring, 3), Fraction(drag, 7), "1"]))
+  right = [Fraction(5, 3)] + b.first_items(left.size - 1).map(n => exact(n))
+  response = System(left, right, digits: each(1, 6)).response(step())
+  expect response.split().persisting.scale(left[0]) == step().scale("5/3")
+}
+
+// Its roots are drawn as a Sample's rates and frequencies are, so they often repeat and resonate.
+data SystemSample { poles: List<(Few, Few)>, right: Side, is_rounded: Bool } where poles.size <= 3
+
+fn system_of(sample: SystemSample) -> System {
+  var factors =
+    sample.poles.map(((rate, frequency)) => sides.factor_of(exact(rate), exact(frequency)))
+  factors.push(if sample.is_rounded { ["3", "2", "3"] } else { ["-3/2"] })
+  left = sides.product(factors)
+  System(left, sample.right.first_items(left.size).map(b => exact(b)), digits: 2)
+}
+
+// One side of an equation of order n, integrated n times, so that no jump has to be differentiated.
+fn integrated(side: [Fraction], f: Signal, order: Size) -> Signal {
+  var total = Signal.zero()
+  for k in 0..=order {
+    total = total.integral().add(f.scale(side.get(k) else Fraction(0)))
+  }
+
+  total
+}
+
+fn System.is_solved_by(self, x: Signal, y: Signal) -> Bool {
+  integrated(@left, y, @order()) == integrated(@right, x, @order())
+}
+
+test "a response from rest satisfies the equation, jumps included" (
+  sample: SystemSample,
+  f: Sample,
+) {
+  (system, x) = (system_of(sample), signal_of(f))
+  y = system.response(x)
+  expect system.is_solved_by(x, y)
+  if system.right.size < system.left.size { expect y == x.convolve(system.impulse_response()) }
+}
+
+test "a response to an awkward input satisfies the rounded equation" (a: Side, b: Side, f: Short) {
+  left = a.map(n => exact(n)) + [Fraction(3, 2)]
+  system = System(left, b.first_items(left.size).map(n => exact(n)), digits: 3)
+  x = awkward_signal(f)
+  expect system.is_solved_by(x, system.response(x))
 }

@@ -1,6 +1,11 @@
 // Why a system couldn't be made, or couldn't give what it was asked for.
 
-pub type Refusal = left_side_is_zero | right_order_is_higher | digits_out_of_range | needs_rounding
+pub type Refusal =
+  | left_side_is_zero
+  | right_order_is_higher
+  | digits_out_of_range
+  | needs_rounding
+  | no_impulse_response
 
 Refusal is Shown {
   fn text(self) -> Text {
@@ -9,6 +14,7 @@ Refusal is Shown {
       :right_order_is_higher => "the right side has a higher order than the left"
       :digits_out_of_range => "rounding takes between 1 and 100 significant digits"
       :needs_rounding => "a rate or a frequency isn't a fraction, and rounding wasn't allowed"
+      :no_impulse_response => "both sides have the same order, and no signal holds an impulse"
     }
   }
 }
