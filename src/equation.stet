@@ -93,6 +93,53 @@ pub fn System.impulse_response(self) -> Signal fails Refusal {
 // response may jump too.
 pub fn System.response(self, input: Signal) -> Signal { @response_by(@fundamental(), input) }
 
+// Returns the response from `time` on, where `values` are y, y' and so on just before then. There
+// must be as many of them as the system's order. The response is 0 before that time.
+//
+// A jump of the input at that very time counts. Earlier input only matters by its value and its
+// derivatives just before then.
+pub fn System.response_from(self, time: Fraction, values: [Constant], input: Signal) -> Signal
+    fails Refusal {
+  claim if values.size == @left.size - 1 { succeeds } else { fails :wrong_number_of_values }
+
+  if values.size != @order() { fail :wrong_number_of_values }
+  fundamental = @fundamental()
+  from_then_on =
+    Signal([Term { shape: Shape { start: time }, amplitude: Amplitude { cosine: Constant("1") } }])
+  driven = @response_by(fundamental, input.mul(from_then_on))
+
+  // Cutting off the past makes x and y jump from 0, and those jumps put impulses into the equation.
+  input_values = values_before(input, time, max(@right.size - 1, 0))
+  impulses = List.filled_by(values.size, k => {
+    impulse_from_cut(@left, values, k).sub(impulse_from_cut(@right, input_values, k))
+  })
+
+  driven.add(sum_of_derivatives(fundamental, impulses).delay(time))
+}
+
+// Returns f, f' and so on, just before that time.
+fn values_before(f: Signal, time: Fraction, count: Size) -> List<Constant> {
+  claim result.size == count
+
+  var values = List<Constant>(), derivative = copy f
+  for k in 0..count {
+    if k > 0 { derivative = derivative.derivative() }
+    values.push(derivative.exact_before(time))
+  }
+
+  values
+}
+
+// Returns how much of an impulse's kth derivative a side gains if its signal, and that signal's
+// derivatives, jump from 0 to those values.
+fn impulse_from_cut(side: [Fraction], values: [Constant], k: Size) -> Constant {
+  proved require values.size >= side.size - 1
+
+  var parts = List<Constant>()
+  for order in k + 1..side.size { parts.push(values[order - k - 1].scale(side[order])) }
+  Constant.sum(parts)
+}
+
 fn System.response_by(self, fundamental: Signal, input: Signal) -> Signal {
   lagging = @after_impulse(fundamental).convolve(input)
   if @right.size < @left.size { return lagging }

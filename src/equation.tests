@@ -1,6 +1,6 @@
 import ../signals { cosine, pulse, step }
 import ./awkward { Number, Short, awkward_signal }
-import ./samples { Few, Halves, Sample, exact, signal_of }
+import ./samples { ConstantSample, Few, Halves, Quarters, Sample, constant_of, exact, signal_of }
 import ./sides
 
 test "trailing zeros are dropped" {
@@ -189,4 +189,84 @@ test "a response to an awkward input satisfies the rounded equation" (a: Side, b
   system = System(left, b.first_items(left.size).map(n => exact(n)), digits: 3)
   x = awkward_signal(f)
   expect system.is_solved_by(x, system.response(x))
+}
+
+test "a spring rings from its starting values" {
+  spring = System(["4", "0", "1"], ["1"])
+  expect "{spring.response_from("-1", [Constant("1"), Constant("6")], Signal.zero())}"
+    == "(cos(2(t + 1)) + 3 sin(2(t + 1))) u(t + 1)"
+
+  values = List.filled(each(0, 1, 3), Constant("1"))
+  expect spring.response_from("-1", values, Signal.zero()) fails :wrong_number_of_values
+}
+
+test "a gain takes no starting values" {
+  gain = System(["2"], ["6"])
+  expect "{gain.response_from("2", [], step())}" == "3 u(t - 2)"
+  expect gain.response_from("2", [Constant("1")], step()) fails :wrong_number_of_values
+}
+
+test "a jump at the very start counts, and an earlier one doesn't" {
+  filter = System(["1", "1"], ["0", "1"])
+  expect "{filter.response_from("0", [Constant("3")], step())}" == "4 e^(-t) u(t)"
+  expect "{filter.response_from("2", [Constant("3")], step())}" == "3 e^(-(t - 2)) u(t - 2)"
+}
+
+test "coffee cools in a room, and then in a fridge" {
+  room = System(["1", "10"], ["1"]).response_from("0", [Constant("90")], step().scale("20"))
+  expect "{room}" == "(20 + 70 e^(-t/10)) u(t)"
+  fridge = System(["1", "5"], ["1"]).response_from("5", [room.exact_before("5")], step().scale("4"))
+  expect "{fridge}" == "(4 + (16 + 70 e^(-1/2)) e^(-(t - 5)/5)) u(t - 5)"
+}
+
+test "started again from its own values, a response goes on the same" (
+  sample: SystemSample,
+  f: Sample,
+  values: [ConstantSample; 8],
+  first: Quarters,
+) {
+  (system, x, start) = (system_of(sample), signal_of(f), Fraction(first, 4))
+  from_values =
+    system.response_from(start, values[..system.order()].map(value => constant_of(value)), x)
+  y = each(system.response(x), from_values)
+
+  // One of these is a whole number of halves, where the input may jump.
+  later = start.add(Fraction(each(1, 2), 4))
+  expect system.response_from(later, values_before(y, later, system.order()), x)
+    == y.mul(step().delay(later))
+}
+
+// Returns f from `time` on, and for one unit before that, the polynomial that arrives at `values`.
+fn with_past(f: Signal, time: Fraction, values: [Constant]) -> Signal {
+  var past = Signal.zero(), power = pulse("1")
+  for k, value in values {
+    past = past.add(power.mul_constant(value))
+    power = power.mul(signals.polynomial([Fraction(-1, k + 1), Fraction(1, k + 1)]))
+  }
+
+  f.add(past.delay(time.sub("1")))
+}
+
+test "a response from a time satisfies the equation, jumps and starting values included" (
+  sample: SystemSample,
+  f: Sample,
+  starts: [ConstantSample; 8],
+  halves: Halves,
+) {
+  (system, x, time) = (system_of(sample), signal_of(f), exact(halves))
+  (order, from_then_on) = (system.order(), step().delay(time))
+  values = starts[..order].map(value => constant_of(value))
+  y = system.response_from(time, values, x)
+  expect y.terms.all(term => term.shape.start.compare(time) >= 0)
+
+  // The sides differ by this gap's nth derivative. That holds no impulse at the start if no lower
+  // derivative jumps there.
+  var gap = integrated(system.left, with_past(y, time, values), order)
+    .sub(integrated(system.right, x, order))
+  for _ in 0..order {
+    expect gap.jumps().terms.all(jump => jump.shape.start.compare(time) < 0)
+    gap = gap.derivative()
+  }
+
+  expect gap.mul(from_then_on).is_zero()
 }

@@ -6,6 +6,7 @@ pub type Refusal =
   | digits_out_of_range
   | needs_rounding
   | no_impulse_response
+  | wrong_number_of_values
 
 Refusal is Shown {
   fn text(self) -> Text {
@@ -15,6 +16,7 @@ Refusal is Shown {
       :digits_out_of_range => "rounding takes between 1 and 100 significant digits"
       :needs_rounding => "a rate or a frequency isn't a fraction, and rounding wasn't allowed"
       :no_impulse_response => "both sides have the same order, and no signal holds an impulse"
+      :wrong_number_of_values => "there must be as many starting values as the system's order"
     }
   }
 }
