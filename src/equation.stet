@@ -5,6 +5,7 @@
 import ./complex { Complex }
 import ./constant { Constant }
 import ./fraction { Fraction }
+import ./order { is_in_order }
 import ./refusal { Refusal }
 import ./roots { Root, find_roots }
 import ./rounding { Digits }
@@ -21,6 +22,7 @@ pub type System {
 }
   claim 0 < @left.size and @right.size <= @left.size
   claim not @left[@left.size - 1].is_zero()
+  claim is_in_order(@roots)
 
 System is Equal
 
@@ -31,23 +33,46 @@ System is Equal
 // has the rounded roots and the same lowest coefficient that isn't zero.
 pub fn System.new(left: [Fraction], right: [Fraction], digits: Int? = none) -> System
     fails Refusal {
-  lowest = left.first_where(a => not a.is_zero()) else fail Refusal.left_side_is_zero
-  right_side = without_trailing_zeros(right)
-  if right_side.size > without_trailing_zeros(left).size { fail Refusal.right_order_is_higher }
+  spec is_zero = left.all(a => a.is_zero())
+  spec is_too_high = without_trailing_zeros(right).size > without_trailing_zeros(left).size
+  spec is_bad_count = digits is some(count) and not 1 <= count <= 100
 
-  allowed = if digits is some(count) {
-    some(Digits.of(count) else fail Refusal.digits_out_of_range)
+  claim if is_zero {
+    fails :left_side_is_zero
+  } else if is_too_high {
+    fails :right_order_is_higher
+  } else if is_bad_count {
+    fails :digits_out_of_range
   } else {
-    none
+    succeeds or (digits is none and fails :needs_rounding)
   }
 
-  found = find_roots(left, allowed)
+  claim if succeeds { result.right == without_trailing_zeros(right) }
+  claim if succeeds { result.left.size == without_trailing_zeros(left).size }
+  claim if succeeds and digits is none { result.left == without_trailing_zeros(left) }
+
+  lowest = left.first_where(a => not a.is_zero()) else fail :left_side_is_zero
+  (given, right_side) = (without_trailing_zeros(left), without_trailing_zeros(right))
+  if right_side.size > given.size { fail :right_order_is_higher }
+
+  found = match digits {
+    some(count) => find_roots(given, Digits.of(count) else fail :digits_out_of_range)
+    none => find_roots(given, none)
+  }
+
+  // If nothing was rounded, this is the side that was given, which checks the search.
   left_side = side_with_roots(found).map(a => a.mul(lowest))
-  if left_side.size != without_trailing_zeros(left).size { panic("every root is found") }
+  keeps_order = left_side.size == given.size and not left_side[given.size - 1].is_zero()
+  if not keeps_order or (digits is none and left_side != given) { panic("every root is found") }
+
   System { left: left_side, right: right_side, roots: found }
 }
 
 fn without_trailing_zeros(side: [Fraction]) -> [Fraction] {
+  claim result.size <= side.size and result == side[..result.size]
+  claim every k in result.size..side.size { side[k].is_zero() }
+  claim result.size == 0 or not side[result.size - 1].is_zero()
+
   last = side.find_last_where(a => not a.is_zero()) else return side[..0]
   side[..=last]
 }
@@ -70,6 +95,8 @@ fn factor_of(root: Root) -> List<Fraction> {
 }
 
 fn product(first: [Fraction], second: [Fraction]) -> List<Fraction> {
+  proved require second.size > 0
+
   var total = List.filled(first.size + second.size - 1, Fraction(0))
   for i, a in first {
     for j, b in second { total[i + j] = total[i + j].add(a.mul(b)) }
@@ -136,7 +163,7 @@ fn impulse_from_cut(side: [Fraction], values: [Constant], k: Size) -> Constant {
   proved require values.size >= side.size - 1
 
   var parts = List<Constant>()
-  for order in k + 1..side.size { parts.push(values[order - k - 1].scale(side[order])) }
+  for j in k + 1..side.size { parts.push(values[j - k - 1].scale(side[j])) }
   Constant.sum(parts)
 }
 

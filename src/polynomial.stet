@@ -33,11 +33,7 @@ fn smallest(coefficients: [Integer]) -> Polynomial {
   }
 }
 
-pub fn Polynomial.is_constant(self) -> Bool {
-  claim result == (@coefficients.size < 2)
-
-  @coefficients.size < 2
-}
+pub fn Polynomial.is_constant(self) -> Bool { @coefficients.size < 2 }
 
 pub fn Polynomial.at(self, z: Complex) -> Complex {
   var value = Complex {}

@@ -1,6 +1,7 @@
 // The rates and frequencies of a polynomial's roots. Each is found exactly if it's a fraction, and
 // is otherwise rounded. No tolerance decides which.
 
+import ./algebra/gaussian { Gaussian }
 import ./complex { Complex }
 import ./fraction { Fraction }
 import ./isolate { Interval, Square }
@@ -16,14 +17,21 @@ pub data Root { rate: Fraction = "0", frequency: Fraction = "0", count: Size = 1
 
 internal fn Root.pole(self) -> Complex { Complex { real: @rate, imaginary: @frequency } }
 
+pub spec fn Root.value(self) -> Gaussian {
+  Gaussian { real: @rate.value(), imaginary: @frequency.value() }
+}
+
 pub Root is Ranked {
-  spec fn precedes(self, other: Root) -> Bool { @pole().value().precedes(other.pole().value()) }
+  spec fn precedes(self, other: Root) -> Bool { @value().precedes(other.value()) }
   fn comes_before(self, other: Root) -> Bool { @pole().comes_before(other.pole()) }
 }
 
 // Returns the roots whose frequencies aren't negative. Those that match once they're rounded are
 // one repeated root.
 pub fn find_roots(coefficients: [Fraction], digits: Digits?) -> List<Root> {
+  claim succeeds or (digits is none and fails Refusal.needs_rounding)
+  claim if succeeds { is_in_order(result) }
+
   var poles = List<Complex>()
   for at, factor in Polynomial(coefficients).by_multiplicity() {
     for pole in simple_roots(factor, digits) { poles.grow_by(at + 1, pole) }
