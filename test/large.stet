@@ -1,13 +1,13 @@
 // Runs each operation on signals far larger than those in the other tests, and logs the times.
 
-import signals { Fraction, Signal }
+import signals { Constant, Fraction, Root, Signal, System }
 import tasks
 
 data Wrong { what: Text }
 data Stopped { what: Text, why: Text }
 
 // Each case's limit is about ten times what it needs, or more.
-fn timed(what: Str, is_right: fn() -> Bool, cpu_limit: Duration = 10s) {
+fn timed(what: Str, is_right: fn() -> Bool fails signals.Refusal, cpu_limit: Duration = 10s) {
   began = Clock.monotonic()
   limits = tasks.Limits { cpu: :total(cpu_limit) }
   was_right = tasks.isolated(limits: limits, () => is_right()) catch tasks.StopReport(report) {
@@ -97,4 +97,70 @@ fn main() {
   timed("the value of 100,000 waves that nearly cancel", () => {
     waves.add(signals.step().scale("0.966961535")).at("1") == -8.422286151256831e-10
   }, cpu_limit: 30s)
+
+  solve_systems(train)
+}
+
+// Returns the product of s - rate, for each rate.
+fn side_with_rates(rates: [Fraction]) -> List<Fraction> {
+  var side: List<Fraction> = ["1"]
+  for rate in rates {
+    side.insert(0, "0")
+    for power in 1..side.size { side[power - 1] = side[power - 1].sub(side[power].mul(rate)) }
+  }
+
+  side
+}
+
+fn finds_rates(count: Int, spacing: Fraction) -> Bool {
+  rates = List.filled_by(count, n => spacing.mul(Fraction(-n - 1)).sub("1"))
+  System(side_with_rates(rates), ["1"]).roots == rates.map(rate => Root { rate })
+}
+
+fn solve_systems(train: Signal) {
+  timed("12 nine-digit rates", () => finds_rates(12, "1e-8"), cpu_limit: 1s)
+  timed("40 nine-digit rates", () => finds_rates(40, "1e-8"))
+  timed("12 rates that are 10^-300 apart", () => finds_rates(12, "1e-300"))
+  timed("one rate 500 times", () => {
+    System(side_with_rates(List.filled(500, Fraction(-1))), ["1"]).roots
+      == [Root { rate: "-1", count: 500 }]
+  })
+
+  // A nudge makes every root irrational, and they all still decay.
+  var nudged = side_with_rates(List.filled_by(12, n => Fraction(-100_000_001 - n, 100_000_000)))
+  nudged[0] = nudged[0].add("1e-9")
+  for digits in [15, 100] {
+    timed("rounding order 12 to {digits} digits", () => {
+      System(nudged, nudged[..1], digits).response(signals.step()).split().persisting
+        == signals.step()
+    }, cpu_limit: 1s)
+  }
+
+  timed("starting that again from its own values", () => {
+    system = System(nudged, nudged.reversed(), digits: 15)
+    (input, later) = (signals.sine("2"), signals.step().delay("1"))
+    response = system.response(input)
+    var values = List<Constant>(), derivative = copy response
+    for _ in 0..12 {
+      values.push(derivative.exact_before("1"))
+      derivative = derivative.derivative()
+    }
+
+    system.response_from("1", values, input) == response.mul(later)
+  })
+
+  timed("order 12 with the largest and smallest exponents", () => {
+    // Its roots have the size 10^(2000/12), and the first is at 15 degrees.
+    var left = List.filled(13, Fraction(0))
+    left[0] = "1e1000"
+    left[12] = "1e-1000"
+    System(left, ["1"], digits: 4).roots[0] == Root { rate: "4.483e166", frequency: "1.201e166" }
+  })
+
+  timed("10,000 pulses through a filter, from rest and from midway", () => {
+    filter = System(["1", "1"], ["0", "1"])
+    response = filter.response(train)
+    filter.response_from("5000", [response.exact_before("5000")], train)
+      == response.mul(signals.step().delay("5000"))
+  })
 }
