@@ -28,7 +28,8 @@ pub Root is Ranked {
 
 // Returns the roots whose frequencies aren't negative. Those that match once they're rounded are
 // one repeated root.
-pub fn find_roots(coefficients: [Fraction], digits: Digits?) -> List<Root> {
+internal fn find_roots(coefficients: [Fraction], digits: Digits?) -> List<Root> {
+  proved require coefficients.any(a => not a.is_zero())
   claim succeeds or (digits is none and fails Refusal.needs_rounding)
   claim if succeeds { is_in_order(result) }
 

@@ -9,6 +9,7 @@ pub type Digits = Int where 1 <= it <= 100
 pub fn to_digits(x: Fraction, digits: Digits) -> Fraction {
   // However small a rate or a frequency is, it keeps its sign, and only 0 becomes 0.
   claim (result.top() > 0) == (x.top() > 0) and (result.top() < 0) == (x.top() < 0)
+  claim terminates
 
   if x.is_zero() { return x }
 
