@@ -1,7 +1,8 @@
 # signals
 
 A Stet package for sums of polynomials times exponentials and sinusoids, with delayed starts. They
-stay in exact closed form under sums, products, delays, derivatives, integrals and convolution.
+stay in exact closed form under sums, products, delays, derivatives, integrals and convolution. It
+also solves a system, such as a circuit or a spring, from its differential equation.
 
 Add it to a program with `stet add DIR local/signals`, where DIR is this folder. The first use on a
 machine is slow. Adding the package and building a small program can take 50 seconds the first time,
@@ -31,6 +32,7 @@ longer example, which `stet run demo/main.stet` builds and runs.
 ## Numbers
 Rates, frequencies, times and factors are `Fraction`s of any size. Write one as a literal (`"3"`,
 `"-1/2"`, `"0.25"`), or use `Fraction(n, 10)`, `Fraction.parse(text)` or `Fraction.from_float(x)`.
+A number without a slash may have an exponent from -1000 to 1000, as in `"4.7e-6"` or `"1E+3"`.
 Frequencies are in radians for each unit of time, so an irrational one such as 2π or √2 has to be
 approximated.
 
@@ -58,6 +60,7 @@ Each of these is 0 before t = 0.
 | `h.convolve(x)` | The response to the input x of a system whose impulse response is h |
 | `f.split()` | `fading`, which tends to 0, and `persisting`, which is the rest |
 | `f.at(time)`, `f.exact_at(time)` | The value, as a float or a `Constant`. At a jump, it's the value just after |
+| `f.exact_before(time)` | The exact value just before that time |
 | `"{f}"` | The formula |
 | `f.terms`, `Signal(terms)` | The terms, and a signal made of any terms |
 | `f == g`, `f.is_zero()` | Whether they're the same function of time, or f is 0 throughout |
@@ -81,6 +84,83 @@ later departure from it fades. So a step with a glitch from 100 to 101 persists 
 The rule has a limit. A pulse of height 1 followed by a step can't be told from a step with a dropout,
 so it persists from the pulse's start, however long the gap.
 
+## Systems
+`System(left, right)` takes the two sides of an equation, lowest order first, where x is the input and
+y is the response. Trailing zeros are dropped, and order 0 is a plain gain.
+
+    a0 y + a1 y' + a2 y'' + ... = b0 x + b1 x' + ...
+
+With 100 ohms, 10 mH and 470 nF in series, the capacitor's voltage obeys y + RC y' + LC y'' = x:
+
+```stet
+import local/signals { Fraction, Signal, System }
+
+fn main() {
+  ohms: Fraction = "100"
+  henries: Fraction = "10e-3"
+  farads: Fraction = "470e-9"
+
+  // Its frequency isn't a fraction, so it would be refused without `digits`.
+  circuit = System(["1", ohms.mul(farads), henries.mul(farads)], ["1"], digits: 6)
+  ringing = circuit.roots[0]
+  Console.print("{ringing.rate}, {ringing.frequency.to_float()}")  // -5000, 13702.8
+  Console.print("{circuit.left}")  // [1, 62500/1329792049, 25/5319168196]
+
+  // It's at rest until 5 volts are switched on. It overshoots, and then settles.
+  charging = circuit.response(signals.step().scale("5"))
+  Console.print("{charging.at("2e-4")}")          // 6.431450072010893
+  Console.print("{charging.split().persisting}")  // 5 u(t)
+
+  // After 0.2 ms, a switch replaces the supply with 900 more ohms. The state carries over.
+  drain = System(["1", ohms.add("900").mul(farads), henries.mul(farads)], ["1"], digits: 6)
+  state = [charging.exact_before("2e-4"), charging.derivative().exact_before("2e-4")]
+  draining = drain.response_from("2e-4", state, Signal.zero())
+  Console.print("{draining.at("2e-4")}")  // 6.431450072010893
+  Console.print("{draining.at("1e-3")}")  // 1.1750160880006506
+}
+```
+
+| Call | What it returns |
+|-|-|
+| `s.left`, `s.right`, `s.order()` | The two lists, and the left side's order |
+| `s.roots` | Each `Root`'s `rate`, `frequency` and `count`, by falling rate and then rising frequency. A conjugate pair appears once, with its positive frequency |
+| `s.impulse_response()` | The response to an impulse at t = 0 |
+| `s.response(x)` | The response from rest. The jumps of x count in full in x', x'' and so on, so the response may jump |
+| `s.response_from(time, values, x)` | The response from that time on, and 0 before it. The values are `Constant`s for y, y' and so on **just before** then. A jump of x at that very time counts, and earlier input only matters by its value and derivatives just before then |
+
+A call that's refused fails with a `Refusal`, which you can print, or tell apart as in
+`catch :needs_rounding { … }`.
+
+| Refusal | Why |
+|-|-|
+| `:left_side_is_zero` | The left side is all zero |
+| `:right_order_is_higher` | The right side has a higher order than the left |
+| `:digits_out_of_range` | `digits` isn't from 1 to 100 |
+| `:needs_rounding` | A rate or a frequency isn't a fraction, and no `digits` were given |
+| `:no_impulse_response` | `impulse_response` would hold an impulse, since both sides have the same order |
+| `:wrong_number_of_values` | `response_from` needs as many values as the order |
+
+### Roots and rounding
+The roots of a0 + a1 s + a2 s² + ... are the system's rates and frequencies. Each that's a fraction is
+found exactly, however close or repeated, and `digits` doesn't change it. Each other becomes the
+nearest decimal with that many significant digits, and roots that then match are one repeated root.
+The left side becomes the one with those roots and the same lowest coefficient that isn't zero. That's
+now the system's equation, and nothing more is rounded.
+
+Rounding never changes whether a root decays, holds or grows, or whether it rings. If all roots decay, a
+step's response settles at exactly b0/a0. But the answers are exact for the rounded equation, and not
+for yours:
+
+- **The phase drifts over many cycles.** The circuit above really rings at 13702.77 radians a second,
+  and not 13702.8. That's a whole cycle off after about 490,000 cycles, which matters if a ringing lasts
+  that long. Each further digit lasts about ten times as long.
+- **A near miss can become a resonance.** To 3 digits, y'' + 4.000001y = x has the frequency 2, so its
+  response to cos(2t) grows forever, where the true one rises and falls in slow beats.
+
+Making a system of order 12, with nine-digit rates or rounded to 15 digits, takes under 10 ms. There's
+no limit on the order, but the time grows as about its fourth power. With nine-digit rates, order 30
+takes 0.2 s, and order 100 takes 20 s.
+
 ## What's proved
 These hold for all inputs, in every call that returns. "Panics", below, says which calls may not.
 
@@ -99,6 +179,16 @@ These hold for all inputs, in every call that returns. "Panics", below, says whi
   same rate and frequency, `a.convolve(b)` has such a term whose power is above the sum of theirs,
   whatever else the signals hold. At any rate and frequency that they don't share, no power rises.
 - **The two parts of a split add up to the signal,** and no term of `persisting` decays.
+- **Each refusal but `:needs_rounding` is given exactly when its reason holds,** or the first in the
+  table if there are several. `:needs_rounding` is never given if there are `digits`.
+- **A system's roots are in order, and none is listed twice.** Its right side is the one that was
+  given, without trailing zeros.
+- **Rounding a fraction to significant digits keeps its sign,** and only 0 becomes 0. Finding the roots
+  that it's used on is only tested.
+
+Two more rules are checked each time that a system is made. Its left side is multiplied out from its
+roots, and has to have the order that was given. Without `digits`, it has to be the very side that was
+given.
 
 The rules on convolution are in proved.stet, and the others are beside their code. src/algebra/ and
 src/proofs/ hold definitions and lemmas, and none of that is built into a program.
@@ -112,9 +202,9 @@ proofs also take the claims of Stet's `big` and std as given.
 
 ## What's only tested
 - The values of `step`, `exponential` and the other basic signals, of `Constant.exp`, `cos` and `sin`,
-  and of `mul`, `mul_constant`, `delay`, `derivative`, `jumps`, `integral` and `exact_at`. They agree
-  with a plain model in floats or with difference quotients, and obey the laws of products and
-  calculus with exact equality.
+  and of `mul`, `mul_constant`, `delay`, `derivative`, `jumps`, `integral`, `exact_at` and
+  `exact_before`. They agree with a plain model in floats or with difference quotients, and obey the
+  laws of products and calculus with exact equality.
 - Convolutions agree with numerical integration, and multiply Laplace transforms exactly.
 - `fading` tends to 0, and `persisting` is zero if the signal tends to 0. The proofs alone would allow
   a split that called everything fading.
@@ -126,8 +216,15 @@ proofs also take the claims of Stet's `big` and std as given.
 - Floats agree with Taylor series of 1,600 bits, and with references of 1,500 digits in hard cases of
   cancellation and range.
 - Reading a fraction from text or a float, and writing one as either.
+- A system's roots: that those that are fractions are found and not refused, that the others are
+  rounded to the nearest decimal, and that rounding never changes how one behaves. They're compared
+  with the known roots of generated equations, and with near misses and near ties of 10^-300.
+- Responses satisfy the equation exactly, jumps and starting values included, and from rest they're the
+  input convolved with the impulse response. One that's started again from its own values goes on with
+  the same formula, and a step's settles at b0/a0. These run on generated systems up to order 8.
 - test/large.stet runs trains of 10,000 pulses, chains of 100 lags and powers of 500. It also splits
-  signals with 100,000 glitches, and rounds a sum of 100,000 waves that nearly cancel.
+  signals with 100,000 glitches, and rounds a sum of 100,000 waves that nearly cancel. Its systems
+  have 40 close rates, one rate 500 times, 100 digits, and coefficients from 10^-1000 to 10^1000.
   test/growth.stet gives each operation 10 seconds of CPU on five kinds of signal with 10,000 parts.
 
 Generated signals are of two kinds. One has up to four terms, with numbers that are halves. The other
@@ -138,11 +235,11 @@ from practice such as a rate of -10000/47 and a frequency of 314.159265.
 You can cause a panic in three ways:
 - By passing a denominator of 0 to `Fraction(n, d)`, or a power that's negative or above 2^56. Your own
   program checks those at the call. `div` and `parse` return none for a divisor of 0.
-- By a `mul`, `convolve` or `integral` that would give a power of t above 2^56.
+- By a `mul`, `convolve`, `integral` or system's response that would give a power of t above 2^56.
 - By running out of memory. Exact numbers have no limit on their size, so `power(1 << 56).at("2")` runs
   until time or memory is gone. Limit the powers and the digits that you take from outside.
 
-`stet add` warns of 4 calls of `panic` and 1 loop that may not terminate. Every other index, sum and
+`stet add` warns of 10 calls of `panic` and 3 loops that may not terminate. Every other index, sum and
 conversion in the package is proved to be in range.
 
 | The warning | Can you reach it? |
@@ -151,6 +248,9 @@ conversion in the package is proved to be in range.
 | "a sum that isn't 0 settles before memory runs out" | No. Rounding to a float doubles its bits until the digits are sure, and memory would run out long before this limit of 2^54 |
 | "it's at most 1" | No. It would take a number between -1 and 1 that's too large for a float |
 | "the literal was checked when the program was built" | No. A literal that isn't a fraction stops the build |
-| The loop that finds a common divisor | It's proved to end, by a claim that `stet add` doesn't try |
+| "a divisor of the last coefficient isn't 0", "a common factor leaves no remainder" | No. Each divides by a common factor that was just found |
+| "a common factor is found before memory runs out", "roots settle before memory runs out", "memory runs out before a number has 2^56 binary places" | No. The searches for factors and roots double their bits until the answer is sure, and memory would run out first |
+| "every root is found" | No. It's the check on a system's left side, and each root has already been isolated in exact arithmetic |
+| The loop that finds a common divisor, and the two that round to significant digits | They're proved to end, by claims that `stet add` doesn't try |
 
-The three that say "No" are reasoned, and not proved.
+Those that say "No" are reasoned, and not proved.

@@ -1,7 +1,9 @@
 // Sums of polynomials times exponentials and sinusoids, with delayed starts, in exact closed form.
 //
 // Each signal that's made here is 0 before t = 0, and `delay` moves it. Write a fraction as a
-// literal, such as "3", "-1/2" or "0.25", or compute one, as in `Fraction(n, 10)`.
+// literal, such as "3", "-1/2", "0.25" or "4.7e-6", or compute one, as in `Fraction(n, 10)`.
+//
+// To solve a differential equation, make a `System` from its two sides.
 
 pub module
 

@@ -243,3 +243,14 @@ test "a power of t can reach its limit" {
   expect step().add(highest.delay("1")).split().persisting == highest.add(step()).delay("1")
   expect highest.add(below).add(pulse("1").delay("1")).split().persisting == highest.add(below)
 }
+
+test "README's circuit charges, and then drains from where it had got to" {
+  charging = System(["1", "4.7e-5", "4.7e-9"], ["1"], digits: 6).response(step().scale("5"))
+  state = [charging.exact_before("2e-4"), charging.derivative().exact_before("2e-4")]
+  drain = System(["1", "4.7e-4", "4.7e-9"], ["1"], digits: 6)
+  draining = drain.response_from("2e-4", state, Signal.zero())
+  expect [draining.exact_at("2e-4"), draining.derivative().exact_at("2e-4")] == state
+
+  // The equation that isn't rounded gives 1.175011.
+  expect draining.at("1e-3") == 1.1750160880006506
+}
