@@ -40,8 +40,8 @@ test "the common factor has the roots that both have" (a: Roots, b: Roots) {
 }
 
 test "a factor that only the two values share is no common factor" {
-  // At 2^n, the first of these is twice the second.
-  far = with_roots([Fraction(2).pow(each(30..40)).neg()])
+  // At the right power of 2, the first of these is twice the second, or half of it.
+  far = with_roots([Fraction(2).pow(each(30..40)).mul(Fraction(each(-1, 1)))])
   expect far.common_factor(with_roots(["0"])) == with_roots([])
 }
 

@@ -71,6 +71,21 @@ test "a rate isn't exact just because its neighbor's is" {
   ]
 }
 
+test "a frequency isn't exact just because another root has the fraction that it nearly is" {
+  large = Fraction(10).pow(each(60, 100, 150))
+  whole = large.mul("3").add("1")
+  left = product([pair("0", whole.pow(2).add("1")), pair(large.neg(), whole.pow(2))])
+  expect find_roots(left, 2)
+    == [Root { frequency: large.mul("3") }, Root { rate: large.neg(), frequency: whole }]
+}
+
+test "a near tie is settled even if it takes more bits than isolating the root did" {
+  large = Fraction(10).pow(each(60, 100, 150))
+  tie = large.mul("2.5").pow(2)
+  expect find_roots(pair("0", tie.add("1")), 1) == [Root { frequency: large.mul("3") }]
+  expect find_roots(pair("0", tie.sub("1")), 1) == [Root { frequency: large.mul("2") }]
+}
+
 test "a number that only just misses a tie goes to the nearer side" {
   expect listed(pair("0", Fraction(25, 4).add("1e-300")), 1) == "0 3 x1"
   expect listed(pair("0", Fraction(25, 4).sub("1e-300")), 1) == "0 2 x1"
