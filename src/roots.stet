@@ -45,6 +45,8 @@ internal fn find_roots(coefficients: [Fraction], digits: Digits?) -> List<Root> 
 
 // None of p's roots may be repeated.
 fn simple_roots(p: Polynomial, digits: Digits?) -> List<Complex> {
+  claim succeeds or (digits is none and fails Refusal.needs_rounding)
+
   if p.is_constant() { return [] }
 
   // A root times the last coefficient is an algebraic integer, so twice its real part is one too,
@@ -65,6 +67,8 @@ fn simple_roots(p: Polynomial, digits: Digits?) -> List<Complex> {
 
 // Returns none if it needs more bits.
 fn try_roots(p: Polynomial, denominator: Fraction, digits: Digits?, bits: Bits) -> List<Complex>? {
+  claim succeeds or (digits is none and fails Refusal.needs_rounding)
+
   squares = (try isolate.isolate(p, bits)).filter(square => not square.imaginary.high.is_negative())
 
   // No side may be long enough for two fractions over that denominator.
@@ -77,6 +81,8 @@ fn try_roots(p: Polynomial, denominator: Fraction, digits: Digits?, bits: Bits) 
 
 // Returns none if the square is too large to show how its root rounds.
 fn root_in(square: Square, p: Polynomial, denominator: Fraction, digits: Digits?) -> Complex? {
+  claim succeeds or (digits is none and fails Refusal.needs_rounding)
+
   rate = fraction_in(square.real, denominator)
   frequency = fraction_in(square.imaginary, denominator)
 
