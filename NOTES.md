@@ -9,12 +9,12 @@ None.
 2. Two signals that have the same values have the same formula, however they were built. So
    convolution gives exactly the same formula in either order.
 3. Resonance happens when rates and frequencies are exactly equal, and never when they're only close.
-4. Nothing is rounded in a formula. A sum, product, delay, derivative, integral or convolution is the
-   true one.
+4. Nothing is rounded in a signal, or in its exact formula. A sum, product, delay, derivative,
+   integral or convolution is the true one.
 5. A value is right to the last digit or so of a float, even where huge terms cancel.
 6. What fades and what persists add up to the signal. The first tends to zero, and the second is zero
    if the signal tends to zero.
-7. The printed formula means the signal that it was printed from.
+7. The exact formula means the signal that it was printed from.
 8. Merging terms takes time roughly in proportion to their size, however many of them are alike. So
    does splitting a train of pulses.
 9. Adding a signal that tends to zero, and that starts after every part of what persists has begun,
@@ -29,6 +29,9 @@ None.
     a frequency that's a fraction is never rounded, even if the other part of its root is.
 14. Rounding never changes whether a root decays, holds or grows, or whether it rings. If all roots
     decay, a step's response settles at exactly b0/a0.
+15. Every number in a formula in decimals is the true one, correctly rounded at its last digit: to the
+    nearest, and a tie to the even digit. That holds however large, small or near a tie it is.
+16. Asking for decimals changes nothing in the signal.
 
 ## Other rules
 - Every signal has a start, which may be negative. There's no wave that has been going forever.
@@ -51,5 +54,8 @@ None.
 - A count of digits outside 1 to 100 is refused even if nothing needs rounding.
 - Where a system could be refused for several reasons, it's given the first of these: a zero left side,
   a right side of higher order, the count of digits, and the roots.
+- In decimals, a coefficient has the sign of its value, and signs are then placed by the usual rule. So
+  `((1 - e) t + 1) u(t)` is `-(1.718 t - 1) u(t)`.
+- In decimals, a rate or a frequency that shows as 1 is left out, like a coefficient, as in `e^(-t)`.
 - A power of t is at most 2^56, and an operation that would pass that panics. Nothing else has a limit
   but time and memory.
