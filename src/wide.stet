@@ -71,7 +71,7 @@ pub fn Wide.to_complex(self) -> Complex {
   digits.scale(base.pow(shift.abs()))
 }
 
-fn to_places(n: Integer) -> Places {
+pub fn to_places(n: Integer) -> Places {
   if n.to_int() is some(small) and Places.of(small) is some(places) { return places }
   panic("memory runs out before a number has 2^56 binary places")
 }

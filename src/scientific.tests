@@ -1,0 +1,35 @@
+fn written(significand: Int, exponent: Int) -> Text {
+  "{Scientific { significand: Integer.from_int(significand), exponent: Integer.from_int(exponent) }}"
+}
+
+test "a size from 0.0001 to under 1,000,000 is written plainly" {
+  expect written(0, 9) == "0"
+  expect written(1, -4) == "0.0001" and written(-1234, -7) == "-0.0001234"
+  expect written(25, -2) == "0.25" and written(25, -1) == "2.5" and written(25, 0) == "25"
+  expect written(12, 4) == "120000" and written(-9_999_999, -1) == "-999999.9"
+}
+
+test "any other size has one digit before the point, and an exponent" {
+  expect written(9999, -8) == "9.999e-5" and written(-47, -7) == "-4.7e-6"
+  expect written(1, 6) == "1e6" and written(25, 6) == "2.5e7"
+  expect written(1_234_567, 0) == "1.234567e6"
+  expect written(123, Int.max_value()) == "1.23e9223372036854775809"
+}
+
+test "zeros are dropped after the point, and nowhere else" {
+  expect written(1000, -3) == "1" and written(1000, -1) == "100" and written(1000, 0) == "1000"
+  expect written(10_500, -4) == "1.05" and written(10_500, -7) == "0.00105"
+  expect written(1000, 7) == "1e10" and written(1050, -103) == "1.05e-100"
+}
+
+test "the text means the number, and equal numbers have the same text" (
+  significand: i32,
+  exponent: i8,
+) {
+  power = Integer.from_int(each(Int(exponent), Int(exponent) / 10))
+  number = Scientific { significand: Integer.from_int(significand), exponent: power }
+  expect Fraction.parse("{number}") == number.to_fraction()
+
+  longer = Scientific { significand: number.significand.mul_int(10), exponent: power.sub_int(1) }
+  expect "{longer}" == "{number}"
+}
