@@ -2,6 +2,8 @@
 
 import big { Integer }
 import ./fraction { Fraction }
+import ./scientific { Scientific }
+import ./wide { bit_length }
 
 pub type Digits = Int where 1 <= it <= 100
 
@@ -11,29 +13,33 @@ pub fn to_digits(x: Fraction, digits: Digits) -> Fraction {
   claim (result.top() > 0) == (x.top() > 0) and (result.top() < 0) == (x.top() < 0)
   claim terminates
 
-  if x.is_zero() { return x }
+  to_scientific(x, digits).to_fraction()
+}
 
-  // The point is moved, first left and then right, until `above / below` has that many digits
-  // before it. `unit` is then the value of the last of them.
-  var above = x.numerator.abs(), below = copy x.denominator, unit = Fraction(1)
-  least = Integer.from_int(10).pow(digits - 1)
-  while above.compare(below) > 0 {
-    invariant below.value() > 0, unit.top() != 0
-    decreases above.value() - below.value()
+// Rounds to that many significant digits. Unless `rounding` says otherwise, that's to the nearest,
+// and a tie to the even digit.
+pub fn to_scientific(x: Fraction, digits: Digits, rounding: Round = :half_even) -> Scientific {
+  if x.is_zero() { return Scientific { significand: x.numerator } }
 
+  // The point is moved until `above / below` has that many digits before it. The first move is a
+  // guess that saves time, since a bit is worth about 146/485 of a digit.
+  guess = (bit_length(x.numerator) - bit_length(x.denominator)) * 146 / 485 - digits + 1
+  ten = Integer.from_int(10)
+  var above = x.numerator.abs().mul(ten.pow(max(-guess, 0)))
+  var below = x.denominator.mul(ten.pow(max(guess, 0)))
+  var exponent = Integer.from_int(guess)
+
+  least = ten.pow(digits - 1)
+  while above.compare(below.mul(least).mul_int(10)) >= 0 {
     below = below.mul_int(10)
-    unit = unit.mul(Fraction(10))
+    exponent = exponent.add_int(1)
   }
 
   while above.compare(below.mul(least)) < 0 {
-    invariant above.value() > 0, unit.top() != 0
-    decreases below.value() * least.value() - above.value()
-
     above = above.mul_int(10)
-    unit = unit.mul(Fraction(1, 10))
+    exponent = exponent.sub_int(1)
   }
 
-  count = above.div_rounded(below, :half_even) else never
-  size = unit.mul(Fraction.from_integer(count)).abs()
-  if x.is_negative() { size.neg() } else { size }
+  signed = if x.is_negative() { above.neg() } else { above }
+  Scientific { significand: signed.div_rounded(below, rounding) else never, exponent }
 }

@@ -28,3 +28,28 @@ test "a decimal is nearest to all that's within half a unit of it" (
   unit = Fraction.parse("{each(1, -1)}e{exponent}") else panic("the exponent is in range")
   expect to_digits(Fraction(digits * 1000 + miss, 1000).mul(unit), 4) == Fraction(digits).mul(unit)
 }
+
+test "a tie goes to the even digit" {
+  expect "{to_scientific("1/8", 2)}" == "0.12" and "{to_scientific("3/8", 2)}" == "0.38"
+  expect "{to_scientific("-1/8", 2)}" == "-0.12" and "{to_scientific("-3/8", 2)}" == "-0.38"
+  expect "{to_scientific("2.5e1000", 1)}" == "2e1000"
+  expect "{to_scientific("9.5e-1000", 1)}" == "1e-999"
+}
+
+test "it's the rounded size that decides how a number is written" {
+  expect "{to_scientific("0.00009995", 3)}" == "0.0001"
+  expect "{to_scientific("0.00009995", 4)}" == "9.995e-5"
+  expect "{to_scientific("-999999.5", 6)}" == "-1e6"
+  expect "{to_scientific("-999999.5", 7)}" == "-999999.5"
+}
+
+test "a number just below a power of ten keeps all its digits" (digits: Digits, exponent: i8) {
+  nines = Fraction.parse("{"9".repeat(digits)}e{exponent}") else panic("the exponent is in range")
+  expect to_digits(nines, digits) == nines
+}
+
+test "a fraction may have a hundred thousand digits" {
+  huge = Integer.from_int(10).pow(100_000)
+  expect "{to_scientific(Fraction.from_integer(huge.sub_int(1)), 100)}" == "1e100000"
+  expect "{to_scientific(Fraction(1, 10).pow(100_000).mul("-2/3"), 3)}" == "-6.67e-100001"
+}
