@@ -1,11 +1,13 @@
-// Turns an exact constant into a float. Near resonance, huge pieces cancel almost entirely, and
-// floats would keep none of what's left. So the sum is taken with more and more bits, until its
-// error is too small to matter.
+// Turns an exact constant into a float or a decimal. Near resonance, huge pieces cancel almost
+// entirely, and floats would keep none of what's left. So the sum is taken with more and more bits,
+// until its error is too small to matter.
 
 import big { Integer }
 import ./complex { Complex }
 import ./constant { Piece }
 import ./fraction { Fraction }
+import ./rounding { Digits }
+import ./scientific { Scientific, power_of_two }
 import ./wide { Bits, Wide, bit_length, fixed_point, one, size_in_bits }
 
 // How many bits of a sum have to be right before it's rounded to a float's 53.
@@ -17,37 +19,81 @@ const series_bits = 8
 // These absorb the errors of rounding, of which there are a few for each term of a series.
 const spare_bits = 32
 
+// Stands for a number that's between `total - error` and `total + error`, times 2^shift.
+type Estimate { total: Integer, error: Integer, shift: Integer }
+
+fn Estimate.sure_bits(self) -> Int { bit_length(@total) - bit_length(@error) }
+
 // Returns the sum of a Constant's pieces. There has to be at least one, so that the sum isn't 0,
 // which no number of bits would settle.
 internal fn sum_to_float(pieces: [Piece]) -> F64 {
   require not pieces.is_empty()
   proved require every piece in pieces { not piece.weight.is_zero() }
 
-  // Each piece is off by less than 4 in the last place of the largest.
-  error_bits = bit_length(Integer.from_int(4 * pieces.size))
   var bits: Bits = 96
   loop {
     decreases (1 << 54) - bits
 
-    values = pieces.map(piece => value_of(piece, bits))
-    var shift = copy values[0].shift
-    for at, value in values {
-      invariant every i in 0..at { values[i].shift.value() <= shift.value() }
-
-      if value.shift.compare(shift) > 0 { shift = value.shift }
-    }
-
-    var total = Integer.from_int(0)
-    for value in values {
-      // A piece that's further below the largest is too small to reach its last place.
-      if shift.sub(value.shift).to_int() is some(gap) and gap <= bits {
-        total = total.add(value.real.shr(gap))
-      }
-    }
-
-    if bit_length(total) > error_bits + trusted_bits { return to_float(total, shift) }
-    bits = Bits.of(bits * 2) else panic("a sum that isn't 0 settles before memory runs out")
+    sum = estimate(pieces, bits)
+    if sum.sure_bits() > trusted_bits { return to_float(sum.total, sum.shift) }
+    bits = doubled(bits)
   }
+}
+
+// Returns the sum of an irrational Constant's pieces, rounded to that many significant digits. It
+// can't be a tie, so with enough bits, both ends of its estimate round the same way.
+internal fn sum_to_scientific(pieces: [Piece], digits: Digits) -> Scientific {
+  require not pieces.is_empty()
+  proved require every piece in pieces { not piece.weight.is_zero() }
+
+  var bits: Bits = 4 * digits + 32
+  loop {
+    decreases (1 << 54) - bits
+
+    sum = estimate(pieces, bits)
+    if sum.sure_bits() > 0 {
+      (inner, outer) = sum.rounded_ends(digits, bits)
+      if "{inner}" == "{outer}" { return inner }
+    }
+
+    bits = doubled(bits)
+  }
+}
+
+fn doubled(bits: Bits) -> Bits {
+  Bits.of(bits * 2) else panic("a sum settles before memory runs out")
+}
+
+fn estimate(pieces: [Piece], bits: Bits) -> Estimate {
+  require not pieces.is_empty()
+  proved require every piece in pieces { not piece.weight.is_zero() }
+
+  values = pieces.map(piece => value_of(piece, bits))
+  var shift = copy values[0].shift
+  for at, value in values {
+    invariant every i in 0..at { values[i].shift.value() <= shift.value() }
+
+    if value.shift.compare(shift) > 0 { shift = value.shift }
+  }
+
+  var total = Integer.from_int(0)
+  for value in values {
+    // A piece that's further below the largest is too small to reach its last place.
+    if shift.sub(value.shift).to_int() is some(gap) and gap <= bits {
+      total = total.add(value.real.shr(gap))
+    }
+  }
+
+  // Each piece is off by less than 4 in the last place of the largest.
+  Estimate { total, error: Integer.from_int(4 * pieces.size), shift }
+}
+
+// Rounds the end that's nearer to 0, and the one that's further. The sign has to be sure.
+fn Estimate.rounded_ends(self, digits: Digits, bits: Bits) -> (Scientific, Scientific) {
+  outward = @error.mul_int(@total.sign())
+  inner = Scientific { significand: @total.sub(outward) }.mul(power_of_two(@shift, bits, :down))
+  outer = Scientific { significand: @total.add(outward) }.mul(power_of_two(@shift, bits, :up))
+  (rounding.shortened(inner, digits), rounding.shortened(outer, digits))
 }
 
 // Returns `weight * e^exponent` to `bits` bits, off by less than 2 in the last place.

@@ -139,3 +139,46 @@ test "the errors of many pieces don't add up to a wrong digit" {
   found = sum_to_float(List.filled(10_000, real_piece(small)) + large)
   expect found == left.add(small.mul("10000")).to_float()
 }
+
+fn shown(constant: Constant, digits: Digits) -> Text { "{constant.to_scientific(digits)}" }
+
+// The expected decimals were rounded from 1,500 digits of mpmath's arithmetic.
+test "decimals are right to their last digit" {
+  expect shown(Constant.exp("1"), 1) == "3"
+  expect shown(Constant.exp("1"), 100)
+    == "2.71828182845904523536028747135266249775724709369995"
+      + "9574966967627724076630353547594571382178525166427"
+  expect shown(Constant.sin("355"), 20) == "-3.0144353359488449214e-5"
+  expect shown(Constant.cos("1e300"), 10) == "-0.1682144444"
+  expect shown(Constant("1").sub(Constant.cos("1e-100")), 100) == "5e-201"
+
+  almost_e = Constant("2.718281828459045235360287471352662497757")
+  expect shown(Constant.exp("1").sub(almost_e), 25) == "2.470936999595749669676277e-40"
+}
+
+test "a decimal's exponent has no limit" {
+  (huge, tiny) = (Constant.exp("1e30"), Constant.exp("-1e30"))
+  expect shown(huge, 10) == "4.027933523e434294481903251827651128918916"
+  expect shown(tiny.mul(Constant.sin("4")), 10) == "-1.878885267e-434294481903251827651128918917"
+  expect shown(huge.sub(huge.mul(Constant.exp("1e-50"))), 5)
+    == "-4.0279e434294481903251827651128918866"
+  expect shown(Constant("1").sub(tiny), 100) == "1" and shown(Constant("1").add(tiny), 100) == "1"
+}
+
+test "a decimal is the model's value, rounded" (sample: AwkwardPiece, digits: Digits) {
+  // The second piece keeps the sum irrational, whatever the sample is.
+  constant = sample.exact().add(Constant.exp("1/7"))
+  modeled = sample.modeled().add(series("1/7", [1, 1, 1, 1]))
+  expect constant.to_scientific(digits).to_fraction() == rounding.to_digits(modeled, digits)
+}
+
+type Nearness = Int where 4 <= it <= 150
+
+test "a near tie rounds to its own side" (sample: AwkwardPiece, nearness: Nearness) {
+  // This is irrational if the sample is, and far smaller than the miss.
+  residue = sample.exact().sub(Constant(sample.modeled()))
+  miss = Fraction(1, 10).pow(nearness)
+  (tie, below, above) = each(("0.125", "0.12", "0.13"), ("-9.95", "-10", "-9.9"))
+  near = residue.add(Constant(Fraction.parse(tie) else panic("each tie is a fraction")))
+  expect shown(near.sub(Constant(miss)), 2) == below and shown(near.add(Constant(miss)), 2) == above
+}

@@ -12,6 +12,8 @@ import ./complex { Complex }
 import ./formula
 import ./fraction { Fraction }
 import ./order { Ranked, is_in_order }
+import ./rounding { Digits }
+import ./scientific { Scientific }
 
 // The real part of `weight * e^exponent`.
 pub data Piece { weight: Complex, exponent: Complex }
@@ -263,6 +265,12 @@ pub fn Constant.to_fraction(self) -> Fraction? {
 pub fn Constant.to_float(self) -> F64 {
   if @to_fraction() is some(fraction) { return fraction.to_float() }
   approximate.sum_to_float(@pieces)
+}
+
+// Returns the nearest decimal that has that many significant digits. A tie goes to the even digit.
+internal fn Constant.to_scientific(self, digits: Digits) -> Scientific {
+  if @to_fraction() is some(fraction) { return rounding.to_scientific(fraction, digits) }
+  approximate.sum_to_scientific(@pieces, digits)
 }
 
 pub fn Constant.add(take self, other: Constant) -> Constant {

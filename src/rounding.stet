@@ -43,3 +43,9 @@ pub fn to_scientific(x: Fraction, digits: Digits, rounding: Round = :half_even) 
   signed = if x.is_negative() { above.neg() } else { above }
   Scientific { significand: signed.div_rounded(below, rounding) else never, exponent }
 }
+
+// Rounds a decimal to that many significant digits, whatever its exponent.
+pub fn shortened(x: Scientific, digits: Digits) -> Scientific {
+  short = to_scientific(Fraction.from_integer(x.significand), digits)
+  Scientific { significand: short.significand, exponent: short.exponent.add(x.exponent) }
+}

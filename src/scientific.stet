@@ -2,7 +2,7 @@
 
 import big { Integer }
 import ./fraction { Fraction }
-import ./wide { to_places }
+import ./wide { Bits, bit_length, to_places }
 
 // Stands for significand 10^exponent. The exponent has no limit, since a coefficient such as
 // e^(-10^30) has more zeros after its point than would fit in memory.
@@ -41,4 +41,42 @@ pub fn Scientific.to_fraction(self) -> Fraction {
   places = to_places(@exponent)
   base = if places < 0 { Fraction(1, 10) } else { Fraction(10) }
   Fraction.from_integer(@significand).mul(base.pow(places.abs()))
+}
+
+pub fn Scientific.mul(self, other: Scientific) -> Scientific {
+  Scientific {
+    significand: @significand.mul(other.significand),
+    exponent: @exponent.add(other.exponent),
+  }
+}
+
+// Returns 2^n to about that many bits. Every step rounds the same way, so `:down` gives a lower
+// bound and `:up` an upper one.
+pub fn power_of_two(n: Integer, bits: Bits, rounding: Round) -> Scientific {
+  base = if n.negative {
+    Scientific { significand: Integer.from_int(5), exponent: Integer.from_int(-1) }
+  } else {
+    Scientific { significand: Integer.from_int(2) }
+  }
+
+  // Each squaring doubles the relative error, and so costs a bit.
+  squarings = bit_length(n)
+  var power = Scientific { significand: Integer.from_int(1) }
+  for bit in reverse 0..squarings {
+    power = power.mul(power)
+    if n.magnitude.has_bit(bit) { power = power.mul(base) }
+    power = power.trimmed(bits + squarings, rounding)
+  }
+
+  power
+}
+
+// Drops digits until about that many bits are left. Three digits are worth just under ten bits.
+fn Scientific.trimmed(take self, bits: Size, rounding: Round) -> Scientific {
+  dropped = (bit_length(@significand) - bits) * 3 / 10
+  if dropped <= 0 { return self }
+  Scientific {
+    significand: @significand.div_rounded(Integer.from_int(10).pow(dropped), rounding) else never,
+    exponent: @exponent.add_int(dropped),
+  }
 }

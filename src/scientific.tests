@@ -33,3 +33,14 @@ test "the text means the number, and equal numbers have the same text" (
   longer = Scientific { significand: number.significand.mul_int(10), exponent: power.sub_int(1) }
   expect "{longer}" == "{number}"
 }
+
+type FewBits = Int where 8 <= it <= 200
+
+test "a power of two is between its bounds, and they're close" (n: i16, bits: FewBits) {
+  power = Int(n) / 16
+  exact = if power < 0 { Fraction(1, 2).pow(-power) } else { Fraction(2).pow(power) }
+  low = power_of_two(Integer.from_int(power), bits, :down).to_fraction()
+  high = power_of_two(Integer.from_int(power), bits, :up).to_fraction()
+  expect low.compare(exact) <= 0 and exact.compare(high) <= 0
+  expect high.sub(low).compare(exact.mul(Fraction(1, 2).pow(bits - 3))) < 0
+}
