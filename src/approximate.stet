@@ -30,12 +30,20 @@ internal fn sum_to_float(pieces: [Piece]) -> F64 {
   require not pieces.is_empty()
   proved require every piece in pieces { not piece.weight.is_zero() }
 
+  sum = settled(pieces)
+  to_float(sum.total, sum.shift)
+}
+
+fn settled(pieces: [Piece]) -> Estimate {
+  require not pieces.is_empty()
+  proved require every piece in pieces { not piece.weight.is_zero() }
+
   var bits: Bits = 96
   loop {
     decreases (1 << 54) - bits
 
     sum = estimate(pieces, bits)
-    if sum.sure_bits() > trusted_bits { return to_float(sum.total, sum.shift) }
+    if sum.sure_bits() > trusted_bits { return sum }
     bits = doubled(bits)
   }
 }
@@ -43,7 +51,7 @@ internal fn sum_to_float(pieces: [Piece]) -> F64 {
 // Returns the sum of an irrational Constant's pieces, rounded to that many significant digits. It
 // can't be a tie, so with enough bits, both ends of its estimate round the same way.
 internal fn sum_to_scientific(pieces: [Piece], digits: Digits) -> Scientific {
-  require not pieces.is_empty()
+  proved require pieces.any(piece => not piece.exponent.is_zero())
   proved require every piece in pieces { not piece.weight.is_zero() }
 
   var bits: Bits = 4 * digits + 32
@@ -54,10 +62,32 @@ internal fn sum_to_scientific(pieces: [Piece], digits: Digits) -> Scientific {
     if sum.sure_bits() > 0 {
       (inner, outer) = sum.rounded_ends(digits, bits)
       if "{inner}" == "{outer}" { return inner }
+      if side_of_tie(pieces, inner, outer, digits) is some(side) { return side }
     }
 
     bits = doubled(bits)
   }
+}
+
+// No number of bits that fits in memory would tell 1/8 + e^(-10^30) from the tie at 1/8. So if the
+// sum holds a fraction that's exactly halfway from `inner` to `outer`, the sign of the other pieces
+// chooses between them. Otherwise this returns none.
+fn side_of_tie(
+  pieces: [Piece],
+  inner: Scientific,
+  outer: Scientific,
+  digits: Digits,
+) -> Scientific? {
+  proved require pieces.any(piece => not piece.exponent.is_zero())
+  proved require every piece in pieces { not piece.weight.is_zero() }
+
+  fraction = (try pieces.first_where(piece => piece.exponent.is_zero())).weight.real
+  is_halfway = "{rounding.to_scientific(fraction, digits, :half_down)}" == "{inner}"
+    and "{rounding.to_scientific(fraction, digits, :half_up)}" == "{outer}"
+  if not is_halfway { return none }
+
+  rest = settled(pieces.filter(piece => not piece.exponent.is_zero()))
+  if rest.total.negative == fraction.is_negative() { outer } else { inner }
 }
 
 fn doubled(bits: Bits) -> Bits {

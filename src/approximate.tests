@@ -182,3 +182,30 @@ test "a near tie rounds to its own side" (sample: AwkwardPiece, nearness: Nearne
   near = residue.add(Constant(Fraction.parse(tie) else panic("each tie is a fraction")))
   expect shown(near.sub(Constant(miss)), 2) == below and shown(near.add(Constant(miss)), 2) == above
 }
+
+test "a piece breaks a tie, however small it is" {
+  tiny = Constant.exp(each(Fraction(-100), Fraction(-25_000_000), Fraction(10).pow(30).neg()))
+  nudge = each(tiny, tiny.mul(Constant.sin("1")), tiny.sub(tiny.mul(Constant.cos("1e-40"))))
+  (tie, below, above) = each(
+    ("0.125", "0.12", "0.13"),
+    ("0.375", "0.37", "0.38"),
+    ("-0.125", "-0.13", "-0.12"),
+    ("-0.375", "-0.38", "-0.37"),
+    ("995000", "990000", "1e6"),
+  )
+
+  exact = Constant(Fraction.parse(tie) else panic("each tie is a fraction"))
+  expect shown(exact.sub(nudge), 2) == below and shown(exact.add(nudge), 2) == above
+}
+
+test "a fraction only breaks the tie that it's on" {
+  // The other piece moves each of these to just short of the next tie, at 0.135.
+  lift = Constant.cos("1e-40").scale("0.01")
+  expect shown(Constant("0.125").add(lift), 2) == "0.13"
+  expect shown(Constant("0.145").sub(lift), 2) == "0.14"
+
+  // These fractions are near a tie but not on it, and the other piece is too small to matter.
+  tiny = Constant.exp("-1e30")
+  expect shown(Constant("0.125").add(Constant("1e-300")).sub(tiny), 2) == "0.13"
+  expect shown(Constant("0.125").sub(Constant("1e-300")).add(tiny), 2) == "0.12"
+}
