@@ -55,7 +55,7 @@ None.
 - Where a system could be refused for several reasons, it's given the first of these: a zero left side,
   a right side of higher order, the count of digits, and the roots.
 - In decimals, a coefficient has the sign of its value, and signs are then placed by the usual rule. So
-  `((1 - e) t + 1) u(t)` is `-(1.718 t - 1) u(t)`.
+  `((e - 3) t + 1) u(t)` is `-(0.2817 t - 1) u(t)`.
 - In decimals, a rate or a frequency that shows as 1 is left out, like a coefficient, as in `e^(-t)`.
 - A power of t is at most 2^56, and an operation that would pass that panics. Nothing else has a limit
   but time and memory.

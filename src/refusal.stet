@@ -1,4 +1,4 @@
-// Why a system couldn't be made, or couldn't give what it was asked for.
+// Why a system couldn't be made, or why a system or a signal couldn't give what it was asked for.
 
 pub type Refusal =
   | left_side_is_zero

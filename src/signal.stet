@@ -10,6 +10,8 @@ import ./convolution
 import ./formula
 import ./fraction { Fraction }
 import ./order { is_in_order }
+import ./refusal { Refusal }
+import ./rounding { Digits }
 import ./term { Amplitude, AmplitudeTotal, Curve, Shape, Term, coefficient_of, is_standard }
 
 // The terms are in order of rising start, then falling rate, rising frequency and falling power. A
@@ -25,7 +27,7 @@ pub type Signal { pub readonly terms: List<Term> }
 Signal is Equal
 
 Signal is Shown {
-  fn text(self) -> Text { formula.of_signal(@terms) }
+  fn text(self) -> Text { formula.of_signal(@terms, none) }
 }
 
 pub spec fn Signal.coefficient(self, curve: Curve) -> Gaussian { coefficient_of(@terms, curve) }
@@ -407,3 +409,12 @@ pub fn Signal.exact_before(self, time: Fraction) -> Constant {
 
 // Returns the value at that time, rounded as `Constant.to_float` does.
 pub fn Signal.at(self, time: Fraction) -> F64 { @exact_at(time).to_float() }
+
+// Returns the formula with each coefficient, rate, frequency and start as one decimal, as in
+// "(4 + 58.46 e^(-0.2(t - 5))) u(t - 5)". Each is rounded to the nearest that has that many
+// significant digits, and a tie to the even digit. It's refused unless `digits` is from 1 to 100.
+pub fn Signal.in_decimals(self, digits: Int) -> Text fails Refusal {
+  claim if 1 <= digits <= 100 { succeeds } else { fails :digits_out_of_range }
+
+  formula.of_signal(@terms, Digits.of(digits) else fail :digits_out_of_range)
+}
