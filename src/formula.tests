@@ -1,6 +1,8 @@
 import ./awkward { Awkward, AwkwardTerm, Number, awkward_signal }
 import ./constant { Constant }
-import ./samples { ConstantSample, Quarters, Sample, constant_of, is_close, signal_of }
+import ./samples { ConstantSample, Quarters, Sample, TermSample, constant_of, is_close, signal_of }
+import ./signal { Signal }
+import ./term { Amplitude, Shape }
 
 // What a formula's text says, by the usual rules of notation.
 type Formula =
@@ -16,10 +18,11 @@ type Formula =
   | sin(Formula)
   | step(Formula)
 
-type Reader { text: Text, at: Int = 0 }
+// Spaces are ignored, so the reader has to be told whether 2e-1 is a decimal or 2 e - 1.
+type Reader { text: Text, has_decimals: Bool, at: Int = 0 }
 
-fn parse(text: Str) -> Formula {
-  var reader = Reader { text: text.replace(" ", "") }
+fn parse(text: Str, has_decimals: Bool = false) -> Formula {
+  var reader = Reader { text: text.replace(" ", ""), has_decimals }
   formula = reader.sum()
   expect reader.at == reader.text.size
   formula
@@ -71,8 +74,17 @@ fn Reader.atom(edit self) -> Formula {
   }
 
   start = @at
-  while @text.get(@at) is some(next) and next.is_digit() { @at += 1 }
+  @skip_digits()
+  if @has_decimals {
+    if @skip(".") { @skip_digits() }
+    if not @text.bytes[@at..].starts_with("e^") and (@skip("e-") or @skip("e")) { @skip_digits() }
+  }
+
   :number(@text.bytes[start..@at].utf8_lossy())
+}
+
+fn Reader.skip_digits(edit self) {
+  while @text.get(@at) is some(next) and next.is_digit() { @at += 1 }
 }
 
 // Works the formula out in floats, with none of the package's code.
@@ -131,4 +143,54 @@ test "an awkward formula has exactly its signal's values" (
 
   // Every term has started by the second of these times.
   for t in [time.as_time(), Fraction(281, 7)] { expect formula.exact_at(t) == signal.exact_at(t) }
+}
+
+fn rounded(term: Term, digits: Digits) -> Term {
+  Term { shape, amplitude } = term
+  Term {
+    shape: Shape {
+      rate: rounding.to_digits(shape.rate, digits),
+      frequency: rounding.to_digits(shape.frequency, digits),
+      power: shape.power,
+      start: rounding.to_digits(shape.start, digits),
+    },
+    amplitude: Amplitude {
+      cosine: Constant(amplitude.cosine.to_scientific(digits).to_fraction()),
+      sine: Constant(amplitude.sine.to_scientific(digits).to_fraction()),
+    },
+  }
+}
+
+test "a formula in decimals means its signal with each number rounded" (
+  f: Awkward,
+  time: Number,
+  digits: Digits,
+) {
+  // Switching it on late gives it irrational coefficients.
+  switch =
+    Signal([Term { shape: Shape { start: "1/7" }, amplitude: Amplitude { cosine: Constant("1") } }])
+  signal = each(awkward_signal(f), awkward_signal(f).mul(switch))
+  count = each(digits, 2)
+  formula = parse(signal.in_decimals(count), has_decimals: true)
+  expected = Signal(signal.terms.map(term => rounded(term, count)))
+  for t in [time.as_time(), Fraction(281, 7)] { expect formula.exact_at(t) == expected.exact_at(t) }
+}
+
+type Whole = List<TermSample> where it.size <= 6
+
+test "whole numbers are laid out the same in decimals" (f: Whole) {
+  signal = Signal(f.map(term => Term {
+    shape: Shape {
+      rate: Fraction(term.rate),
+      frequency: Fraction(term.frequency),
+      power: term.power,
+      start: Fraction(term.start),
+    },
+    amplitude: Amplitude {
+      cosine: Constant(Fraction(term.cosine)),
+      sine: Constant(Fraction(term.sine)),
+    },
+  }))
+
+  expect signal.in_decimals(2) == "{signal}"
 }

@@ -22,6 +22,7 @@ type Operation =
   | split
   | evaluate
   | print
+  | print_in_decimals
 
 data Failed { cases: List<Text> }
 
@@ -92,5 +93,9 @@ fn Operation.is_right(self, f: Signal, parts: [Signal]) -> Bool {
     }
     :evaluate => f.at(late).is_finite()
     :print => "{f}".size > size
+    :print_in_decimals => {
+      text = f.in_decimals(100) catch _ { return false }
+      text.count("u(") == "{f}".count("u(")
+    }
   }
 }

@@ -99,6 +99,7 @@ fn main() {
   }, cpu_limit: 30s)
 
   solve_systems(train)
+  show_decimals(waves)
 }
 
 // Returns the product of s - rate, for each rate.
@@ -162,5 +163,29 @@ fn solve_systems(train: Signal) {
     response = filter.response(train)
     filter.response_from("5000", [response.exact_before("5000")], train)
       == response.mul(signals.step().delay("5000"))
+  })
+}
+
+// The expected digits are mpmath's.
+fn show_decimals(waves: Signal) {
+  timed("a coefficient of 100,000 waves that nearly cancel, in decimals", () => {
+    level = waves.exact_at("1").add(Constant("0.966961535"))
+    signals.step().mul_constant(level).in_decimals(20) == "-8.4222861512568310821e-10 u(t)"
+  }, cpu_limit: 60s)
+
+  timed("a coefficient whose exponent has 2,000 digits", () => {
+    text = signals.exponential("-1e1000").mul(signals.step().delay("1e1000")).in_decimals(10)
+    text.starts_with("3.624929612e-434294481903")
+      and text.ends_with("5817769580 e^(-1e1000(t - 1e1000)) u(t - 1e1000)")
+  })
+
+  timed("a coefficient that's within 10^-10000 of a tie", () => {
+    near_one = Constant.exp(Fraction(1, 10).pow(10_000))
+    signals.step().mul_constant(near_one).scale("1/8").in_decimals(2) == "0.13 u(t)"
+  })
+
+  timed("a fraction with a million digits, in decimals", () => {
+    signals.step().scale(Fraction(2, 3).pow(2_100_000)).in_decimals(10)
+      == "2.269776365e-369792 u(t)"
   })
 }
