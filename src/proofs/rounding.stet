@@ -43,5 +43,6 @@ proof fn equal_ratios_compare_alike(a: Int, b: Int, c: Int, d: Int, p: Int, q: I
   require b > 0, d > 0, a * d == b * c
   claim (q * a < p * b) == (q * c < p * d) and (q * a > p * b) == (q * c > p * d)
 
+  // The two differences are positive multiples of each other.
   prove (q * a - p * b) * d == (q * c - p * d) * b
 }
