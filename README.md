@@ -61,7 +61,8 @@ Each of these is 0 before t = 0.
 | `f.split()` | `fading`, which tends to 0, and `persisting`, which is the rest |
 | `f.at(time)`, `f.exact_at(time)` | The value, as a float or a `Constant`. At a jump, it's the value just after |
 | `f.exact_before(time)` | The exact value just before that time |
-| `"{f}"` | The formula |
+| `"{f}"` | The exact formula |
+| `f.in_decimals(digits)` | The formula in decimals, with 1 to 100 significant digits |
 | `f.terms`, `Signal(terms)` | The terms, and a signal made of any terms |
 | `f == g`, `f.is_zero()` | Whether they're the same function of time, or f is 0 throughout |
 
@@ -69,6 +70,22 @@ Each of these is 0 before t = 0.
 cancel. That costs about 10 µs for a small signal. Convolution takes time for each pair of terms, and
 100 ringing terms with 100 others take under a second. Each `add` takes time for both whole signals, so
 to add many, use `Signal.sum`.
+
+### Formulas in decimals
+`f.in_decimals(4)` returns text to copy into a report, and leaves f exact. Each coefficient, rate,
+frequency and start is one number, rounded to the nearest, with a tie to the even digit. Any count of
+digits outside 1 to 100 is refused with `:digits_out_of_range`.
+
+    (4 + (16 + 70 e^(-1/2)) e^(-(t - 5)/5)) u(t - 5)    exactly
+    (4 + 58.46 e^(-0.2(t - 5))) u(t - 5)                to 4 digits
+
+A number is written plainly if its rounded size is at least 0.0001 and under 1,000,000, and otherwise as
+in `4.7e-6` or `5.076e-435`. Trailing zeros after the point are dropped, and a factor that shows as 1
+is left out.
+
+Each number is rounded by itself, so **values worked out from the text can have far fewer good digits**,
+as when large terms cancel near resonance. Terms that only look alike aren't merged, so to 3 digits, a
+pulse of width 1e-9 at t = 1 is `u(t - 1) - u(t - 1)`. Ask for more digits, or use `at` for values.
 
 ### When what persists begins
 `split` takes the terms of one rate and frequency that don't decay together, whatever their powers.
@@ -108,6 +125,8 @@ fn main() {
 
   // It's at rest until 5 volts are switched on. It overshoots, and then settles.
   charging = circuit.response(signals.step().scale("5"))
+  Console.print(charging.in_decimals(6))
+  // (5 - 5 e^(-5000t) cos(13702.8t) - 1.82444 e^(-5000t) sin(13702.8t)) u(t)
   Console.print("{charging.at("2e-4")}")          // 6.431450072010893
   Console.print("{charging.split().persisting}")  // 5 u(t)
 
@@ -183,8 +202,9 @@ These hold for all inputs, in every call that returns. "Panics", below, says whi
   table if there are several. `:needs_rounding` is never given if there are `digits`.
 - **A system's roots are in order, and none is listed twice.** Its right side is the one that was
   given, without trailing zeros.
-- **Rounding a fraction to significant digits keeps its sign,** and only 0 becomes 0. Finding the roots
-  that it's used on is only tested.
+- **Rounding a fraction to significant digits gives the nearest decimal,** and a tie goes to the even
+  digit. It keeps its sign, and only 0 becomes 0. Finding the roots that it's used on is only tested,
+  and so are rounding an irrational coefficient, and turning the digits into text or a fraction.
 
 Two more rules are checked each time that a system is made. Its left side is multiplied out from its
 roots, and has to have the order that was given. Without `digits`, it has to be the very side that was
@@ -213,6 +233,9 @@ proofs also take the claims of Stet's `big` and std as given.
   `persisting` exactly as it was. A delay moves both parts of a split by the same time, and splitting
   `persisting` leaves nothing to fade.
 - Printed formulas have the right values when a separate reader works them out, in floats and exactly.
+- A formula in decimals, read back the same way, is exactly its signal with each number rounded. An
+  irrational coefficient's digits agree with Taylor series and with references of 1,500 digits, and
+  fall on the right side of a tie, even one that's missed by e^(-10^30).
 - Floats agree with Taylor series of 1,600 bits, and with references of 1,500 digits in hard cases of
   cancellation and range.
 - Reading a fraction from text or a float, and writing one as either.
@@ -225,6 +248,7 @@ proofs also take the claims of Stet's `big` and std as given.
 - test/large.stet runs trains of 10,000 pulses, chains of 100 lags and powers of 500. It also splits
   signals with 100,000 glitches, and rounds a sum of 100,000 waves that nearly cancel. Its systems
   have 40 close rates, one rate 500 times, 100 digits, and coefficients from 10^-1000 to 10^1000.
+  It shows decimals for a fraction of a million digits, and for e^(-10^2000).
   test/growth.stet gives each operation 10 seconds of CPU on five kinds of signal with 10,000 parts.
 
 Generated signals are of two kinds. One has up to four terms, with numbers that are halves. The other
@@ -245,11 +269,11 @@ conversion in the package is proved to be in range.
 | The warning | Can you reach it? |
 |-|-|
 | "a power of t is at most 2^56" | Yes, as above |
-| "a sum that isn't 0 settles before memory runs out" | No. Rounding to a float doubles its bits until the digits are sure, and memory would run out long before this limit of 2^54 |
+| "a sum settles before memory runs out" | No. Rounding to a float or a decimal doubles its bits until the digits are sure, and memory would run out long before this limit of 2^54 |
 | "it's at most 1" | No. It would take a number between -1 and 1 that's too large for a float |
 | "the literal was checked when the program was built" | No. A literal that isn't a fraction stops the build |
 | "a divisor of the last coefficient isn't 0", "a common factor leaves no remainder" | No. Each divides by a common factor that was just found |
-| "a common factor is found before memory runs out", "roots settle before memory runs out", "memory runs out before a number has 2^56 binary places" | No. The searches for factors and roots double their bits until the answer is sure, and memory would run out first |
+| "a common factor is found before memory runs out", "roots settle before memory runs out", "memory runs out before a number has 2^56 binary places" | No. The searches for factors and roots double their bits until the answer is sure, and memory would run out first. It would for a fraction with that many places, too |
 | "every root is found" | No. It's the check on a system's left side, and each root has already been isolated in exact arithmetic |
 | The loop that finds a common divisor, and the two that round to significant digits | They're proved to end, by claims that `stet add` doesn't try |
 
