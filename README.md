@@ -189,32 +189,34 @@ These hold for all inputs, in every call that returns. "Panics", below, says whi
   powers and starts are equal in value, a term that's zero, or a negative frequency. Its terms are in
   order of rising start, then falling rate, rising frequency and falling power. A constant's parts
   are merged and ordered too.
-- **Merging keeps the sum.** `Signal(terms)` is the sum of those terms, and `add`, `sum`, `sub`, `neg`
-  and `scale` are exact. So are the same five on constants, and the product of two constants.
-- **A sum has one formula.** Signals with the same coefficients are `==`, and so are constants.
+- **Merging keeps the sum.** `Signal(terms)` is the sum of those terms. `add`, `sum`, `sub`, `neg` and
+  `scale` are exact on signals and on constants, and so is the product of two constants.
+- **A sum has one formula.** Two signals that have the same amount of every kind of term are `==`, and
+  so are two such constants.
 - **`a.convolve(b) == b.convolve(a)`.** Both are the sum, over every pair of terms, of the textbook's
   formula for that pair.
 - **Resonance happens on an exact match, and only then.** If a term of `a` and a term of `b` have the
   same rate and frequency, `a.convolve(b)` has such a term whose power is above the sum of theirs,
   whatever else the signals hold. At any rate and frequency that they don't share, no power rises.
-- **The two parts of a split add up to the signal,** and no term of `persisting` decays.
-- **Each refusal but `:needs_rounding` is given exactly when its reason holds,** or the first in the
-  table if there are several. `:needs_rounding` is never given if there are `digits`.
+- **The two parts of a split add up to the signal,** and no term of `persisting` decays. That `fading`
+  really fades is only tested.
+- **A call is refused exactly when the table of refusals says so,** with the first reason that applies.
+  The exception is `:needs_rounding`, which is only proved never to be given if you pass `digits`.
 - **A system's roots are in order, and none is listed twice.** Its right side is the one that was
-  given, without trailing zeros.
-- **Rounding a fraction to significant digits gives the nearest decimal,** and a tie goes to the even
-  digit. It keeps its sign, and only 0 becomes 0. Finding the roots that it's used on is only tested,
-  and so are rounding an irrational coefficient, and turning the digits into text or a fraction.
+  given, without trailing zeros. Finding the roots is only tested, and so is rounding them.
+- **Decimals are rounded to the nearest,** with a tie to the even digit. That's proved just for the step
+  that works out a fraction's digits. That `in_decimals` shows those digits is only tested, and so is
+  rounding an irrational coefficient.
 
-Two more rules are checked each time that a system is made. Its left side is multiplied out from its
-roots, and has to have the order that was given. Without `digits`, it has to be the very side that was
-given.
+Two more rules are checked each time that a system is made, by multiplying its roots back out into a
+left side. That side has to have the order that you gave. Without `digits`, it has to equal the side
+that you gave.
 
 The rules on convolution are in proved.stet, and the others are beside their code. src/algebra/ and
 src/proofs/ hold definitions and lemmas, and none of that is built into a program.
 
 ### Where the proofs stop
-They're about coefficients: how much a signal has of each complex exponential times a power of t. They
+The proofs are about coefficients: how much a signal has of each exponential, wave and power of t. They
 know nothing of real numbers, limits or integrals. So two facts come from mathematics, and aren't
 proved here. One is that the formula in src/algebra/kernel.stet is the convolution integral. The other
 is that different coefficients give different values, which is the Lindemann-Weierstrass theorem. The
@@ -226,8 +228,7 @@ proofs also take the claims of Stet's `big` and std as given.
   `exact_before`. They agree with a plain model in floats or with difference quotients, and obey the
   laws of products and calculus with exact equality.
 - Convolutions agree with numerical integration, and multiply Laplace transforms exactly.
-- `fading` tends to 0, and `persisting` is zero if the signal tends to 0. The proofs alone would allow
-  a split that called everything fading.
+- `fading` tends to 0, and `persisting` is zero if the signal tends to 0.
 - When what persists begins. It agrees with a model that tries each start in turn.
 - Adding a signal that tends to 0, and that starts after every part of what persists has begun, leaves
   `persisting` exactly as it was. A delay moves both parts of a split by the same time, and splitting
