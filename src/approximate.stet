@@ -6,7 +6,7 @@ import big { Integer }
 import ./complex { Complex }
 import ./constant { Piece }
 import ./fraction { Fraction }
-import ./rounding { Digits }
+import ./rounding { Precision }
 import ./scientific { Scientific, power_of_two }
 import ./wide { Bits, Wide, bit_length, fixed_point, one, size_in_bits }
 
@@ -50,7 +50,7 @@ fn settled(pieces: [Piece]) -> Estimate {
 
 // Returns the sum of an irrational Constant's pieces, rounded to that many significant digits. It
 // can't be a tie, so with enough bits, both ends of its estimate round the same way.
-internal fn sum_to_scientific(pieces: [Piece], digits: Digits) -> Scientific {
+internal fn sum_to_scientific(pieces: [Piece], digits: Precision) -> Scientific {
   proved require pieces.any(piece => not piece.exponent.is_zero())
   proved require every piece in pieces { not piece.weight.is_zero() }
 
@@ -76,7 +76,7 @@ fn side_of_tie(
   pieces: [Piece],
   inner: Scientific,
   outer: Scientific,
-  digits: Digits,
+  digits: Precision,
 ) -> Scientific? {
   proved require pieces.any(piece => not piece.exponent.is_zero())
   proved require every piece in pieces { not piece.weight.is_zero() }
@@ -119,7 +119,7 @@ fn estimate(pieces: [Piece], bits: Bits) -> Estimate {
 }
 
 // Rounds the end that's nearer to 0, and the one that's further. The sign has to be sure.
-fn Estimate.rounded_ends(self, digits: Digits, bits: Bits) -> (Scientific, Scientific) {
+fn Estimate.rounded_ends(self, digits: Precision, bits: Bits) -> (Scientific, Scientific) {
   outward = @error.mul_int(@total.sign())
   inner = Scientific { significand: @total.sub(outward) }.mul(power_of_two(@shift, bits, :down))
   outer = Scientific { significand: @total.add(outward) }.mul(power_of_two(@shift, bits, :up))

@@ -1,6 +1,7 @@
 import math
 import ./awkward { Number }
 import ./constant { Constant }
+import ./rounding { Digits }
 import ./samples { ConstantSample, constant_of }
 
 // The expected floats were rounded from 1,500 digits of Python's decimal arithmetic.
@@ -140,7 +141,7 @@ test "the errors of many pieces don't add up to a wrong digit" {
   expect found == left.add(small.mul("10000")).to_float()
 }
 
-fn shown(constant: Constant, digits: Digits) -> Text { "{constant.to_scientific(digits)}" }
+fn shown(constant: Constant, digits: Precision) -> Text { "{constant.to_scientific(digits)}" }
 
 // The expected decimals were rounded from 1,500 digits of mpmath's arithmetic.
 test "decimals are right to their last digit" {
@@ -170,6 +171,12 @@ test "a decimal is the model's value, rounded" (sample: AwkwardPiece, digits: Di
   constant = sample.exact().add(Constant.exp("1/7"))
   modeled = sample.modeled().add(series("1/7", [1, 1, 1, 1]))
   expect constant.to_scientific(digits).to_fraction() == rounding.to_digits(modeled, digits)
+}
+
+test "a decimal may have more than 100 digits" (sample: AwkwardPiece) {
+  constant = sample.exact().add(Constant.exp("1/7"))
+  modeled = sample.modeled().add(series("1/7", [1, 1, 1, 1]))
+  expect constant.to_scientific(140).to_fraction() == rounding.to_digits(modeled, 140)
 }
 
 type Nearness = Int where 4 <= it <= 150

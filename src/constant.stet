@@ -12,7 +12,7 @@ import ./complex { Complex }
 import ./formula
 import ./fraction { Fraction }
 import ./order { Ranked, is_in_order }
-import ./rounding { Digits }
+import ./rounding { Precision }
 import ./scientific { Scientific }
 
 // The real part of `weight * e^exponent`.
@@ -268,7 +268,7 @@ pub fn Constant.to_float(self) -> F64 {
 }
 
 // Returns the nearest decimal that has that many significant digits. A tie goes to the even digit.
-internal fn Constant.to_scientific(self, digits: Digits) -> Scientific {
+internal fn Constant.to_scientific(self, digits: Precision) -> Scientific {
   if @to_fraction() is some(fraction) { return rounding.to_scientific(fraction, digits) }
   approximate.sum_to_scientific(@pieces, digits)
 }

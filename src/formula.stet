@@ -6,7 +6,7 @@
 
 import ./constant { Constant, Piece }
 import ./fraction { Fraction }
-import ./rounding { Digits }
+import ./rounding { Precision }
 import ./scientific { Scientific }
 import ./term { Term }
 
@@ -21,7 +21,7 @@ pub fn of_constant(pieces: [Piece]) -> Text {
 }
 
 // The terms have to be in order of their starts. Those that start together share one step.
-internal fn of_signal(terms: [Term], digits: Digits?) -> Text {
+internal fn of_signal(terms: [Term], digits: Precision?) -> Text {
   proved require every term in terms { not term.amplitude.is_zero() }
 
   var products = List<Product>()
@@ -34,7 +34,7 @@ internal fn of_signal(terms: [Term], digits: Digits?) -> Text {
   sum_text(products)
 }
 
-fn numeral_of(x: Fraction, digits: Digits?) -> Numeral {
+fn numeral_of(x: Fraction, digits: Precision?) -> Numeral {
   if digits is some(count) { return decimal_numeral(rounding.to_scientific(x, count)) }
   Numeral { is_negative: x.is_negative(), size: "{x.abs()}" }
 }
@@ -59,7 +59,7 @@ fn piece_products(piece: Piece) -> List<Product> {
   products
 }
 
-fn term_products(term: Term, digits: Digits?) -> List<Product> {
+fn term_products(term: Term, digits: Precision?) -> List<Product> {
   claim term.amplitude.is_zero() or result.size > 0
 
   Term { shape, amplitude } = term
@@ -77,7 +77,7 @@ fn term_products(term: Term, digits: Digits?) -> List<Product> {
   products
 }
 
-fn coefficient_product(coefficient: Constant, digits: Digits?) -> Product {
+fn coefficient_product(coefficient: Constant, digits: Precision?) -> Product {
   proved require not coefficient.is_zero()
 
   count = digits else return grouped(coefficient.pieces.flat_map(piece => piece_products(piece)))
@@ -85,7 +85,7 @@ fn coefficient_product(coefficient: Constant, digits: Digits?) -> Product {
 }
 
 // Returns the time since `start`, such as "t" or "t - 2".
-fn elapsed_text(start: Fraction, digits: Digits?) -> Text {
+fn elapsed_text(start: Fraction, digits: Precision?) -> Text {
   if start.is_zero() { return "t" }
   Numeral { is_negative, size } = numeral_of(start, digits)
   if is_negative { "t + {size}" } else { "t - {size}" }
@@ -106,7 +106,7 @@ fn power_of(x: Str, power: Size) -> List<Text> {
 
 // Returns the factors that spell a function of `multiple * x`, where x is empty in a constant.
 // There are none if the multiple is 0, since e^0 and cos(0) are 1 and nothing holds a sin(0).
-fn call_of(function: Str, multiple: Fraction, x: Str, digits: Digits?) -> List<Text> {
+fn call_of(function: Str, multiple: Fraction, x: Str, digits: Precision?) -> List<Text> {
   if multiple.is_zero() { return [] }
   argument = if x.is_empty() {
     "{multiple}"

@@ -1,5 +1,6 @@
 import ./awkward { Awkward, AwkwardTerm, Number, awkward_signal }
 import ./constant { Constant }
+import ./rounding { Digits }
 import ./samples { ConstantSample, Quarters, Sample, TermSample, constant_of, is_close, signal_of }
 import ./signal { Signal }
 import ./term { Amplitude, Shape }
@@ -145,7 +146,7 @@ test "an awkward formula has exactly its signal's values" (
   for t in [time.as_time(), Fraction(281, 7)] { expect formula.exact_at(t) == signal.exact_at(t) }
 }
 
-fn rounded(term: Term, digits: Digits) -> Term {
+fn rounded(term: Term, digits: Precision) -> Term {
   Term { shape, amplitude } = term
   Term {
     shape: Shape {

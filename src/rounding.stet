@@ -7,10 +7,14 @@ import ./fraction { Fraction }
 import ./scientific { Scientific }
 import ./wide { bit_length }
 
+// A count of significant digits that a user may ask for.
 pub type Digits = Int where 1 <= it <= 100
 
+// A count that a number can be rounded to. No text in memory has this many digits.
+pub type Precision = Int where 1 <= it <= 1 << 50
+
 // Returns the nearest decimal that has that many significant digits.
-pub fn to_digits(x: Fraction, digits: Digits) -> Fraction {
+pub fn to_digits(x: Fraction, digits: Precision) -> Fraction {
   // However small a rate or a frequency is, it keeps its sign, and only 0 becomes 0.
   claim (result.top() > 0) == (x.top() > 0) and (result.top() < 0) == (x.top() < 0)
   claim terminates
@@ -32,7 +36,7 @@ pub spec fn is_nearest(decimal: Scientific, x: Fraction, digits: Int) -> Bool {
 
 // Rounds to that many significant digits. Unless `rounding` says otherwise, that's to the nearest,
 // and a tie to the even digit.
-pub fn to_scientific(x: Fraction, digits: Digits, rounding: Round = :half_even) -> Scientific {
+pub fn to_scientific(x: Fraction, digits: Precision, rounding: Round = :half_even) -> Scientific {
   claim if rounding == :half_even and x.top() != 0 { is_nearest(result, x, digits) }
   claim (result.significand.value() > 0) == (x.top() > 0)
   claim (result.significand.value() < 0) == (x.top() < 0)
@@ -77,7 +81,7 @@ pub fn to_scientific(x: Fraction, digits: Digits, rounding: Round = :half_even) 
 }
 
 // Rounds a decimal to that many significant digits, whatever its exponent.
-pub fn shortened(x: Scientific, digits: Digits) -> Scientific {
+pub fn shortened(x: Scientific, digits: Precision) -> Scientific {
   short = to_scientific(Fraction.from_integer(x.significand), digits)
   Scientific { significand: short.significand, exponent: short.exponent.add(x.exponent) }
 }

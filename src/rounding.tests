@@ -17,6 +17,10 @@ test "a third has as many threes as are asked for" (digits: Digits) {
   expect to_digits("1/3", digits) == Fraction.parse("0.{"3".repeat(digits)}")
 }
 
+test "a count of digits may be far more than a user can ask for" {
+  expect "{to_scientific("2/3", 5000)}" == "0.{"6".repeat(4999)}7"
+}
+
 type FourDigits = Int where 1001 <= it <= 9999
 type Thousandths = Int where -499 <= it <= 499
 
