@@ -162,19 +162,95 @@ fn rounded(term: Term, digits: Precision) -> Term {
   }
 }
 
+// The starts, the rates and the frequencies.
+fn numbers_of(signal: Signal) -> [List<Fraction>; 3] {
+  shapes = signal.terms.map(term => term.shape)
+  [
+    shapes.map(shape => shape.start),
+    shapes.map(shape => shape.rate),
+    shapes.map(shape => shape.frequency),
+  ]
+}
+
+// The model: README.md's rule for the count of digits, tried on every pair.
+fn modeled_count(signal: Signal, asked: Digits) -> Precision {
+  var pairs = List<(Fraction, Fraction)>()
+  for numbers in numbers_of(signal) {
+    for a in numbers { pairs += numbers.filter(b => b != a).map(b => (a, b)) }
+  }
+
+  var count: Precision = asked, next = Fraction(10)
+  while pairs.any(((a, b)) => a.abs().compare(a.sub(b).abs().mul(next)) >= 0) {
+    count += 1
+    next = next.mul("10")
+  }
+
+  count + Int(pairs.any(((a, b)) => rounding.to_digits(a, count) == rounding.to_digits(b, count)))
+}
+
+// Few digits can't tell these apart, and they lie on both sides of 0, 1 and 10.
+type Tenths = Int where -160 <= it <= 160
+type Crowded = List<(Tenths, Tenths, Tenths)> where it.size <= 4
+
+fn crowded_signal(f: Crowded) -> Signal {
+  Signal(f.map(((start, rate, frequency)) => Term {
+    shape: Shape {
+      rate: Fraction(rate, 10),
+      frequency: Fraction(frequency, 10),
+      start: Fraction(start, 10),
+    },
+    amplitude: Amplitude { cosine: Constant("1/3") },
+  }))
+}
+
 test "a formula in decimals means its signal with each number rounded" (
   f: Awkward,
+  g: Crowded,
   time: Number,
   digits: Digits,
 ) {
   // Switching it on late gives it irrational coefficients.
   switch =
     Signal([Term { shape: Shape { start: "1/7" }, amplitude: Amplitude { cosine: Constant("1") } }])
-  signal = each(awkward_signal(f), awkward_signal(f).mul(switch))
-  count = each(digits, 2)
-  formula = parse(signal.in_decimals(count), has_decimals: true)
+  signal = each(awkward_signal(f), awkward_signal(f).mul(switch), crowded_signal(g))
+  asked = each(digits, 1, 2)
+  formula = parse(signal.in_decimals(asked), has_decimals: true)
+  count = modeled_count(signal, asked)
   expected = Signal(signal.terms.map(term => rounded(term, count)))
   for t in [time.as_time(), Fraction(281, 7)] { expect formula.exact_at(t) == expected.exact_at(t) }
+}
+
+// Adds the starts, the rates and the frequencies that a reader would see.
+fn Formula.find_numbers(self, edit found: [List<Fraction>; 3]) {
+  match self {
+    :step(x) => found[0].push(x.fraction_at("0").neg())
+    :power(:e, x) => found[1].push(x.fraction_at("1").sub(x.fraction_at("0")))
+    :cos(x) | :sin(x) => found[2].push(x.fraction_at("1").sub(x.fraction_at("0")))
+    :negative(x) => x.find_numbers(edit found)
+    :sum(x, y) | :product(x, y) => {
+      x.find_numbers(edit found)
+      y.find_numbers(edit found)
+    }
+    :number(_) | :time | :e | :quotient(_, _) | :power(_, _) => {}
+  }
+}
+
+// A rate or a frequency of 0 isn't written, so 0 is left out of the count.
+fn count_different(numbers: [Fraction]) -> Int {
+  Set.of(numbers).count(number => not number.is_zero())
+}
+
+test "in decimals, starts, rates or frequencies that differ never look alike" (
+  f: Awkward,
+  g: Crowded,
+  digits: Digits,
+) {
+  signal = each(awkward_signal(f), crowded_signal(g))
+  var seen: [List<Fraction>; 3] = [[], [], []]
+  parse(signal.in_decimals(each(digits, 1, 2)), has_decimals: true).find_numbers(edit seen)
+  for kind, numbers in numbers_of(signal) {
+    expect count_different(seen[kind]) == count_different(numbers)
+  }
 }
 
 type Whole = List<TermSample> where it.size <= 6
