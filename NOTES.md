@@ -14,7 +14,8 @@ None.
 5. A value is right to the last digit or so of a float, even where huge terms cancel.
 6. What fades and what persists add up to the signal. The first tends to zero, and the second is zero
    if the signal tends to zero.
-7. The exact formula means the signal that it was printed from.
+7. A printed formula means the signal that it was printed from. In decimals, starts, rates or
+   frequencies that differ never look alike.
 8. Merging terms takes time roughly in proportion to their size, however many of them are alike. So
    does splitting a train of pulses.
 9. Adding a signal that tends to zero, and that starts after every part of what persists has begun,
@@ -56,6 +57,9 @@ None.
   a right side of higher order, the count of digits, and the roots.
 - In decimals, a coefficient has the sign of its value, and signs are then placed by the usual rule. So
   `((e - 3) t + 1) u(t)` is `-(0.2817 t - 1) u(t)`.
+- In decimals, any pair that would still look alike adds the one more digit, and not just the pair with
+  the largest ratio. Rates are compared across the whole signal, whatever their starts and frequencies,
+  and so are frequencies.
 - In decimals, a rate or a frequency that shows as 1 is left out, like a coefficient, as in `e^(-t)`.
 - A power of t is at most 2^56, and an operation that would pass that panics. Nothing else has a limit
   but time and memory.

@@ -62,7 +62,7 @@ Each of these is 0 before t = 0.
 | `f.at(time)`, `f.exact_at(time)` | The value, as a float or a `Constant`. At a jump, it's the value just after |
 | `f.exact_before(time)` | The exact value just before that time |
 | `"{f}"` | The exact formula |
-| `f.in_decimals(digits)` | The formula in decimals, with 1 to 100 significant digits |
+| `f.in_decimals(digits)` | The formula in decimals, with 1 to 100 significant digits, and more where they're needed |
 | `f.terms`, `Signal(terms)` | The terms, and a signal made of any terms |
 | `f == g`, `f.is_zero()` | Whether they're the same function of time, or f is 0 throughout |
 
@@ -83,9 +83,21 @@ A number is written plainly if its rounded size is at least 0.0001 and under 1,0
 in `4.7e-6` or `5.076e-435`. Trailing zeros after the point are dropped, and a factor that shows as 1
 is left out.
 
-Each number is rounded by itself, so **values worked out from the text can have far fewer good digits**,
-as when large terms cancel near resonance. Terms that only look alike aren't merged, so to 3 digits, a
-pulse of width 1e-9 at t = 1 is `u(t - 1) - u(t - 1)`. Ask for more digits, or use `at` for values.
+**Close numbers get more digits,** so starts, rates or frequencies that differ never look alike:
+
+- For every two different starts, two different rates or two different frequencies in the signal, the
+  larger size is divided by their gap.
+- If the largest such ratio is at least 10, one digit is added to the count that you asked for. From 100
+  two are, and so on. If such a pair would still look alike, one more is added.
+- The whole formula has that count, even past 100.
+
+So to 4 digits, a pulse of width 0.001 at t = 1000 is `u(t - 1000) - u(t - 1000.001)`, and e^(-1.0004t)
+convolved with e^(-1.0006t) is `(5000 e^(-1.0004t) - 5000 e^(-1.0006t)) u(t)`.
+
+The rule has a limit. Each number is still rounded by itself, so **values worked out from the text can
+lose digits,** as when large terms cancel. And **a wave drifts over many cycles:** to 4 digits,
+sin(314.159265t) is `sin(314.2t) u(t)`, which is half a cycle off at about t = 77. Ask for more digits,
+or use `at` for values.
 
 ### When what persists begins
 `split` takes the terms of one rate and frequency that don't decay together, whatever their powers.
@@ -237,6 +249,8 @@ proofs also take the claims of Stet's `big` and std as given.
 - A formula in decimals, read back the same way, is exactly its signal with each number rounded. An
   irrational coefficient's digits agree with Taylor series and with references of 1,500 digits, and
   fall on the right side of a tie, even one that's missed by e^(-10^30).
+- The count of digits that's shown agrees with a model that tries every pair, and starts, rates or
+  frequencies that differ never look alike.
 - Floats agree with Taylor series of 1,600 bits, and with references of 1,500 digits in hard cases of
   cancellation and range.
 - Reading a fraction from text or a float, and writing one as either.

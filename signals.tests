@@ -322,9 +322,10 @@ test "a coefficient in decimals has the sign of its value" {
   expect ramp.neg().delay("1").add(step()).in_decimals(4) == "u(t) + 0.2817 (t - 1) u(t - 1)"
 }
 
-test "terms and starts that only look alike in decimals stay apart" {
-  expect pulse("1e-9").delay("1").in_decimals(3) == "u(t - 1) - u(t - 1)"
-  expect exponential("-2").sub(exponential("-2.001")).in_decimals(3) == "(e^(-2t) - e^(-2t)) u(t)"
+test "terms and starts that are close stay apart in decimals" {
+  expect pulse("1e-9").delay("1").in_decimals(3) == "u(t - 1) - u(t - 1.000000001)"
+  expect exponential("-2").sub(exponential("-2.001")).in_decimals(3)
+    == "(e^(-2t) - e^(-2.001t)) u(t)"
 }
 
 test "in decimals, a short pulse doesn't vanish" {

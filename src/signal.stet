@@ -10,6 +10,7 @@ import ./convolution
 import ./formula
 import ./fraction { Fraction }
 import ./order { is_in_order }
+import ./precision
 import ./refusal { Refusal }
 import ./rounding { Digits }
 import ./term { Amplitude, AmplitudeTotal, Curve, Shape, Term, coefficient_of, is_standard }
@@ -413,8 +414,12 @@ pub fn Signal.at(self, time: Fraction) -> F64 { @exact_at(time).to_float() }
 // Returns the formula with each coefficient, rate, frequency and start as one decimal, as in
 // "(4 + 58.46 e^(-0.2(t - 5))) u(t - 5)". Each is rounded to the nearest that has that many
 // significant digits, and a tie to the even digit. It's refused unless `digits` is from 1 to 100.
+//
+// If two starts, two rates or two frequencies are close, the whole formula gets more digits, so
+// that they never look alike.
 pub fn Signal.in_decimals(self, digits: Int) -> Text fails Refusal {
   claim if 1 <= digits <= 100 { succeeds } else { fails :digits_out_of_range }
 
-  formula.of_signal(@terms, Digits.of(digits) else fail :digits_out_of_range)
+  asked = Digits.of(digits) else fail :digits_out_of_range
+  formula.of_signal(@terms, precision.digits_to_show(@terms, asked))
 }

@@ -184,6 +184,12 @@ fn show_decimals(waves: Signal) {
     signals.step().mul_constant(near_one).scale("1/8").in_decimals(2) == "0.13 u(t)"
   })
 
+  timed("a burst that's 10^-10000 long, in decimals", () => {
+    burst = signals.exponential("1").mul(signals.pulse(Fraction(1, 10).pow(10_000)).delay("1"))
+    text = burst.in_decimals(3)
+    text.starts_with("2.718281828") and text.ends_with("u(t - 1.{"0".repeat(9999)}1)")
+  })
+
   timed("a fraction with a million digits, in decimals", () => {
     signals.step().scale(Fraction(2, 3).pow(2_100_000)).in_decimals(10)
       == "2.269776365e-369792 u(t)"
