@@ -138,6 +138,41 @@ test "a rounded circuit overshoots, and settles at exactly its supply" {
   expect "{voltage.split().persisting}" == "5 u(t)"
 }
 
+test "a lag stays a lag when both sides share a factor that grows" {
+  (left, right): (List<Fraction>, List<Fraction>) = (["-2", "-2", "1", "1"], ["-2", "0", "1"])
+  lag = System(left, right, digits: 6)
+  expect "{lag.response(step())}" == "(1 - e^(-t)) u(t)"
+  expect "{lag.right}" == "[-2, 0, 20000000000/19999899241]"
+  expect System(left, right) fails :needs_rounding
+}
+
+test "a notch that sits exactly on a resonance stops it, but starting values set it off" {
+  notch = System(["2", "2", "1", "1"], ["2", "0", "1"], digits: 3)
+  expect "{notch.response(step())}" == "(1 - e^(-t)) u(t)"
+  expect notch.response(step()).split().persisting == step() and notch.order() == 3
+
+  values = [Constant("1"), Constant("0"), Constant("-1.9881")]
+  expect notch.response_from("0", values, Signal.zero()) == cosine("1.41")
+}
+
+test "a right side that shares a factor keeps its lowest coefficient that isn't zero" {
+  notch = System(["2", "2", "1", "1"], ["0", "6", "0", "3"], digits: 3)
+  expect "{notch.right}" == "[0, 6, 0, 20000/6627]"
+  expect "{notch.response(step())}" == "3 e^(-t) u(t)"
+}
+
+test "a right side that only nearly shares a factor stays as given" {
+  expect System(["2", "2", "1", "1"], ["2.000001", "0", "1"], digits: 3).right
+    == ["2.000001", "0", "1"]
+  expect System(["2", "2", "1", "1"], ["0"], digits: 3).right.is_empty()
+}
+
+test "a repeated factor cancels only as often as it's shared" {
+  ringing = step().sub(cosine("1.41")).scale("1/2")
+  expect System(["4", "0", "4", "0", "1"], ["2", "0", "1"], digits: 3).response(step()) == ringing
+  expect System(["2", "0", "1"], ["1"], digits: 3).response(step()) == ringing
+}
+
 type Positive = Int where 1 <= it <= 50
 type Dampers = List<(Positive, Positive)> where it.size <= 3
 
