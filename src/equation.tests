@@ -1,6 +1,8 @@
 import ../signals { cosine, pulse, step }
 import ./awkward { Number, Short, awkward_signal }
-import ./samples { ConstantSample, Few, Halves, Quarters, Sample, constant_of, exact, signal_of }
+import ./samples {
+  ConstantSample, Few, Halves, Quarters, Sample, TermSample, constant_of, exact, signal_of,
+}
 import ./sides
 
 test "trailing zeros are dropped" {
@@ -171,6 +173,52 @@ test "a repeated factor cancels only as often as it's shared" {
   ringing = step().sub(cosine("1.41")).scale("1/2")
   expect System(["4", "0", "4", "0", "1"], ["2", "0", "1"], digits: 3).response(step()) == ringing
   expect System(["2", "0", "1"], ["1"], digits: 3).response(step()) == ringing
+}
+
+// No two of these have a root in common, though two have roots that match once they're rounded.
+type Factor = origin | lag | spring | nearly_that_spring | runaway | damper | three_lags
+type Factors = List<Factor> where it.size <= 3
+
+// The lowest coefficient that isn't zero is 1.
+fn Factor.side(self) -> List<Fraction> {
+  match self {
+    :origin => ["0", "1"]
+    :lag => ["1", "3"]
+    :spring => ["1", "0", "1/2"]
+    :nearly_that_spring => ["1", "0", "0.5000001"]
+    :runaway => ["1", "0", "-1/2"]
+    :damper => ["1", "2/3", "1"]
+    :three_lags => ["1", "6", "5", "1"]
+  }
+}
+
+fn side_of(factors: [Factor], lowest: Fraction) -> List<Fraction> {
+  sides.product(factors.map(factor => factor.side())).map(a => a.mul(lowest))
+}
+
+type FewDigits = Int where 1 <= it <= 12
+
+test "from rest, a system responds as it does with its shared factor divided out" (
+  shared: Factors,
+  poles: Factors,
+  others: Factors,
+  digits: FewDigits,
+  f: TermSample,
+) {
+  var zeros = others.filter(factor => not poles.has(factor))
+  while side_of(zeros, "1").size > side_of(poles, "1").size { _ = zeros.pop() }
+
+  left = side_of(shared + poles, "-3/2")
+  whole = System(left, side_of(shared + zeros, "5/7"), digits)
+  reduced = System(side_of(poles, "-3/2"), side_of(zeros, "5/7"), digits)
+  input = step().add(signal_of([f]))
+  expect whole.response(input) == reduced.response(input)
+
+  // Only the shared factor is rounded on the right, and the left side doesn't depend on the right.
+  rounded = System(side_of(shared, "1"), [], digits).left
+  expect whole.right == sides.product([side_of(zeros, "5/7"), rounded])
+  alone = System(left, [], digits)
+  expect whole.left == alone.left and whole.roots == alone.roots
 }
 
 type Positive = Int where 1 <= it <= 50
