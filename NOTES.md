@@ -33,6 +33,8 @@ None.
 15. Every number in a formula in decimals is the true one, correctly rounded at its last digit: to the
     nearest, and a tie to the even digit. That holds however large, small or near a tie it is.
 16. Asking for decimals changes nothing in the signal.
+17. From rest, a system gives exactly the same formula as with its shared factor divided out and the
+    same digits.
 
 ## Other rules
 - Every signal has a start, which may be negative. There's no wave that has been going forever.

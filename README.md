@@ -175,8 +175,13 @@ A call that's refused fails with a `Refusal`, which you can print, or tell apart
 The roots of a0 + a1 s + a2 s² + ... are the system's rates and frequencies. Each that's a fraction is
 found exactly, however close or repeated, and `digits` doesn't change it. Each other becomes the
 nearest decimal with that many significant digits, and roots that then match are one repeated root.
-The left side becomes the one with those roots and the same lowest coefficient that isn't zero. That's
-now the system's equation, and nothing more is rounded.
+The left side becomes the one with those roots and the same lowest coefficient that isn't zero.
+
+Where both sides share a factor exactly, the right side gets that factor with the same rounded roots, and
+keeps its own lowest coefficient that isn't zero. Any other right side stays as given. That's now the
+system's equation, and nothing more is rounded. So from rest, a system gives exactly the same formula as
+it does with its shared factor divided out. The factor still counts in the order and the roots, so it may
+need `digits`, and starting values can set it off.
 
 Rounding never changes whether a root decays, holds or grows, or whether it rings. If all roots decay, a
 step's response settles at exactly b0/a0. But the answers are exact for the rounded equation, and not
@@ -187,6 +192,8 @@ for yours:
   that long. Each further digit lasts about ten times as long.
 - **A near miss can become a resonance.** To 3 digits, y'' + 4.000001y = x has the frequency 2, so its
   response to cos(2t) grows forever, where the true one rises and falls in slow beats.
+- **A factor that's only nearly shared isn't covered.** It's rounded on the left alone, so what's left
+  of its ringing or growth can be far larger than in your equation.
 
 Making a system of order 12, with nine-digit rates or rounded to 15 digits, takes under 10 ms. There's
 no limit on the order, but the time grows as about its fourth power. With nine-digit rates, order 30
@@ -214,15 +221,16 @@ These hold for all inputs, in every call that returns. "Panics", below, says whi
   really fades is only tested.
 - **A call is refused exactly when the table of refusals says so,** with the first reason that applies.
   The exception is `:needs_rounding`, which is only proved never to be given if you pass `digits`.
-- **A system's roots are in order, and none is listed twice.** Its right side is the one that was
-  given, without trailing zeros. Finding the roots is only tested, and so is rounding them.
+- **A system's roots are in order, and none is listed twice.** If its left side is the one that was
+  given, so is its right side, without trailing zeros. Finding the roots is only tested, and so is
+  rounding them, on either side.
 - **Decimals are rounded to the nearest,** with a tie to the even digit. That's proved just for the step
   that works out a fraction's digits. That `in_decimals` shows those digits is only tested, and so is
   rounding an irrational coefficient.
 
 Two more rules are checked each time that a system is made, by multiplying its roots back out into a
-left side. That side has to have the order that you gave. Without `digits`, it has to equal the side
-that you gave.
+left side. Both sides have to have the orders that you gave. Without `digits`, the left has to equal the
+side that you gave.
 
 The rules on convolution are in proved.stet, and the others are beside their code. src/algebra/ and
 src/proofs/ hold definitions and lemmas, and none of that is built into a program.
@@ -257,6 +265,8 @@ proofs also take the claims of Stet's `big` and std as given.
 - A system's roots: that those that are fractions are found and not refused, that the others are
   rounded to the nearest decimal, and that rounding never changes how one behaves. They're compared
   with the known roots of generated equations, and with near misses and near ties of 10^-300.
+- A factor that both sides share gets the same roots on each, and from rest the response is the same as
+  with it divided out. A right side that shares none stays as given.
 - Responses satisfy the equation exactly, jumps and starting values included, and from rest they're the
   input convolved with the impulse response. One that's started again from its own values goes on with
   the same formula, and a step's settles at b0/a0. These run on generated systems up to order 8.
@@ -289,7 +299,7 @@ conversion in the package is proved to be in range.
 | "the literal was checked when the program was built" | No. A literal that isn't a fraction stops the build |
 | "a divisor of the last coefficient isn't 0", "a common factor leaves no remainder" | No. Each divides by a common factor that was just found |
 | "a common factor is found before memory runs out", "roots settle before memory runs out", "memory runs out before a number has 2^56 binary places" | No. The searches for factors and roots double their bits until the answer is sure, and memory would run out first. It would for a fraction with that many places, too |
-| "every root is found" | No. It's the check on a system's left side, and each root has already been isolated in exact arithmetic |
+| "every root is found" | No. It's the check on a system's sides, and each root has already been isolated in exact arithmetic |
 | The loop that finds a common divisor, and the two that round to significant digits | They're proved to end, by claims that `stet add` doesn't try |
 
 Those that say "No" are reasoned, and not proved.

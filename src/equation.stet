@@ -6,6 +6,7 @@ import ./complex { Complex }
 import ./constant { Constant }
 import ./fraction { Fraction }
 import ./order { is_in_order }
+import ./polynomial { Polynomial }
 import ./refusal { Refusal }
 import ./roots { Root, find_roots }
 import ./rounding { Digits }
@@ -30,7 +31,8 @@ System is Equal
 //
 // It's refused if a rate or a frequency isn't a fraction, unless `digits` allows those to be
 // rounded to that many significant digits, from 1 to 100. The left side then becomes the one that
-// has the rounded roots and the same lowest coefficient that isn't zero.
+// has the rounded roots and the same lowest coefficient that isn't zero. A factor that both sides
+// share exactly is rounded on the right in the same way, so it still cancels.
 pub fn System.new(left: [Fraction], right: [Fraction], digits: Int? = none) -> System
     fails Refusal {
   spec is_zero = left.all(a => a.is_zero())
@@ -47,25 +49,52 @@ pub fn System.new(left: [Fraction], right: [Fraction], digits: Int? = none) -> S
     succeeds or (digits is none and fails :needs_rounding)
   }
 
-  claim if succeeds { result.right == without_trailing_zeros(right) }
   claim if succeeds { result.left.size == without_trailing_zeros(left).size }
+  claim if succeeds { result.right.size == without_trailing_zeros(right).size }
   claim if succeeds and digits is none { result.left == without_trailing_zeros(left) }
+  claim if succeeds and result.left == without_trailing_zeros(left) {
+    result.right == without_trailing_zeros(right)
+  }
 
   lowest = left.first_where(a => not a.is_zero()) else fail :left_side_is_zero
-  (given, right_side) = (without_trailing_zeros(left), without_trailing_zeros(right))
-  if right_side.size > given.size { fail :right_order_is_higher }
+  (given, given_right) = (without_trailing_zeros(left), without_trailing_zeros(right))
+  if given_right.size > given.size { fail :right_order_is_higher }
 
-  found = match digits {
-    some(count) => find_roots(given, Digits.of(count) else fail :digits_out_of_range)
-    none => find_roots(given, none)
+  allowed: Digits? = match digits {
+    some(count) => Digits.of(count) else fail :digits_out_of_range
+    none => none
   }
 
   // If nothing was rounded, this is the side that was given, which checks the search.
+  found = find_roots(given, allowed)
   left_side = side_with_roots(found).map(a => a.mul(lowest))
-  keeps_order = left_side.size == given.size and not left_side[given.size - 1].is_zero()
-  if not keeps_order or (digits is none and left_side != given) { panic("every root is found") }
+  is_rounded = left_side != given
+  right_side = if is_rounded {
+    round_shared_factor(given_right, given, allowed)
+  } else {
+    copy given_right
+  }
+
+  keeps_orders = left_side.size == given.size
+    and not left_side[given.size - 1].is_zero()
+    and right_side.size == given_right.size
+  if not keeps_orders or (digits is none and is_rounded) { panic("every root is found") }
 
   System { left: left_side, right: right_side, roots: found }
+}
+
+// Returns the right side with rounded roots in the factor that it shares with the left. How a root
+// rounds doesn't depend on the other roots, so those are the same as the left side gets.
+fn round_shared_factor(right: [Fraction], left: [Fraction], digits: Digits?) -> List<Fraction> {
+  claim succeeds or (digits is none and fails Refusal.needs_rounding)
+
+  lowest = right.first_where(b => not b.is_zero()) else return right
+  whole = Polynomial(right)
+  shared = Polynomial(left).common_factor(whole)
+  factor = shared.with_lowest("1")
+  if factor.size < 2 { return right }
+
+  product(whole.without(shared).with_lowest(lowest), side_with_roots(find_roots(factor, digits)))
 }
 
 fn without_trailing_zeros(side: [Fraction]) -> [Fraction] {
@@ -79,6 +108,8 @@ fn without_trailing_zeros(side: [Fraction]) -> [Fraction] {
 
 // Returns the side that has those roots, and whose lowest coefficient that isn't zero is 1.
 fn side_with_roots(found: [Root]) -> List<Fraction> {
+  claim result.size > 0
+
   var side: List<Fraction> = ["1"]
   for root in found {
     for _ in 0..root.count { side = product(side, factor_of(root)) }

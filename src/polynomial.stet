@@ -33,6 +33,16 @@ fn smallest(coefficients: [Integer]) -> Polynomial {
   }
 }
 
+// Returns the coefficients, scaled so that the first that isn't zero is `lowest`.
+pub fn Polynomial.with_lowest(self, lowest: Fraction) -> List<Fraction> {
+  claim lowest.is_zero() or result.size == 0 or result.any(a => not a.is_zero())
+
+  whole = @coefficients.map(n => Fraction.from_integer(n))
+  first = whole.first_where(a => not a.is_zero()) else return []
+  factor = lowest.mul(first.inverse())
+  whole.map(a => a.mul(factor))
+}
+
 pub fn Polynomial.is_constant(self) -> Bool { @coefficients.size < 2 }
 
 pub fn Polynomial.at(self, z: Complex) -> Complex {
@@ -155,7 +165,8 @@ fn Polynomial.derivative(self) -> Polynomial {
   smallest(slopes)
 }
 
-fn Polynomial.without(self, factor: Polynomial) -> Polynomial {
+// Divides by a factor that it's known to have.
+internal fn Polynomial.without(self, factor: Polynomial) -> Polynomial {
   @div(factor) else panic("a common factor leaves no remainder")
 }
 

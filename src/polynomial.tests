@@ -24,6 +24,11 @@ test "a polynomial is scaled to the smallest whole numbers" {
   expect Polynomial(["0", "0"]).coefficients.is_empty()
 }
 
+test "a polynomial can be scaled back to a side" {
+  expect Polynomial(["0", "2/3", "0", "-4/5"]).with_lowest("5") == ["0", "5", "0", "-6"]
+  expect Polynomial(["0"]).with_lowest("5").is_empty()
+}
+
 test "the sign changes at each root" (roots: Roots, x: Halves) {
   expected = if roots.has(x) { 0 } else if roots.count(root => root > x) % 2 == 0 { 1 } else { -1 }
   expect with_roots(roots.map(root => exact(root))).sign_at(exact(x)) == expected

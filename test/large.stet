@@ -137,7 +137,14 @@ fn solve_systems(train: Signal) {
     }, cpu_limit: 1s)
   }
 
-  timed("starting that again from its own values", () => {
+  timed("that side as a factor of both sides", () => {
+    // The left side is that one times s + 1.
+    var left = [Fraction(0)] + nudged
+    for power, a in nudged { left[power] = left[power].add(a) }
+    System(left, nudged, digits: 100).impulse_response() == signals.exponential("-1")
+  }, cpu_limit: 2s)
+
+  timed("starting order 12 again from its own values", () => {
     system = System(nudged, nudged.reversed(), digits: 15)
     (input, later) = (signals.sine("2"), signals.step().delay("1"))
     response = system.response(input)
