@@ -171,6 +171,48 @@ A call that's refused fails with a `Refusal`, which you can print, or tell apart
 | `:no_impulse_response` | `impulse_response` would hold an impulse, since both sides have the same order |
 | `:wrong_number_of_values` | `response_from` needs as many values as the order |
 
+### Switching back and forth
+**Carrying an exact state through many switches soon takes minutes.** Each state holds the exponentials
+and waves of all the switches before it, so the exact answer is huge. With the circuit and its drain
+switched every 0.1 ms, 40 switches take about 10 seconds, and 80 take over 4 minutes. With uneven gaps,
+20 can take minutes and gigabytes.
+
+Pass each state through a float instead. That rounds it to about 16 digits, and 1,000 switches then take
+0.2 seconds:
+
+```stet
+import local/signals { Constant, Fraction, Signal, System }
+
+// Returns the nearest float, as an exact number that stays short.
+fn through_float(value: Constant) -> Constant {
+  Constant(Fraction.from_float(value.to_float()) else panic("the state is too large for a float"))
+}
+
+fn main() {
+  circuit = System(["1", "4.7e-5", "4.7e-9"], ["1"], digits: 6)
+  drain = System(["1", "4.7e-4", "4.7e-9"], ["1"], digits: 6)
+  supply = signals.step().scale("5")
+
+  // Each response holds until the next switch.
+  var voltage = circuit.response(supply)
+  for n in 1..=1000 {
+    time = Fraction(n, 10_000)
+    state = [
+      through_float(voltage.exact_before(time)),
+      through_float(voltage.derivative().exact_before(time)),
+    ]
+
+    voltage = if n % 2 == 1 {
+      drain.response_from(time, state, Signal.zero())
+    } else {
+      circuit.response_from(time, state, supply)
+    }
+  }
+
+  Console.print("{voltage.at("0.1001")}")  // 4.176741900506538
+}
+```
+
 ### Roots and rounding
 The roots of a0 + a1 s + a2 s² + ... are the system's rates and frequencies. Each that's a fraction is
 found exactly, however close or repeated, and `digits` doesn't change it. Each other becomes the
@@ -270,6 +312,7 @@ proofs also take the claims of Stet's `big` and std as given.
 - Responses satisfy the equation exactly, jumps and starting values included, and from rest they're the
   input convolved with the impulse response. One that's started again from its own values goes on with
   the same formula, and a step's settles at b0/a0. These run on generated systems up to order 8.
+- The example that switches 1,000 times. Its first 10 switches agree with exact ones to 14 digits.
 - test/large.stet runs trains of 10,000 pulses, chains of 100 lags and powers of 500. It also splits
   signals with 100,000 glitches, and rounds a sum of 100,000 waves that nearly cancel. Its systems
   have 40 close rates, one rate 500 times, 100 digits, and coefficients from 10^-1000 to 10^1000.
