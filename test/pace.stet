@@ -1,7 +1,7 @@
 // Checks that one call is about as fast as the quick way to get the same answer by hand. Each limit
 // comes from timing that way first, so it suits any machine.
 
-import signals { Fraction, Signal, System }
+import signals { Constant, Fraction, Signal, System }
 import tasks
 
 // How many times as long as the quick way a call may take, which leaves room for noise.
@@ -14,6 +14,7 @@ type Report { failed: List<Text> = [] }
 fn main() {
   var report = Report {}
   add_like_terms(edit report)
+  merge_every_way(edit report)
   if not report.failed.is_empty() { fail Failed { cases: report.failed } }
 }
 
@@ -65,4 +66,61 @@ fn add_like_terms(edit report: Report) {
     to_respond,
     () => circuit.response(wave) == response,
   )
+}
+
+// Lists of numbers whose running sum is far longer than most of them.
+type Numbers = unlike_denominators | cancelling | long_fraction_first | long_whole_number_first
+
+fn Numbers.list(self, count: Int) -> List<Fraction> {
+  List.filled_by(count, n => match self {
+    :unlike_denominators => Fraction(1, n * n + 1).pow(2)
+    :cancelling => Fraction(if n < count / 2 { 1 } else { -1 }, (n % (count / 2)).pow(2) + 1).pow(3)
+    :long_fraction_first => if n == 0 { Fraction(2, 3).pow(200_000) } else { Fraction(n, 7) }
+    :long_whole_number_first => if n == 0 { Fraction(3).pow(1_000_000) } else { Fraction(n) }
+  })
+}
+
+// The calls that can merge any number of like terms.
+type Merge = signals | constants | value | jumps | product | convolution | split
+
+// Has the call add up the numbers, in their order.
+fn Merge.total(self, numbers: [Fraction]) -> Constant {
+  (step, late) = (signals.step(), Fraction(numbers.size))
+  match self {
+    :signals => weighted(numbers, _ => copy step).exact_at(late)
+    :constants => Constant.sum(numbers.map(number => Constant(number)))
+    :value => weighted(numbers, k => step.delay(k)).exact_at(late)
+    :jumps => weighted(numbers, k => signals.cosine(k)).jumps().exact_at(late)
+    :product => weighted(numbers, k => step.delay(k)).mul(step.delay(late)).exact_at(late)
+    :convolution => {
+      lags = weighted(numbers, k => signals.exponential(k.neg()).scale(k))
+      lags.convolve(step).split().persisting.exact_at(late)
+    }
+
+    // A split works from the last start back.
+    :split => weighted(numbers, k => step.delay(k.neg())).split().persisting.exact_at(late)
+  }
+}
+
+// Returns the first number times part(1), plus the second times part(2), and so on.
+fn weighted(numbers: [Fraction], part: fn(Fraction) -> Signal) -> Signal {
+  Signal.sum(List.filled_by(numbers.size, n => part(Fraction(n + 1)).scale(numbers[n])))
+}
+
+fn merge_every_way(edit report: Report) {
+  count = 20_000
+
+  // This is what each call costs apart from the length of its sum.
+  ones = List.filled(count, Fraction(1))
+  overheads = Merge.all.map(merge => timed(() => merge.total(ones)).1)
+  for kind in Numbers.all {
+    numbers = kind.list(count)
+    (level, to_add) =
+      timed(() => sum_by_halves(numbers.map(number => signals.step().scale(number))))
+    for at, merge in Merge.all {
+      report.check("{kind.name}, {merge.name}", to_add + overheads[at], () => {
+        merge.total(numbers) == level.exact_at("0")
+      })
+    }
+  }
 }
