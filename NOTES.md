@@ -16,8 +16,10 @@ None.
    if the signal tends to zero.
 7. A printed formula means the signal that it was printed from. In decimals, starts, rates or
    frequencies that differ never look alike.
-8. Merging terms takes time roughly in proportion to their size, however many of them are alike. So
-   does splitting a train of pulses.
+8. Wherever terms merge, that's about as fast as adding them by halves, or faster, however many of them
+   are alike. It takes time roughly in proportion to their size, and so does splitting a train of
+   pulses. The exception is very long exact numbers: keeping one in lowest terms takes time as the
+   square of its length.
 9. Adding a signal that tends to zero, and that starts after every part of what persists has begun,
    leaves what persists exactly as it was.
 10. Delaying a signal delays both parts of its split by the same time, and splitting what persists

@@ -71,6 +71,11 @@ cancel. That costs about 10 µs for a small signal. Convolution takes time for e
 100 ringing terms with 100 others take under a second. Each `add` takes time for both whole signals, so
 to add many, use `Signal.sum`.
 
+Wherever like terms merge, that's about as fast as adding them by halves, or faster. But **very long
+exact numbers cost more than in proportion to their size,** since keeping one in lowest terms takes time
+as the square of its length. A step scaled by 1/(k² + 1), and summed for k up to 100,000, has a
+coefficient of a million digits. That takes 2.5 seconds, and twice as many terms take 9.
+
 ### Formulas in decimals
 `f.in_decimals(4)` returns text to copy into a report, and leaves f exact. Each coefficient, rate,
 frequency and start is one number, rounded to the nearest, with a tie to the even digit. Any count of
@@ -318,6 +323,7 @@ proofs also take the claims of Stet's `big` and std as given.
   have 40 close rates, one rate 500 times, 100 digits, and coefficients from 10^-1000 to 10^1000.
   It shows decimals for a fraction of a million digits, and for e^(-10^2000).
   test/growth.stet gives each operation 10 seconds of CPU on five kinds of signal with 10,000 parts.
+- Speed. test/pace.stet times seven calls that merge like terms against adding by halves.
 
 Generated signals are of two kinds. One has up to four terms, with numbers that are halves. The other
 has up to ten, with powers up to 7, thirds, misses as near as 10^-40, arbitrary fractions, and numbers

@@ -12,6 +12,7 @@ import ./complex { Complex }
 import ./formula
 import ./fraction { Fraction }
 import ./order { Ranked, is_in_order }
+import ./partial_sums { PartialSums }
 import ./rounding { Precision }
 import ./scientific { Scientific }
 
@@ -34,7 +35,7 @@ pub type Constant { internal readonly pieces: List<Piece> }
   claim @pieces.all_distinct(piece => piece.exponent.value())
   claim is_in_order(@pieces)
   claim every piece in @pieces {
-    not piece.weight.is_zero() and is_standard(piece.exponent, piece.weight)
+    not piece.weight.is_zero() and is_standard(piece.exponent, piece.weight.value())
   }
 
 Constant is Equal
@@ -46,7 +47,10 @@ Constant is Shown {
 // Claims say what a number is by its coefficient of each e^z, as a sum of complex exponentials. A
 // real part is the mean of a number and its conjugate, so a piece has up to two of those.
 pub spec fn Piece.coefficient(self, z: Gaussian) -> Gaussian {
-  (weight, exponent) = (@weight.value(), @exponent.value())
+  real_part_coefficient(@weight.value(), @exponent.value(), z)
+}
+
+spec fn real_part_coefficient(weight: Gaussian, exponent: Gaussian, z: Gaussian) -> Gaussian {
   mean(weight.only_if(exponent == z), weight.conjugate().only_if(exponent.conjugate() == z))
 }
 
@@ -71,12 +75,12 @@ pub spec fn Constant.modes(self) -> [Mode] {
 }
 
 // A conjugate has the same real part, so only one of each pair is used.
-spec fn is_standard(exponent: Complex, weight: Complex) -> Bool {
-  exponent.imaginary.top() > 0 or (exponent.imaginary.top() == 0 and weight.imaginary.top() == 0)
+spec fn is_standard(exponent: Complex, weight: Gaussian) -> Bool {
+  exponent.imaginary.top() > 0 or (exponent.imaginary.top() == 0 and weight.imaginary.top == 0)
 }
 
 fn Piece.standard(take self) -> Piece {
-  claim is_standard(result.exponent, result.weight)
+  claim is_standard(result.exponent, result.weight.value())
   claim every z: Gaussian { result.coefficient(z) == @coefficient(z) }
 
   proof gaussian.mean_with_conjugate(@weight.value())
@@ -97,10 +101,32 @@ fn Piece.mul(self, other: Piece) -> Piece {
   Piece { weight: @weight.mul(other.weight), exponent: @exponent.add(other.exponent) }
 }
 
+// A sum of weights that's still being added to.
+type WeightTotal { real: PartialSums = PartialSums(), imaginary: PartialSums = PartialSums() }
+
+spec fn WeightTotal.value(self) -> Gaussian {
+  Gaussian { real: @real.value(), imaginary: @imaginary.value() }
+}
+
+fn WeightTotal.is_zero(self) -> Bool { @real.is_zero() and @imaginary.is_zero() }
+
+fn WeightTotal.add(edit self, take weight: Complex) {
+  claim @value() == (old self).value().add((old weight).value())
+
+  @real.add(take weight.real)
+  @imaginary.add(take weight.imaginary)
+}
+
+fn WeightTotal.finish(take self) -> Complex {
+  claim result.value() == @value()
+
+  Complex { real: @real.finish(), imaginary: @imaginary.finish() }
+}
+
 // A sum that's still being added to. `Constant.add` takes time for every piece of both numbers, but
 // adding to this takes time only for the new ones.
-internal type ConstantTotal { weights: Map<Complex, Complex> = Map(), nonzero: Size = 0 }
-  claim every exponent, weight in @weights { is_standard(exponent, weight) }
+internal type ConstantTotal { weights: Map<Complex, WeightTotal> = Map(), nonzero: Size = 0 }
+  claim every exponent, weight in @weights { is_standard(exponent, weight.value()) }
   claim @nonzero == @weights.values().count(weight => not weight.is_zero())
 
 internal spec fn ConstantTotal.coefficient(self, z: Gaussian) -> Gaussian {
@@ -123,22 +149,23 @@ fn ConstantTotal.add(edit self, take piece: Piece) {
     @coefficient(z) == (old self).coefficient(z).add(piece.coefficient(z))
   }
 
-  added = piece.standard()
-  edit sum = @weights.get_or_insert(added.exponent, Complex {})
-  spec before = Piece { weight: sum, exponent: added.exponent }
+  standard = piece.standard()
+  spec added = standard
+  Piece { weight, exponent } = take standard
+  edit sum = @weights.get_or_insert(exponent, WeightTotal {})
+  spec before = sum
   was_zero = sum.is_zero()
-  sum = sum.add(added.weight)
+  sum.add(weight)
   @nonzero += Int(was_zero) - Int(sum.is_zero())
-  spec after = Piece { weight: sum, exponent: added.exponent }
+  spec after = sum
   prove every z: Gaussian {
     @coefficient(z) == (old self).coefficient(z).add(added.coefficient(z))
   } by {
     like_pieces_add(before, added, after, z)
-    prove if before.weight.is_zero() { before.coefficient(z) == Gaussian.zero() }
     sums.updated(
       (old @weights).entry_list(),
       added.exponent,
-      after.weight,
+      after,
       added.coefficient(z),
       entry => entry_coefficient(entry, z),
     )
@@ -163,25 +190,28 @@ internal fn ConstantTotal.finish(take self) -> Constant {
   claim if @is_empty() { result.pieces.size == 0 }
   claim result.is_zero() == @is_zero()
 
-  var weights = take @weights
-  spec all = weights.entry_list()
-  weights.retain((_, weight) => not weight.is_zero())
-  kept = weights.map((exponent, weight) => Piece { weight, exponent })
+  spec entries = @weights.entry_list()
+  var kept = List<Piece>()
+  for done, (exponent, weight) in take @weights.into_list() {
+    invariant are_finished(kept, entries[..done])
+
+    kept.push(Piece { weight: weight.finish(), exponent })
+  }
+
+  spec all = kept
+  prove all.all_distinct(piece => piece.exponent.value())
+  prove (old self).is_zero() == all.all(piece => piece.weight.is_zero())
+  kept.retain(piece => not piece.weight.is_zero())
   spec unsorted = kept
   pieces = order.sorted(kept)
   proof sorting_leaves_no_ties(pieces, unsorted)
   constant = Constant { pieces }
   prove every z: Gaussian {
-    constant.coefficient(z) == sum_of(all, entry => entry_coefficient(entry, z))
+    constant.coefficient(z) == sum_of(entries, entry => entry_coefficient(entry, z))
   } by {
     unfold constant.coefficient(z)
-    sums.filtered(all, entry => not entry.value.is_zero(), entry => entry_coefficient(entry, z))
-    sums.matched(
-      weights.entry_list(),
-      entry => entry_coefficient(entry, z),
-      unsorted,
-      piece => piece.coefficient(z),
-    )
+    sums.matched(entries, entry => entry_coefficient(entry, z), all, piece => piece.coefficient(z))
+    sums.filtered(all, piece => not piece.weight.is_zero(), piece => piece.coefficient(z))
     sums.reordered(constant.pieces, unsorted, piece => piece.coefficient(z))
   }
 

@@ -109,6 +109,10 @@ pub spec fn Fraction.value(self) -> Rational {
 pub spec fn Fraction.top(self) -> Int { @numerator.value() }
 pub spec fn Fraction.bottom(self) -> Int { @denominator.value() }
 
+internal spec fn Fraction.length(self) -> Int {
+  max(big.bit_size(max(@top(), -@top())), big.bit_size(@bottom()))
+}
+
 // Fractions are `==` exactly when their values are equal, so 1/2 and 2/4 can't be told apart.
 pub proof fn Fraction.equals_by_value(self, other: Fraction) {
   about @value(), other.value()
@@ -131,6 +135,13 @@ pub fn Fraction.is_negative(self) -> Bool {
 }
 
 pub fn Fraction.is_whole(self) -> Bool { @denominator.magnitude.to_u64() == 1 }
+
+// Returns how many bits the longer of the numerator and the denominator takes.
+internal fn Fraction.bit_length(self) -> Int {
+  claim result == @length() and 0 <= result <= 1 << 54
+
+  max(@numerator.magnitude.bit_length(), @denominator.magnitude.bit_length())
+}
 
 // Returns -1, 0 or 1, as this fraction is less than, equal to or greater than `other`.
 pub fn Fraction.compare(self, other: Fraction) -> Int {

@@ -2,8 +2,14 @@
 
 part of constant
 
-spec fn entry_coefficient(entry: MapEntry<Complex, Complex>, z: Gaussian) -> Gaussian {
-  Piece { weight: entry.value, exponent: entry.key }.coefficient(z)
+spec fn entry_coefficient(entry: MapEntry<Complex, WeightTotal>, z: Gaussian) -> Gaussian {
+  real_part_coefficient(entry.value.value(), entry.key.value(), z)
+}
+
+spec fn are_finished(pieces: [Piece], entries: [MapEntry<Complex, WeightTotal>]) -> Bool {
+  pieces.size == entries.size and every i, piece in pieces {
+    piece.exponent == entries[i].key and piece.weight.value() == entries[i].value.value()
+  }
 }
 
 proof fn gains_one_more(total: ConstantTotal, pieces: [Piece], done: Int) {
@@ -17,13 +23,16 @@ proof fn gains_one_more(total: ConstantTotal, pieces: [Piece], done: Int) {
   }
 }
 
-proof fn like_pieces_add(a: Piece, b: Piece, sum: Piece, z: Gaussian) {
-  require a.exponent == sum.exponent, b.exponent == sum.exponent
-  require sum.weight.value() == a.weight.value().add(b.weight.value())
-  claim sum.coefficient(z) == a.coefficient(z).add(b.coefficient(z))
+proof fn like_pieces_add(before: WeightTotal, added: Piece, after: WeightTotal, z: Gaussian) {
+  spec exponent = added.exponent.value()
 
-  (x, y) = (a.weight.value(), b.weight.value())
-  (is_own, is_mirror) = (sum.exponent.value() == z, sum.exponent.value().conjugate() == z)
+  require after.value() == before.value().add(added.weight.value())
+
+  claim real_part_coefficient(after.value(), exponent, z)
+    == real_part_coefficient(before.value(), exponent, z).add(added.coefficient(z))
+
+  (x, y) = (before.value(), added.weight.value())
+  (is_own, is_mirror) = (exponent == z, exponent.conjugate() == z)
   gaussian.conjugate_distributes(x, y)
   gaussian.means_add(
     x.only_if(is_own),
@@ -49,7 +58,7 @@ proof fn scaling_keeps_form(constant: Constant, scaled: [Piece], factor: Rationa
 
   claim scaled.all_distinct(piece => piece.exponent.value()) and is_in_order(scaled)
   claim every piece in scaled {
-    not piece.weight.is_zero() and is_standard(piece.exponent, piece.weight)
+    not piece.weight.is_zero() and is_standard(piece.exponent, piece.weight.value())
   }
 
   claim every z: Gaussian {
