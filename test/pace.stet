@@ -15,6 +15,7 @@ fn main() {
   var report = Report {}
   add_like_terms(edit report)
   merge_every_way(edit report)
+  gate_high_powers(edit report)
   if not report.failed.is_empty() { fail Failed { cases: report.failed } }
 }
 
@@ -123,4 +124,30 @@ fn merge_every_way(edit report: Report) {
       })
     }
   }
+}
+
+fn pulse_train(count: Int) -> Signal {
+  Signal.sum(List.filled_by(count, n => signals.pulse("1/2").delay(Fraction(n))))
+}
+
+// Returns the impulse response of that many equal lags, which is one term.
+fn lags(count: Int) -> Signal {
+  lag = signals.exponential("-1/10").scale("1/10")
+  var chain = copy lag
+  for _ in 1..count { chain = chain.convolve(lag) }
+  chain
+}
+
+// Compares the product, in both orders, with multiplying by one of the gate's terms at a time.
+fn Report.check_product(edit self, what: Str, f: Signal, gate: Signal) {
+  (product, quick) = timed(() => Signal.sum(gate.terms.map(term => f.mul(Signal([term])))))
+  @check(what, quick, () => f.mul(gate) == product)
+  @check("{what}, the other way", quick, () => gate.mul(f) == product)
+}
+
+fn gate_high_powers(edit report: Report) {
+  (power, train) = (signals.power(500), pulse_train(10))
+  report.check_product("t^500 times 10 pulses", power, train)
+  report.check("its value", 1s, () => power.mul(train).at("1.25") == 2.851060964896706e48)
+  report.check_product("50 lags times 1,000 pulses", lags(50), pulse_train(1000))
 }
