@@ -16,6 +16,8 @@ fn main() {
   add_like_terms(edit report)
   merge_every_way(edit report)
   gate_high_powers(edit report)
+  gate_every_kind(edit report)
+  gate_long_signals(edit report)
   if not report.failed.is_empty() { fail Failed { cases: report.failed } }
 }
 
@@ -150,4 +152,48 @@ fn gate_high_powers(edit report: Report) {
   report.check_product("t^500 times 10 pulses", power, train)
   report.check("its value", 1s, () => power.mul(train).at("1.25") == 2.851060964896706e48)
   report.check_product("50 lags times 1,000 pulses", lags(50), pulse_train(1000))
+}
+
+// Returns copies of f that start at 1/3, 4/3 and so on, between the edges of a train's pulses.
+fn repeated(f: Signal, count: Int) -> Signal {
+  Signal.sum(List.filled_by(count, n => f.delay(Fraction(3 * n + 1, 3))))
+}
+
+// Signals with few terms, which become many when they're written from a later start.
+type Sparse = ringing | two_powers | among_pulses | repeated_lags | unlike_denominators
+
+fn Sparse.signal(self) -> Signal {
+  match self {
+    :ringing => lags(100).mul(signals.sine("3"))
+    :two_powers => signals.power(200).sub(signals.power(100).delay("-1/7"))
+    :among_pulses => signals.power(200).add(repeated(signals.pulse("1/2"), 30))
+    :repeated_lags => repeated(lags(50), 20)
+    :unlike_denominators => Signal.sum(List.filled_by(30, n => {
+      signals.power(60).scale(Fraction(1, n * n + 1).pow(20)).delay(Fraction(-n))
+    }))
+  }
+}
+
+fn gate_every_kind(edit report: Report) {
+  for kind in Sparse.all {
+    report.check_product("{kind.name} times pulses", kind.signal(), pulse_train(20))
+  }
+}
+
+// These have many terms that add up to few, so a term at a time would take time as the square of
+// their number. The quick way is ten products of a tenth of the length.
+fn gate_long_signals(edit report: Report) {
+  burst = lags(6).mul(signals.pulse("1/2"))
+  for (name, part) in [
+    ("bursts", burst),
+    ("ramps", signals.power(1)),
+    ("powers", signals.power(6)),
+  ] {
+    (short, short_train) = (repeated(part, 200), pulse_train(200))
+    (_, quick) = timed(() => List.filled_by(10, _ => short.mul(short_train)))
+    (f, train) = (repeated(part, 2000), pulse_train(2000))
+    report.check("2,000 {name} times as many pulses", quick, () => {
+      f.mul(train).exact_at("1.4") == f.exact_at("1.4")
+    })
+  }
 }
