@@ -37,6 +37,7 @@ None.
 16. Asking for decimals changes nothing in the signal.
 17. From rest, a system gives exactly the same formula as with its shared factor divided out and the
     same digits.
+18. In either order, a product is about as fast as multiplying a term at a time, or faster.
 
 ## Other rules
 - Every signal has a start, which may be negative. There's no wave that has been going forever.

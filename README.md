@@ -69,7 +69,8 @@ Each of these is 0 before t = 0.
 `at` uses as many bits as it takes to get a float's last digit, even near resonance, where huge terms
 cancel. That costs about 10 µs for a small signal. Convolution takes time for each pair of terms, and
 100 ringing terms with 100 others take under a second. Each `add` takes time for both whole signals, so
-to add many, use `Signal.sum`.
+to add many, use `Signal.sum`. In either order, `mul` is about as fast as multiplying a term at a time,
+or faster, so t^500 times 10 pulses takes under 0.1 seconds.
 
 Wherever like terms merge, that's about as fast as adding them by halves, or faster. But **very long
 exact numbers cost more than in proportion to their size,** since keeping one in lowest terms takes time
@@ -323,7 +324,8 @@ proofs also take the claims of Stet's `big` and std as given.
   have 40 close rates, one rate 500 times, 100 digits, and coefficients from 10^-1000 to 10^1000.
   It shows decimals for a fraction of a million digits, and for e^(-10^2000).
   test/growth.stet gives each operation 10 seconds of CPU on five kinds of signal with 10,000 parts.
-- Speed. test/pace.stet times seven calls that merge like terms against adding by halves.
+- Speed. test/pace.stet times seven calls that merge like terms against adding by halves, and
+  products against multiplying a term at a time.
 
 Generated signals are of two kinds. One has up to four terms, with numbers that are halves. The other
 has up to ten, with powers up to 7, thirds, misses as near as 10^-40, arbitrary fractions, and numbers

@@ -216,12 +216,17 @@ pub fn Signal.mul(self, other: Signal) -> Signal {
   total.finish()
 }
 
-// Multiplies each of the `later` terms by those of the `earlier` that have already begun. These are
-// carried forward as one merged sum, so a pulse that has ended costs nothing more.
+// Multiplies each of the `later` terms by those of the `earlier` that have already begun.
 fn add_products(edit total: Total, later: Signal, earlier: [Term], includes_ties: Bool) {
-  var begun = List<Term>(), next = 0
+  var begun = List<Term>(), factors = List<Term>(), next = 0
   for at, term in later.terms {
-    invariant every factor in begun {
+    invariant if at == 0 {
+      begun.size == 0
+    } else {
+      have_begun(begun, later.terms[at - 1].shape.start)
+    }
+
+    invariant every factor in factors {
       at > 0 and factor.shape.start == later.terms[at - 1].shape.start
     }
 
@@ -234,11 +239,38 @@ fn add_products(edit total: Total, later: Signal, earlier: [Term], includes_ties
         next += 1
       }
 
-      begun = restarted(begun, start).terms
+      factors = carry_forward(edit begun, start)
     }
 
-    for factor in begun { total.add_all(term.mul(factor)) }
+    for factor in factors { total.add_all(term.mul(factor)) }
   }
+}
+
+// Returns the sum of the terms, written from `start`. That sum replaces them if it'll be less work
+// to write from the next start, so a pulse that has ended costs nothing more. But t^500 is kept as
+// it is, since each of the 501 terms that it becomes would have to be expanded in turn.
+fn carry_forward(edit begun: List<Term>, start: Fraction) -> List<Term> {
+  proved require have_begun(begun, start)
+  claim have_begun(begun, start) and every term in result { term.shape.start == start }
+
+  var total = Total(), work = 0.0
+  for term in begun {
+    invariant every shape, _ in total.amplitudes { shape.start == start }
+
+    expansion = term.restarted(start)
+    for part in expansion { work += part.amplitude.work_to_add() }
+    total.add_all(expansion)
+  }
+
+  // The sum's own terms are made either way, so only the lower powers of each count against it.
+  sum = total.finish().terms
+  var extra_work = 0.0
+  for term in sum {
+    extra_work += F64(term.shape.power) * term.amplitude.work_to_add()
+  }
+
+  if extra_work < work { begun = sum }
+  sum
 }
 
 // Returns a signal that's 0 before `start` and equals the terms from then on. None may start later.

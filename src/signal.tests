@@ -51,6 +51,14 @@ test "a product has one form, however it's built" (f: Sample, g: Sample, h: Samp
   expect a.mul(b.add(c)) == a.mul(b).add(a.mul(c))
 }
 
+test "a product is the same a term at a time" (f: Switched, g: AwkwardTerm) {
+  // What has begun is worth merging at some of the gate's starts, and not at others.
+  signal = each(f.signal(), f.signal().add(awkward_signal([g])))
+  gate = Signal.sum(List.filled_by(5, n => step_at(Fraction(2 * n - 2, 3)).scale(Fraction(n + 1))))
+  product = Signal.sum(gate.terms.map(term => signal.mul(Signal([term]))))
+  expect signal.mul(gate) == product and gate.mul(signal) == product
+}
+
 test "a derivative is the slope just after each time" (f: Sample, time: Quarters) {
   (signal, t, tiny) = (signal_of(f), Fraction(time, 4), Fraction(1, 10).pow(20))
   rise = signal.exact_at(t.add(tiny)).sub(signal.exact_at(t))
