@@ -35,7 +35,6 @@ internal fn PartialSums.add(edit self, take number: Fraction) {
   claim @value() == (old self).value().add((old number).value())
 
   while not number.is_zero() {
-    invariant are_apart(@parts)
     invariant total_of(@parts).add(number.value()) == total_of(old @parts).add((old number).value())
     decreases @parts.size
 

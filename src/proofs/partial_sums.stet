@@ -32,12 +32,9 @@ proof fn length_bounds_height(x: Fraction) {
 
   (above, below) = (max(x.top(), -x.top()), x.bottom())
   big.bit_size_upper_bound(above)
-  big.bit_size_upper_bound(below)
   big.bit_size_lower_bound(max(above, 1))
-  big.bit_size_lower_bound(below)
   big.power_of_two_is_monotonic(big.bit_size(above), length)
   big.power_of_two_is_monotonic(big.bit_size(below), length)
-  unfold height(x.value())
 }
 
 proof fn longer_dwarfs(a: Fraction, b: Fraction) {
@@ -48,7 +45,6 @@ proof fn longer_dwarfs(a: Fraction, b: Fraction) {
   length_bounds_height(b)
   big.exponents_add(2, b.length() + 1, b.length() + 1)
   big.power_of_two_is_monotonic(2 * b.length() + 2, a.length() - 1)
-  unfold dwarfs(a, b)
 }
 
 proof fn heights_multiply(x: Rational, y: Rational) {
@@ -68,6 +64,8 @@ proof fn never_cancel(parts: [Fraction], rest: Rational) {
     never_cancel(front, last.add(rest))
   } else {
     rational.sub_undoes_add(rest, last)
+
+    // Only the part's opposite could cancel it, and that's just as high.
     prove height(last.neg()) == height(last)
   }
 }
