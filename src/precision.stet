@@ -23,9 +23,10 @@ pub fn digits_to_show(terms: [Term], asked: Digits) -> Precision {
     if ratio.compare(largest) > 0 { largest = ratio }
   }
 
-  // With one more digit than this, every gap is over a unit of the last, so no pair looks alike.
+  // Two digits beyond those that are added make every gap more than a unit of the last. So a pair
+  // can only look alike if just one was asked for, and one more always tells it apart.
   count = asked + "{largest}".size - 1
-  if pairs.any(pair => pair.looks_alike(count)) { count + 1 } else { count }
+  if asked == 1 and pairs.any(pair => pair.looks_alike(count)) { count + 1 } else { count }
 }
 
 // Pairs each number with the next higher. No other pair can have the largest ratio, if that's above
