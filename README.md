@@ -190,7 +190,7 @@ Pass each state through a float instead. That rounds it to about 16 digits, and 
 ```stet
 import local/signals { Constant, Fraction, Signal, System }
 
-// Returns the nearest float, as an exact number that stays short.
+// Rounds the value to a float, which makes an exact number that stays short.
 fn through_float(value: Constant) -> Constant {
   Constant(Fraction.from_float(value.to_float()) else panic("the state is too large for a float"))
 }
