@@ -106,6 +106,17 @@ test "two lags respond to an impulse and to a step" {
   expect "{lags.response(step())}" == "(1 - 2 e^(-t) + e^(-2t)) u(t)"
 }
 
+test "a free mass coasts on after a push" {
+  mass = System(["0", "0", "1"], ["1"])
+  expect mass.roots == [Root { rate: "0", frequency: "0", count: 2 }]
+
+  position = mass.response(pulse("2"))
+  expect "{position}" == "(1/2) t^2 u(t) - (1/2) (t - 2)^2 u(t - 2)"
+  expect "{position.split().persisting}" == "(2 (t - 2) + 2) u(t - 2)"
+  expect "{position.split().fading}"
+    == "(1/2) t^2 u(t) - ((1/2) (t - 2)^2 + 2 (t - 2) + 2) u(t - 2)"
+}
+
 test "order 0 is a plain gain" (f: Sample) {
   gain = System(["2", "0"], ["6", "0", "0"])
   expect gain.response(signal_of(f)) == signal_of(f).scale("3")
@@ -161,6 +172,15 @@ test "a right side that shares a factor keeps its lowest coefficient that isn't 
   notch = System(["2", "2", "1", "1"], ["0", "6", "0", "3"], digits: 3)
   expect "{notch.right}" == "[0, 6, 0, 20000/6627]"
   expect "{notch.response(step())}" == "3 e^(-t) u(t)"
+}
+
+test "the shared factor may be the whole left side" {
+  gain = System(["2", "0", "1"], ["6", "0", "3"], digits: 3)
+  expect "{gain.left} {gain.right}" == "[2, 0, 20000/19881] [6, 0, 20000/6627]"
+  expect "{gain.response(pulse("1"))}" == "3 u(t) - 3 u(t - 1)"
+  expect gain.impulse_response() fails :no_impulse_response
+  expect "{gain.response_from("0", [Constant("1"), Constant("0")], Signal.zero())}"
+    == "cos(141t/100) u(t)"
 }
 
 test "a right side that only nearly shares a factor stays as given" {
@@ -281,6 +301,14 @@ test "a spring rings from its starting values" {
 
   values = List.filled(each(0, 1, 3), Constant("1"))
   expect spring.response_from("-1", values, Signal.zero()) fails :wrong_number_of_values
+}
+
+test "an unstable system can be balanced, but only exactly" {
+  unstable = System(["-1", "1"], ["-2"])
+  expect "{unstable.response_from("0", [Constant("2")], step())}" == "2 u(t)"
+
+  runaway = unstable.response_from("0", [Constant("2.001")], step())
+  expect "{runaway}" == "((1/1000) e^t + 2) u(t)" and runaway.split().persisting == runaway
 }
 
 test "a gain takes no starting values" {

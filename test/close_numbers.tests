@@ -32,6 +32,21 @@ test "the first digit is added at a ratio of just 10" {
     == "(0.333 e^(-8t) + 0.333 e^(-9t)) u(t)"
 }
 
+test "starts before 0 are compared by their sizes" {
+  expect pulse("1").scale("1/3").delay("-100").in_decimals(2)
+    == "0.3333 u(t + 100) - 0.3333 u(t + 99)"
+}
+
+test "rates of opposite signs add no digit" {
+  expect exponential("0.001").add(exponential("-0.001")).scale("1/3").in_decimals(2)
+    == "(0.33 e^(0.001t) + 0.33 e^(-0.001t)) u(t)"
+}
+
+test "close rates add digits even at different starts" {
+  expect exponential("-1").add(exponential("-1.01").delay("5")).scale("1/3").in_decimals(2)
+    == "0.3333 e^(-t) u(t) + 0.3333 e^(-1.01(t - 5)) u(t - 5)"
+}
+
 test "a pair that would still look alike gets one more digit" {
   expect pulse("0.4").delay("1").in_decimals(1) == "u(t - 1) - u(t - 1.4)"
 

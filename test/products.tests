@@ -19,6 +19,12 @@ test "a product begins at the later start, with exact coefficients" {
   expect pulse("2").mul(later).is_zero()
 }
 
+test "a pulse cuts a piece out of a parabola, which jumps at both ends" {
+  piece = power(2).mul(pulse("1").delay("1"))
+  expect "{piece}" == "((t - 1)^2 + 2 (t - 1) + 1) u(t - 1) - ((t - 2)^2 + 4 (t - 2) + 4) u(t - 2)"
+  expect "{piece.jumps()}" == "u(t - 1) - 4 u(t - 2)"
+}
+
 test "switching on a high power keeps its values" (n: u8) {
   switched = power(n).mul(step().delay("2/3"))
   expect switched.exact_at("7/5") == Constant(Fraction(7, 5).pow(n))
