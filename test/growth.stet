@@ -3,7 +3,7 @@
 // square of the size would take a minute or so.
 
 import signals { Constant, Fraction, Signal }
-import tasks
+import ./helpers/report { Report }
 
 const size = 10_000
 const cpu_limit = 10s
@@ -24,32 +24,18 @@ type Operation =
   | print
   | print_in_decimals
 
-data Failed { cases: List<Text> }
-
 fn main() {
-  var failed = List<Text>()
+  var report = Report()
   for family in Family.all {
     parts = List.filled_by(size, n => family.part(Fraction(n + 1)))
     signal = sum_by_halves(parts)
     for operation in Operation.all {
-      began = Clock.monotonic()
-      outcome = try_in_time(() => operation.is_right(signal, parts))
-      case = "{family.name}, {operation.name}: {outcome}"
-      Log.line("{case} after {Clock.monotonic() - began}")
-      if outcome != "right" { failed.push(case) }
+      case = "{family.name}, {operation.name}"
+      report.check(case, () => operation.is_right(signal, parts), cpu_limit)
     }
   }
 
-  if not failed.is_empty() { fail Failed { cases: failed } }
-}
-
-fn try_in_time(is_right: fn() -> Bool) -> Text {
-  limits = tasks.Limits { cpu: :total(cpu_limit) }
-  was_right = tasks.isolated(limits: limits, () => is_right()) catch tasks.StopReport(report) {
-    return "{report}"
-  }
-
-  if was_right { "right" } else { "wrong" }
+  report.finish()
 }
 
 // Returns the nth of the small signals that a family's large one is the sum of.

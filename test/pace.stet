@@ -2,46 +2,22 @@
 // comes from timing that way first, so it suits any machine.
 
 import signals { Constant, Fraction, Signal, System }
-import tasks
+import ./helpers/report { Report, timed }
 
 // How many times as long as the quick way a call may take, which leaves room for noise.
 const slack = 3
 
-data Failed { cases: List<Text> }
-
-type Report { failed: List<Text> = [] }
-
 fn main() {
-  var report = Report {}
+  var report = Report()
   add_like_terms(edit report)
   merge_every_way(edit report)
   gate_high_powers(edit report)
   gate_every_kind(edit report)
   gate_long_signals(edit report)
-  if not report.failed.is_empty() { fail Failed { cases: report.failed } }
+  report.finish()
 }
 
-fn Report.check(edit self, what: Str, quick: Duration, is_right: fn() -> Bool) {
-  began = Clock.monotonic()
-  outcome = try_in_time(quick * slack + 100ms, is_right)
-  Log.line("{what}: {outcome} after {Clock.monotonic() - began}, against {quick}")
-  if outcome != "right" { @failed.push("{what}: {outcome}") }
-}
-
-fn try_in_time(cpu_limit: Duration, is_right: fn() -> Bool) -> Text {
-  limits = tasks.Limits { cpu: :total(cpu_limit) }
-  was_right = tasks.isolated(limits: limits, () => is_right()) catch tasks.StopReport(_) {
-    return "stopped"
-  }
-
-  if was_right { "right" } else { "wrong" }
-}
-
-fn timed<T: Owned>(work: fn() -> T) -> (T, Duration) {
-  began = Clock.monotonic()
-  answer = work()
-  (answer, Clock.monotonic() - began)
-}
+fn limit_for(quick: Duration) -> Duration { quick * slack + 100ms }
 
 fn sum_by_halves(parts: [Signal]) -> Signal {
   decreases parts.size
@@ -53,9 +29,9 @@ fn sum_by_halves(parts: [Signal]) -> Signal {
 fn add_like_terms(edit report: Report) {
   steps = List.filled_by(50_000, n => signals.step().scale(Fraction(1, (n + 1) * (n + 1) + 1)))
   (level, to_add) = timed(() => sum_by_halves(steps))
-  report.check("50,000 scaled steps", to_add, () => {
+  report.check("50,000 scaled steps", () => {
     Signal.sum(steps) == level and level.at("1") == 1.0766540476685824
-  })
+  }, limit_for(to_add))
 
   circuit = System(["1", "4.7e-5", "4.7e-9"], ["1"], digits: 6)
   harmonics = List.filled_by(10_000, n => {
@@ -66,8 +42,8 @@ fn add_like_terms(edit report: Report) {
   (response, to_respond) = timed(() => sum_by_halves(harmonics.map(x => circuit.response(x))))
   report.check(
     "a square wave through a circuit",
-    to_respond,
     () => circuit.response(wave) == response,
+    limit_for(to_respond),
   )
 }
 
@@ -121,9 +97,9 @@ fn merge_every_way(edit report: Report) {
     (level, to_add) =
       timed(() => sum_by_halves(numbers.map(number => signals.step().scale(number))))
     for at, merge in Merge.all {
-      report.check("{kind.name}, {merge.name}", to_add + overheads[at], () => {
+      report.check("{kind.name}, {merge.name}", () => {
         merge.total(numbers) == level.exact_at("0")
-      })
+      }, limit_for(to_add + overheads[at]))
     }
   }
 }
@@ -141,17 +117,21 @@ fn lags(count: Int) -> Signal {
 }
 
 // Compares the product, in both orders, with multiplying by one of the gate's terms at a time.
-fn Report.check_product(edit self, what: Str, f: Signal, gate: Signal) {
+fn check_product(edit report: Report, what: Str, f: Signal, gate: Signal) {
   (product, quick) = timed(() => Signal.sum(gate.terms.map(term => f.mul(Signal([term])))))
-  @check(what, quick, () => f.mul(gate) == product)
-  @check("{what}, the other way", quick, () => gate.mul(f) == product)
+  report.check(what, () => f.mul(gate) == product, limit_for(quick))
+  report.check("{what}, the other way", () => gate.mul(f) == product, limit_for(quick))
 }
 
 fn gate_high_powers(edit report: Report) {
   (power, train) = (signals.power(500), pulse_train(10))
-  report.check_product("t^500 times 10 pulses", power, train)
-  report.check("its value", 1s, () => power.mul(train).at("1.25") == 2.851060964896706e48)
-  report.check_product("50 lags times 1,000 pulses", lags(50), pulse_train(1000))
+  check_product(edit report, "t^500 times 10 pulses", power, train)
+  report.check(
+    "its value",
+    () => power.mul(train).at("1.25") == 2.851060964896706e48,
+    limit_for(1s),
+  )
+  check_product(edit report, "50 lags times 1,000 pulses", lags(50), pulse_train(1000))
 }
 
 // Returns copies of f that start at 1/3, 4/3 and so on, between the edges of a train's pulses.
@@ -176,7 +156,7 @@ fn Sparse.signal(self) -> Signal {
 
 fn gate_every_kind(edit report: Report) {
   for kind in Sparse.all {
-    report.check_product("{kind.name} times pulses", kind.signal(), pulse_train(20))
+    check_product(edit report, "{kind.name} times pulses", kind.signal(), pulse_train(20))
   }
 }
 
@@ -192,8 +172,8 @@ fn gate_long_signals(edit report: Report) {
     (short, short_train) = (repeated(part, 200), pulse_train(200))
     (_, quick) = timed(() => List.filled_by(10, _ => short.mul(short_train)))
     (f, train) = (repeated(part, 2000), pulse_train(2000))
-    report.check("2,000 {name} times as many pulses", quick, () => {
+    report.check("2,000 {name} times as many pulses", () => {
       f.mul(train).exact_at("1.4") == f.exact_at("1.4")
-    })
+    }, limit_for(quick))
   }
 }
