@@ -1,9 +1,10 @@
 import ../signals { cosine, pulse, step }
+import ../test/helpers/readme
+import ../test/helpers/sides
 import ./awkward { Number, Short, awkward_signal }
 import ./samples {
   ConstantSample, Few, Halves, Quarters, Sample, TermSample, constant_of, exact, signal_of,
 }
-import ./sides
 
 test "trailing zeros are dropped" {
   lags = System(["2", "3", "1"], ["2"])
@@ -35,8 +36,8 @@ test "irrational roots are refused, even if the right side would cancel them" {
 }
 
 test "a real circuit has to be rounded" {
-  expect System(["1", "4.7e-5", "4.7e-9"], ["1"]) fails :needs_rounding
-  circuit = System(["1", "4.7e-5", "4.7e-9"], ["1"], digits: 6)
+  expect System(readme.circuit_side(), ["1"]) fails :needs_rounding
+  circuit = readme.circuit()
   expect circuit.roots == [Root { rate: "-5000", frequency: "13702.8" }]
   expect "{circuit.left} {circuit.right}" == "[1, 62500/1329792049, 25/5319168196] [1]"
 }
@@ -62,7 +63,7 @@ test "roots that match are one repeated root" {
 
 test "twelve close rates stay apart, even where rounding is allowed" {
   rates = List.filled_by(12, n => Fraction(-100_000_001 - n, 100_000_000))
-  left = sides.product(rates.map(rate => sides.factor_of(rate, "0")))
+  left = sides.with_rates(rates)
   system = System(left, ["1"], digits: each(none, some(3)))
   expect system.roots == rates.map(rate => Root { rate }) and system.left == left
 }
@@ -146,7 +147,7 @@ test "the input's jumps can pass straight through" {
 }
 
 test "a rounded circuit overshoots, and settles at exactly its supply" {
-  voltage = System(["1", "4.7e-5", "4.7e-9"], ["1"], digits: 6).response(step().scale("5"))
+  voltage = readme.charging()
   expect voltage.at("2e-4") == 6.431450072010893
   expect "{voltage.split().persisting}" == "5 u(t)"
 }

@@ -1,18 +1,9 @@
+import ../test/helpers/sides
 import ./samples { Halves, exact }
 
 type Roots = List<Halves> where it.size <= 8
 
-fn with_roots(roots: [Fraction]) -> Polynomial {
-  var product: List<Fraction> = ["1"]
-  for root in roots {
-    product.insert(0, "0")
-    for power in 1..product.size {
-      product[power - 1] = product[power - 1].sub(product[power].mul(root))
-    }
-  }
-
-  Polynomial(product)
-}
+fn with_roots(roots: [Fraction]) -> Polynomial { Polynomial(sides.with_rates(roots)) }
 
 // Spreads the roots around 1, at distances that are multiples of `spacing`.
 fn spaced(roots: [Halves], spacing: Fraction) -> Polynomial {

@@ -1,7 +1,7 @@
 import big { Nat }
+import ../test/helpers/sides { factor_of, pair, product }
 import ./awkward { Number }
 import ./samples { Halves }
-import ./sides { factor_of, pair, product }
 
 fn listed(coefficients: [Fraction], digits: Digits? = none) -> Text {
   find_roots(coefficients, digits)

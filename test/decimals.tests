@@ -1,6 +1,7 @@
 // How a formula is rounded and written in decimals.
 
 import signals { Constant, Fraction, Signal, System, cosine, exponential, power, sine, step }
+import ./helpers/readme
 
 test "mains through a lag can be read in decimals" {
   response = System(["1", "0.0047"], ["1"]).response(sine("314.159265").scale("325"))
@@ -9,8 +10,7 @@ test "mains through a lag can be read in decimals" {
 }
 
 test "README's circuit can be read in decimals" {
-  charging = System(["1", "4.7e-5", "4.7e-9"], ["1"], digits: 6).response(step().scale("5"))
-  expect charging.in_decimals(6)
+  expect readme.charging().in_decimals(6)
     == "(5 - 5 e^(-5000t) cos(13702.8t) - 1.82444 e^(-5000t) sin(13702.8t)) u(t)"
 }
 

@@ -3,6 +3,7 @@
 // square of the size would take a minute or so.
 
 import signals { Constant, Fraction, Signal }
+import ./helpers/long_sums { sum_by_halves }
 import ./helpers/report { Report }
 
 const size = 10_000
@@ -47,14 +48,6 @@ fn Family.part(self, n: Fraction) -> Signal {
     :many_frequencies => signals.cosine(n).mul(signals.step().delay("1"))
     :many_phases => signals.cosine("1").delay(n.neg()).mul(signals.step())
   }
-}
-
-// Only adds two signals at a time, so that it doesn't depend on how fast many terms are merged.
-fn sum_by_halves(parts: [Signal]) -> Signal {
-  decreases parts.size
-
-  if parts.size < 2 { return Signal.sum(parts) }
-  sum_by_halves(parts[..parts.size / 2]).add(sum_by_halves(parts[parts.size / 2..]))
 }
 
 // Applies the operation to f, which is the sum of the parts, and checks the answer by a law.

@@ -2,11 +2,9 @@
 // Each case's limit is about ten times what it needs, or more.
 
 import signals { Constant, Fraction, Root, Signal, System }
+import ./helpers/long_sums { pulse_train }
 import ./helpers/report { Report }
-
-fn pulse_train(count: Int) -> Signal {
-  Signal.sum(List.filled_by(count, n => signals.pulse("1/2").delay(Fraction(n))))
-}
+import ./helpers/sides
 
 // Returns a sum of ringing terms that all differ in rate and frequency.
 fn chord(count: Int, spacing: Int) -> Signal {
@@ -96,20 +94,9 @@ fn main() {
   report.finish()
 }
 
-// Returns the product of s - rate, for each rate.
-fn side_with_rates(rates: [Fraction]) -> List<Fraction> {
-  var side: List<Fraction> = ["1"]
-  for rate in rates {
-    side.insert(0, "0")
-    for power in 1..side.size { side[power - 1] = side[power - 1].sub(side[power].mul(rate)) }
-  }
-
-  side
-}
-
 fn finds_rates(count: Int, spacing: Fraction) -> Bool {
   rates = List.filled_by(count, n => spacing.mul(Fraction(-n - 1)).sub("1"))
-  System(side_with_rates(rates), ["1"]).roots == rates.map(rate => Root { rate })
+  System(sides.with_rates(rates), ["1"]).roots == rates.map(rate => Root { rate })
 }
 
 fn solve_systems(edit report: Report, train: Signal) {
@@ -117,12 +104,12 @@ fn solve_systems(edit report: Report, train: Signal) {
   report.check("40 nine-digit rates", () => finds_rates(40, "1e-8"))
   report.check("12 rates that are 10^-300 apart", () => finds_rates(12, "1e-300"))
   report.check("one rate 500 times", () => {
-    System(side_with_rates(List.filled(500, Fraction(-1))), ["1"]).roots
+    System(sides.with_rates(List.filled(500, Fraction(-1))), ["1"]).roots
       == [Root { rate: "-1", count: 500 }]
   })
 
   // A nudge makes every root irrational, and they all still decay.
-  var nudged = side_with_rates(List.filled_by(12, n => Fraction(-100_000_001 - n, 100_000_000)))
+  var nudged = sides.with_rates(List.filled_by(12, n => Fraction(-100_000_001 - n, 100_000_000)))
   nudged[0] = nudged[0].add("1e-9")
   for digits in [15, 100] {
     report.check("rounding order 12 to {digits} digits", () => {
@@ -133,8 +120,7 @@ fn solve_systems(edit report: Report, train: Signal) {
 
   report.check("that side as a factor of both sides", () => {
     // The left side is that one times s + 1.
-    var left = [Fraction(0)] + nudged
-    for power, a in nudged { left[power] = left[power].add(a) }
+    left = sides.product([nudged, ["1", "1"]])
     System(left, nudged, digits: 100).impulse_response() == signals.exponential("-1")
   }, cpu_limit: 2s)
 

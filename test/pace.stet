@@ -1,7 +1,9 @@
 // Checks that one call is about as fast as the quick way to get the same answer by hand. Each limit
 // comes from timing that way first, so it suits any machine.
 
-import signals { Constant, Fraction, Signal, System }
+import signals { Constant, Fraction, Signal }
+import ./helpers/long_sums { pulse_train, sum_by_halves }
+import ./helpers/readme
 import ./helpers/report { Report, timed }
 
 // How many times as long as the quick way a call may take, which leaves room for noise.
@@ -19,13 +21,6 @@ fn main() {
 
 fn limit_for(quick: Duration) -> Duration { quick * slack + 100ms }
 
-fn sum_by_halves(parts: [Signal]) -> Signal {
-  decreases parts.size
-
-  if parts.size < 2 { return Signal.sum(parts) }
-  sum_by_halves(parts[..parts.size / 2]).add(sum_by_halves(parts[parts.size / 2..]))
-}
-
 fn add_like_terms(edit report: Report) {
   steps = List.filled_by(50_000, n => signals.step().scale(Fraction(1, (n + 1) * (n + 1) + 1)))
   (level, to_add) = timed(() => sum_by_halves(steps))
@@ -33,7 +28,7 @@ fn add_like_terms(edit report: Report) {
     Signal.sum(steps) == level and level.at("1") == 1.0766540476685824
   }, limit_for(to_add))
 
-  circuit = System(["1", "4.7e-5", "4.7e-9"], ["1"], digits: 6)
+  circuit = readme.circuit()
   harmonics = List.filled_by(10_000, n => {
     signals.sine(Fraction(2 * n + 1).mul("314.159265")).scale(Fraction(1, 2 * n + 1))
   })
@@ -102,10 +97,6 @@ fn merge_every_way(edit report: Report) {
       }, limit_for(to_add + overheads[at]))
     }
   }
-}
-
-fn pulse_train(count: Int) -> Signal {
-  Signal.sum(List.filled_by(count, n => signals.pulse("1/2").delay(Fraction(n))))
 }
 
 // Returns the impulse response of that many equal lags, which is one term.

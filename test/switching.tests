@@ -1,12 +1,12 @@
 // Carrying a circuit's state over a switch, as README.md shows.
 
-import signals { Constant, Fraction, Signal, System, step }
+import signals { Constant, Fraction, Signal }
+import ./helpers/readme
 
 test "README's circuit charges, and then drains from where it had got to" {
-  charging = System(["1", "4.7e-5", "4.7e-9"], ["1"], digits: 6).response(step().scale("5"))
+  charging = readme.charging()
   state = [charging.exact_before("2e-4"), charging.derivative().exact_before("2e-4")]
-  drain = System(["1", "4.7e-4", "4.7e-9"], ["1"], digits: 6)
-  draining = drain.response_from("2e-4", state, Signal.zero())
+  draining = readme.drain().response_from("2e-4", state, Signal.zero())
   expect [draining.exact_at("2e-4"), draining.derivative().exact_at("2e-4")] == state
 
   // The equation that isn't rounded gives 1.175011.
@@ -19,9 +19,7 @@ fn through_float(value: Constant) -> Constant {
 
 // README.md's example, which returns the response after the last switch.
 fn switched(count: Int, carry: fn(Constant) -> Constant) -> Signal {
-  circuit = System(["1", "4.7e-5", "4.7e-9"], ["1"], digits: 6)
-  drain = System(["1", "4.7e-4", "4.7e-9"], ["1"], digits: 6)
-  supply = step().scale("5")
+  (circuit, drain, supply) = (readme.circuit(), readme.drain(), readme.supply())
   var voltage = circuit.response(supply)
   for n in 1..=count {
     time = Fraction(n, 10_000)

@@ -1,6 +1,7 @@
-// Sides of equations for tests to generate, built by plain multiplication.
+// Sides of equations for tests to generate, built by plain multiplication. That's a model of the
+// package's own arithmetic on polynomials, so it mustn't call any of that.
 
-import ./fraction { Fraction }
+import signals { Fraction }
 
 pub fn product(factors: [List<Fraction>]) -> List<Fraction> {
   var total: List<Fraction> = ["1"]
@@ -23,4 +24,9 @@ pub fn pair(rate: Fraction, square: Fraction) -> List<Fraction> {
 
 pub fn factor_of(rate: Fraction, frequency: Fraction) -> List<Fraction> {
   if frequency.is_zero() { [rate.neg(), "1"] } else { pair(rate, frequency.pow(2)) }
+}
+
+// Returns the product of s - rate, for each rate.
+pub fn with_rates(rates: [Fraction]) -> List<Fraction> {
+  product(rates.map(rate => factor_of(rate, "0")))
 }
