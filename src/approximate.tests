@@ -133,7 +133,8 @@ fn real_piece(weight: Fraction) -> Piece {
 }
 
 // In the first round, each small piece is just under the last place of the 1, and is lost whole.
-// The sum still has more than `trusted_bits` bits, so only `error_bits` calls for another round.
+// The sum still has more than `trusted_bits` bits, so it's only the Estimate's `error`, which grows
+// with the count of pieces, that calls for another round.
 test "the errors of many pieces don't add up to a wrong digit" {
   (left, small) = (Fraction(1, 2).pow(31), Fraction(1, 2).pow(95).mul("0.99"))
   large = [real_piece("1"), real_piece(left.sub("1"))]

@@ -7,10 +7,12 @@ import ./signal { Signal }
 import ./term { Amplitude, Shape, Term }
 
 pub type Pick = Int where 0 <= it <= 4
-pub type Digits = Int where 1 <= it <= 40
+
+// A near miss is off by one in this decimal place.
+pub type MissedPlace = Int where 1 <= it <= 40
 
 // Most numbers come from a short list, so that they often coincide or just miss each other.
-pub type Number = listed(Pick) | near(Pick, Digits) | ratio(i16, u16)
+pub type Number = listed(Pick) | near(Pick, MissedPlace) | ratio(i16, u16)
 
 const rates: [Str; 5] = ["0", "-1/3", "-10000/47", "2/3", "-0.000121"]
 const frequencies: [Str; 5] = ["0", "314.159265", "1/3", "-1/3", "355/113"]
@@ -20,7 +22,7 @@ const sizes: [Str; 5] = ["1", "0", "-1/3", "325.269", "0.0000047"]
 fn Number.among(self, list: [Str; 5]) -> Fraction {
   match self {
     :listed(pick) => Fraction.parse(list[pick]) else panic("each listed number is a fraction")
-    :near(pick, digits) => Number.listed(pick).among(list).add(Fraction(-1, 10).pow(digits))
+    :near(pick, place) => Number.listed(pick).among(list).add(Fraction(-1, 10).pow(place))
     :ratio(above, below) => Fraction(above, Int(below) + 1000)
   }
 }

@@ -1,4 +1,4 @@
-import ./awkward { Awkward, AwkwardTerm, Digits, Number, Short, awkward_signal }
+import ./awkward { Awkward, AwkwardTerm, MissedPlace, Number, Short, awkward_signal }
 import ./constant { Constant }
 import ./signal { Signal }
 import ./samples { Halves, Quarters, Sample, exact, is_close, model_at, signal_of }
@@ -77,9 +77,9 @@ test "an awkward convolution multiplies Laplace transforms, in either order" (
 test "awkward terms resonate when they match, and not when they just miss" (
   f: AwkwardTerm,
   g: AwkwardTerm,
-  digits: Digits,
+  place: MissedPlace,
 ) {
-  (own, miss) = (f.exact().shape, Fraction(-1, 10).pow(digits + 40))
+  (own, miss) = (f.exact().shape, Fraction(-1, 10).pow(place + 40))
   tuned = Shape { ..g.exact().shape, rate: own.rate, frequency: own.frequency }
   amplitude = Amplitude { cosine: Constant.exp("1/3"), sine: g.exact().amplitude.sine }
   system = Signal([Term { shape: own, amplitude }])
