@@ -3,12 +3,13 @@
 // until its error is too small to matter.
 
 import big { Integer }
+import ./bits { Bits, bit_length }
 import ./complex { Complex }
 import ./constant { Piece }
 import ./fraction { Fraction }
 import ./rounding { Precision }
 import ./scientific { Scientific, power_of_two }
-import ./wide { Bits, Wide, bit_length, fixed_point, one, size_in_bits }
+import ./wide { Wide, fixed_point, one, size_in_bits }
 
 // How many bits of a sum have to be right before it's rounded to a float's 53.
 const trusted_bits = 64

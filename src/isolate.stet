@@ -2,10 +2,11 @@
 // they are, and exact arithmetic then checks the guesses, so a poor one can only cost time.
 
 import big { Integer }
+import ./bits { Bits, all_bits, bit_length }
 import ./complex { Complex }
 import ./fraction { Fraction }
 import ./polynomial { Polynomial }
-import ./wide { Bits, Wide, all_bits, bit_length, fixed_point }
+import ./wide { Wide, fixed_point }
 
 // It includes both ends.
 pub data Interval { low: Fraction, high: Fraction }

@@ -2,6 +2,7 @@
 // is otherwise rounded. No tolerance decides which.
 
 import ./algebra/gaussian { Gaussian }
+import ./bits { Bits, all_bits, bit_length }
 import ./complex { Complex }
 import ./fraction { Fraction }
 import ./isolate { Interval, Square }
@@ -9,7 +10,6 @@ import ./order { Ranked, is_in_order }
 import ./polynomial { Polynomial }
 import ./refusal { Refusal }
 import ./rounding { Digits, to_digits }
-import ./wide { Bits, bit_length }
 
 // The root `rate + i frequency`, which occurs `count` times. If the frequency isn't 0, so does its
 // conjugate.
@@ -55,8 +55,8 @@ fn simple_roots(p: Polynomial, digits: Digits?) -> List<Complex> {
   denominator = Fraction.from_integer(p.coefficients[p.coefficients.size - 1].mul_int(2))
 
   var wanted = bit_length(denominator.numerator) + 4 * (digits else 0) + 64
-  while wanted <= wide.all_bits {
-    decreases 2 * wide.all_bits - wanted
+  while wanted <= all_bits {
+    decreases 2 * all_bits - wanted
 
     if try_roots(p, denominator, digits, wanted) is some(roots) { return roots }
     wanted *= 2

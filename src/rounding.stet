@@ -3,9 +3,9 @@
 part proofs/rounding
 
 import big { Integer }
+import ./bits { bit_length }
 import ./fraction { Fraction }
 import ./scientific { Scientific }
-import ./wide { bit_length }
 
 // A count of significant digits that a user may ask for.
 pub type Digits = Int where 1 <= it <= 100

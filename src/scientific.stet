@@ -1,8 +1,8 @@
 // Decimals of any size, and how they're written.
 
 import big { Integer }
+import ./bits { Bits, bit_length, to_places }
 import ./fraction { Fraction }
-import ./wide { Bits, bit_length, to_places }
 
 // Stands for significand 10^exponent. The exponent has no limit, since a coefficient such as
 // e^(-10^30) has more zeros after its point than would fit in memory.

@@ -1,16 +1,9 @@
 // Complex numbers in binary floating point, with any number of bits.
 
 import big { Integer }
+import ./bits { Bits, Places, bit_length, to_places }
 import ./complex { Complex }
 import ./fraction { Fraction }
-
-// No Integer has more bits than this.
-pub const all_bits = 1 << 54
-
-pub type Bits = Int where 1 <= it <= all_bits
-
-// A shift in either direction.
-type Places = Int where -(1 << 56) <= it <= 1 << 56
 
 // Stands for (real + i imaginary) 2^shift. The shift has no limit, so nothing overflows or
 // underflows before the final rounding.
@@ -71,11 +64,6 @@ pub fn Wide.to_complex(self) -> Complex {
   digits.scale(base.pow(shift.abs()))
 }
 
-pub fn to_places(n: Integer) -> Places {
-  if n.to_int() is some(small) and Places.of(small) is some(places) { return places }
-  panic("memory runs out before a number has 2^56 binary places")
-}
-
 // Sums and products are exact, so they grow until they're trimmed.
 pub fn Wide.add(self, other: Wide) -> Wide {
   if other.is_zero() { return self }
@@ -132,8 +120,6 @@ pub fn Wide.with_width(self, width: Size) -> Wide { @shifted(width - @width()) }
 pub fn Wide.trimmed(take self, bits: Bits) -> Wide {
   if @width() > bits { @with_width(bits) } else { self }
 }
-
-pub fn bit_length(n: Integer) -> Int { n.magnitude.bit_length() }
 
 fn times_power_of_two(n: Integer, power: Places) -> Integer {
   if power >= 0 { n.shl(power) } else { n.shr(-power) }
