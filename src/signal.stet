@@ -5,12 +5,12 @@ part proofs/signal
 import ./algebra/gaussian { Gaussian, mean }
 import ./algebra/rational { Rational }
 import ./algebra/sums { sum_of }
+import ./close_numbers
 import ./constant { Constant }
 import ./convolution
 import ./formula
 import ./fraction { Fraction }
 import ./order { is_in_order }
-import ./precision
 import ./refusal { Refusal }
 import ./rounding { Digits }
 import ./term { Amplitude, AmplitudeTotal, Curve, Shape, Term, coefficient_of, is_standard }
@@ -453,5 +453,5 @@ pub fn Signal.in_decimals(self, digits: Int) -> Text fails Refusal {
   claim if 1 <= digits <= 100 { succeeds } else { fails :digits_out_of_range }
 
   asked = Digits.of(digits) else fail :digits_out_of_range
-  formula.of_signal(@terms, precision.digits_to_show(@terms, asked))
+  formula.of_signal(@terms, close_numbers.digits_to_show(@terms, asked))
 }
