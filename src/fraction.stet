@@ -5,6 +5,7 @@ part proofs/fraction
 import big { Integer }
 import type_parts
 import ./algebra/rational { Rational, is_lowest, ratio, ratios_are_equal }
+import ./bits
 import ./factors { Cancelled, cancel }
 
 // A fraction in lowest terms, so `==` compares values. Where one is expected, a literal such as
@@ -59,8 +60,7 @@ pub fn Fraction.parse(text: Str) -> Fraction? {
   (mantissa, after_mark) = text.cut(if text.has('E') { 'E' } else { 'e' })
   written = after_mark else return parse_decimal(text)
   exponent = try Exponent.of(try written.to_int())
-  base = if exponent < 0 { Fraction(1, 10) } else { Fraction(10) }
-  (try parse_decimal(mantissa)).mul(base.pow(exponent.abs()))
+  (try parse_decimal(mantissa)).mul(signed_power(10, exponent))
 }
 
 fn parse_decimal(text: Str) -> Fraction? {
@@ -230,6 +230,13 @@ pub fn Fraction.pow(self, power: Size) -> Fraction {
   proof factors.power_is_coprime(@top(), @bottom(), power)
   proof factors.power_is_coprime(big.power(@bottom(), power), @top(), power)
   Fraction { numerator: @numerator.pow(power), denominator: @denominator.pow(power) }
+}
+
+// Returns base^exponent, for an exponent of either sign.
+internal fn signed_power(base: Int, exponent: bits.Places) -> Fraction {
+  proved require base > 0
+
+  if exponent < 0 { Fraction(1, base).pow(-exponent) } else { Fraction(base).pow(exponent) }
 }
 
 // Returns the nearest float, which is an infinity if the fraction is too large for any other.

@@ -76,6 +76,10 @@ test "fractions outgrow an Int" {
   expect "{Fraction(-2, 3).pow(65)}" == "-36893488147419103232/10301051460877537453973547267843"
 }
 
+test "an exponent may have either sign" {
+  expect signed_power(2, 3) == "8" and signed_power(2, 0) == "1" and signed_power(2, -3) == "1/8"
+}
+
 test "equal values are equal fractions" (above: Int, below: Int, factor: Int, power: u8) {
   if below == 0 or factor == 0 { return }
   common = Integer.from_int(factor).pow(power)

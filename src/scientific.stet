@@ -2,7 +2,7 @@
 
 import big { Integer }
 import ./bits { Bits, bit_length, to_places }
-import ./fraction { Fraction }
+import ./fraction { Fraction, signed_power }
 
 // Stands for significand 10^exponent. The exponent has no limit, since a coefficient such as
 // e^(-10^30) has more zeros after its point than would fit in memory.
@@ -38,9 +38,7 @@ fn with_point(digits: Str, before: PlainPlaces) -> Text {
 }
 
 pub fn Scientific.to_fraction(self) -> Fraction {
-  places = to_places(@exponent)
-  base = if places < 0 { Fraction(1, 10) } else { Fraction(10) }
-  Fraction.from_integer(@significand).mul(base.pow(places.abs()))
+  Fraction.from_integer(@significand).mul(signed_power(10, to_places(@exponent)))
 }
 
 pub fn Scientific.mul(self, other: Scientific) -> Scientific {

@@ -3,7 +3,7 @@
 import big { Integer }
 import ./bits { Bits, Places, bit_length, to_places }
 import ./complex { Complex }
-import ./fraction { Fraction }
+import ./fraction { Fraction, signed_power }
 
 // Stands for (real + i imaginary) 2^shift. The shift has no limit, so nothing overflows or
 // underflows before the final rounding.
@@ -54,14 +54,12 @@ pub fn Wide.log_size(self) -> F64 {
 }
 
 pub fn Wide.to_complex(self) -> Complex {
-  shift = to_places(@shift)
-  base = if shift < 0 { Fraction(1, 2) } else { Fraction(2) }
   digits = Complex {
     real: Fraction.from_integer(@real),
     imaginary: Fraction.from_integer(@imaginary),
   }
 
-  digits.scale(base.pow(shift.abs()))
+  digits.scale(signed_power(2, to_places(@shift)))
 }
 
 // Sums and products are exact, so they grow until they're trimmed.
