@@ -48,7 +48,7 @@ pub type Root = roots.Root
 pub type Refusal = refusal.Refusal
 
 // Returns u(t), which is 1 from t = 0 on.
-pub fn step() -> Signal { power(0) }
+pub fn step() -> Signal { signal.step_at("0") }
 
 // Returns a signal that's 1 from t = 0 until just before `width`. For a negative width, it's -1
 // from then until just before 0.

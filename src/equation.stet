@@ -10,7 +10,7 @@ import ./polynomial { Polynomial }
 import ./refusal { Refusal }
 import ./roots { Root, find_roots }
 import ./rounding { Digits }
-import ./signal { Signal }
+import ./signal { Signal, step_at }
 import ./term { Amplitude, Shape, Term }
 
 // `left` is a0, a1 and so on, and `right` is b0, b1 and so on. The roots are exactly those of
@@ -162,9 +162,7 @@ pub fn System.response_from(self, time: Fraction, values: [Constant], input: Sig
 
   if values.size != @order() { fail :wrong_number_of_values }
   fundamental = @fundamental()
-  from_then_on =
-    Signal([Term { shape: Shape { start: time }, amplitude: Amplitude { cosine: Constant("1") } }])
-  driven = @response_by(fundamental, input.mul(from_then_on))
+  driven = @response_by(fundamental, input.mul(step_at(time)))
 
   // Cutting off the past makes x and y jump from 0, and those jumps put impulses into the equation.
   input_values = values_before(input, time, max(@right.size - 1, 0))

@@ -2,7 +2,7 @@ import ./awkward { Awkward, AwkwardTerm, Number, awkward_signal }
 import ./constant { Constant }
 import ./rounding { Digits }
 import ./samples { ConstantSample, Quarters, Sample, TermSample, constant_of, is_close, signal_of }
-import ./signal { Signal }
+import ./signal { Signal, step_at }
 import ./term { Amplitude, Shape }
 
 // What a formula's text says, by the usual rules of notation.
@@ -210,9 +210,7 @@ test "a formula in decimals means its signal with each number rounded" (
   digits: Digits,
 ) {
   // Switching it on late gives it irrational coefficients.
-  switch =
-    Signal([Term { shape: Shape { start: "1/7" }, amplitude: Amplitude { cosine: Constant("1") } }])
-  signal = each(awkward_signal(f), awkward_signal(f).mul(switch), crowded_signal(g))
+  signal = each(awkward_signal(f), awkward_signal(f).mul(step_at("1/7")), crowded_signal(g))
   asked = each(digits, 1, 2)
   formula = parse(signal.in_decimals(asked), has_decimals: true)
   count = modeled_count(signal, asked)

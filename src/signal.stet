@@ -147,6 +147,11 @@ pub fn Signal.new(take terms: List<Term>) -> Signal {
 
 pub fn Signal.zero() -> Signal { Signal { terms: [] } }
 
+// Returns u(t - start), which is 1 from that time on.
+pub fn step_at(start: Fraction) -> Signal {
+  Signal([Term { shape: Shape { start }, amplitude: Amplitude { cosine: Constant("1") } }])
+}
+
 // Adds many signals faster than calling `add` for each would.
 pub fn Signal.sum(signals: [Signal]) -> Signal {
   claim every curve: Curve {
@@ -344,9 +349,7 @@ fn Total.add_response(edit self, terms: [Term], driver: Term) {
 }
 
 // Returns the area under the signal from before it starts until t.
-pub fn Signal.integral(self) -> Signal {
-  @convolve(Signal([Term { shape: Shape {}, amplitude: Amplitude { cosine: Constant("1") } }]))
-}
+pub fn Signal.integral(self) -> Signal { @convolve(step_at("0")) }
 
 // Returns the slope. At a corner or a jump, that's the slope just after it.
 //

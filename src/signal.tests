@@ -1,5 +1,5 @@
 import ./awkward { Awkward, AwkwardTerm, Number, Short, awkward_signal }
-import ./samples { Halves, Quarters, Sample, TermSample, exact, is_close, model_at, signal_of }
+import ./samples { Halves, Quarters, Sample, exact, is_close, model_at, signal_of }
 
 test "sums, multiples and delays agree with the model" (
   f: Sample,
@@ -96,12 +96,12 @@ test "a split loses nothing, and puts each term on the right side" (f: Sample, g
 }
 
 test "what happens for a while doesn't change what persists" (f: Sample, g: Sample) {
-  step = signal_of([TermSample { rate: 0, frequency: 0, power: 0, start: 0, cosine: 2, sine: 0 }])
-  burst = signal_of(g).sub(signal_of(g).mul(step.delay("2")))
+  late = step_at("2")
+  burst = signal_of(g).sub(signal_of(g).mul(late))
   before = signal_of(f).split().persisting
   after = signal_of(f).add(burst).split().persisting
   expect burst.split().persisting.is_zero()
-  expect after.mul(step.delay("2")) == before.mul(step.delay("2"))
+  expect after.mul(late) == before.mul(late)
 }
 
 // The model: a term's value as its definition gives it, with no merging and no complex numbers.
@@ -153,10 +153,6 @@ test "an awkward split leaves only decay in what fades" (f: Awkward, g: Short) {
   expect fading.mul(late).terms.all(term => term.shape.rate.is_negative())
   expect persisting.terms.all(term => not term.shape.rate.is_negative())
   expect persisting.is_zero() == signal.mul(late).terms.all(term => term.shape.rate.is_negative())
-}
-
-fn step_at(start: Fraction) -> Signal {
-  Signal([Term { shape: Shape { start }, amplitude: Amplitude { cosine: Constant("1") } }])
 }
 
 fn Signal.between(self, start: Fraction, end: Fraction) -> Signal {
