@@ -10,6 +10,10 @@ pub module
 // README.md lists each call of `panic`, and says which a user can reach.
 must only panic explicitly
 
+import ./src/algebra/exponentials
+import ./src/algebra/gaussian
+import ./src/algebra/rational
+import ./src/complex
 import ./src/constant
 import ./src/equation
 import ./src/fraction
@@ -17,35 +21,32 @@ import ./src/refusal
 import ./src/roots
 import ./src/signal
 import ./src/term
-import ./src/algebra/rational
-import ./src/algebra/gaussian
-import ./src/complex
-import ./src/algebra/exponentials
 
-pub type Mode = exponentials.Mode
-
-pub type Complex = complex.Complex
-
-pub type Piece = constant.Piece
-
-pub type Curve = term.Curve
-
-pub type Gaussian = gaussian.Gaussian
-
-pub type Form = term.Form
-
-pub type Rational = rational.Rational
-
+// A function of time, in exact closed form.
 pub type Signal = signal.Signal
+
+// What fades of a signal, and what persists.
 pub type Split = signal.Split
+
+// An exact rate, frequency, time or factor, such as "-1/2".
 pub type Fraction = fraction.Fraction
+
+// An exact coefficient or value, such as 1 - e^(-2) cos(3).
 pub type Constant = constant.Constant
+
+// A circuit, a spring or the like, known by its differential equation.
+pub type System = equation.System
+
+// One of a system's own rates, with its frequency.
+pub type Root = roots.Root
+
+// Why a call was refused.
+pub type Refusal = refusal.Refusal
+
+// A signal is a sum of terms, each of which has a shape and an amplitude.
 pub type Term = term.Term
 pub type Shape = term.Shape
 pub type Amplitude = term.Amplitude
-pub type System = equation.System
-pub type Root = roots.Root
-pub type Refusal = refusal.Refusal
 
 // Returns u(t), which is 1 from t = 0 on.
 pub fn step() -> Signal { signal.step_at("0") }
@@ -76,3 +77,14 @@ pub fn sine(frequency: Fraction) -> Signal {
 fn cosine_term(take shape: Shape, size: Fraction) -> Term {
   Term { shape, amplitude: Amplitude { cosine: Constant(size) } }
 }
+
+// A program needs none of the types below. They're exported only because the claims and lemmas of
+// the types above mention them.
+
+pub type Complex = complex.Complex
+pub type Curve = term.Curve
+pub type Form = term.Form
+pub type Gaussian = gaussian.Gaussian
+pub type Mode = exponentials.Mode
+pub type Piece = constant.Piece
+pub type Rational = rational.Rational
