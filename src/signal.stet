@@ -2,7 +2,7 @@
 
 part proofs/signal
 
-import ./algebra/gaussian { Gaussian, mean }
+import ./algebra/gaussian { Gaussian }
 import ./algebra/rational { Rational }
 import ./algebra/sums { sum_of }
 import ./close_numbers
@@ -13,7 +13,8 @@ import ./fraction { Fraction }
 import ./order { is_in_order }
 import ./refusal { Refusal }
 import ./rounding { Digits }
-import ./term { Amplitude, AmplitudeTotal, Curve, Shape, Term, coefficient_of, is_standard }
+import ./term { Amplitude, Curve, Shape, Term, coefficient_of, is_standard }
+import ./total { Total }
 
 // The terms are in order of rising start, then falling rate, rising frequency and falling power. A
 // function of time has only one such list, so `==` says whether two signals are the same function.
@@ -33,116 +34,13 @@ Signal is Shown {
 
 pub spec fn Signal.coefficient(self, curve: Curve) -> Gaussian { coefficient_of(@terms, curve) }
 
-// A sum that's still being added to.
-internal type Total { amplitudes: Map<Shape, AmplitudeTotal> = Map(), nonzero: Size = 0 }
-  claim every shape, amplitude in @amplitudes {
-    shape.frequency.top() > 0 or (shape.frequency.top() == 0 and amplitude.has_no_sine())
-  }
-  claim @nonzero == @amplitudes.values().count(amplitude => not amplitude.is_zero())
-
-internal spec fn Total.coefficient(self, curve: Curve) -> Gaussian {
-  opaque
-  sum_of(@amplitudes.entry_list(), entry => entry_coefficient(entry, curve))
-}
-
-internal spec fn Total.has_gained(self, earlier: Total, terms: [Term]) -> Bool {
-  every curve: Curve {
-    @coefficient(curve) == earlier.coefficient(curve).add(coefficient_of(terms, curve))
-  }
-}
-
-spec fn is_from(term: Term, shape: Shape) -> Bool {
-  shape.start == term.shape.start and shape.rate == term.shape.rate
-}
-
-internal fn Total.new() -> Total {
-  claim every curve: Curve { result.coefficient(curve) == Gaussian.zero() }
-
-  Total {}
-}
-
-// A split asks this at every start, so it mustn't take time for each term.
-internal fn Total.is_zero(self) -> Bool { @nonzero == 0 }
-
-internal fn Total.add(edit self, take term: Term) {
-  claim every curve: Curve {
-    @coefficient(curve) == (old self).coefficient(curve).add(term.coefficient(curve))
-  }
-
-  claim every shape, _ in @amplitudes { (old @amplitudes).has(shape) or is_from(term, shape) }
-
-  standard = term.standard()
-  spec added = standard
-  Term { shape, amplitude } = standard
-  edit sum = @amplitudes.get_or_insert(shape, AmplitudeTotal())
-  spec before = sum
-  was_zero = sum.is_zero()
-  sum.add(amplitude)
-  @nonzero += Int(was_zero) - Int(sum.is_zero())
-  spec after = sum
-  prove every curve: Curve {
-    @coefficient(curve) == (old self).coefficient(curve).add(added.coefficient(curve))
-  } by {
-    like_terms_add(before, added, after, curve)
-    sums.updated(
-      (old @amplitudes).entry_list(),
-      shape,
-      after,
-      added.coefficient(curve),
-      entry => entry_coefficient(entry, curve),
-    )
-  }
-}
-
-internal fn Total.add_all(edit self, take terms: List<Term>) {
-  claim @has_gained(old self, terms)
-  claim every shape, _ in @amplitudes {
-    (old @amplitudes).has(shape) or terms.any(term => is_from(term, shape))
-  }
-
-  for done, term in take terms {
-    @add(term)
-    proof gains_one_more(old self, old terms, done)
-  }
-}
-
-internal fn Total.finish(take self) -> Signal {
-  claim every curve: Curve { result.coefficient(curve) == @coefficient(curve) }
-  claim every term in result.terms { @amplitudes.has(term.shape) }
-  claim result.is_zero() == @is_zero()
-
-  spec entries = @amplitudes.entry_list()
-  var terms = List<Term>()
-  for done, (shape, amplitude) in take @amplitudes.into_list() {
-    invariant are_finished(terms, entries[..done])
-
-    terms.push(Term { shape, amplitude: amplitude.finish() })
-  }
-
-  spec all = terms
-  prove all.all_distinct(term => term.shape.form())  // This saves a long search.
-  prove (old self).is_zero() == all.all(term => term.amplitude.is_zero())
-  terms.retain(term => not term.amplitude.is_zero())
-  spec unsorted = terms
-  signal = Signal { terms: order.sorted(terms) }
-  prove every curve: Curve {
-    signal.coefficient(curve) == sum_of(entries, entry => entry_coefficient(entry, curve))
-  } by {
-    finishing_keeps_sum(all, entries, curve)
-    sums.filtered(all, term => not term.amplitude.is_zero(), term => term.coefficient(curve))
-    sums.reordered(signal.terms, unsorted, term => term.coefficient(curve))
-  }
-
-  signal
-}
-
 // Returns the sum of any terms, in any order.
 pub fn Signal.new(take terms: List<Term>) -> Signal {
   claim every curve: Curve { result.coefficient(curve) == coefficient_of(terms, curve) }
 
   var total = Total()
   total.add_all(terms)
-  total.finish()
+  Signal { terms: total.finish() }
 }
 
 pub fn Signal.zero() -> Signal { Signal { terms: [] } }
@@ -218,7 +116,7 @@ pub fn Signal.mul(self, other: Signal) -> Signal {
   var total = Total()
   add_products(edit total, self, other.terms, includes_ties: true)
   add_products(edit total, other, @terms, includes_ties: false)
-  total.finish()
+  Signal { terms: total.finish() }
 }
 
 // Multiplies each of the `later` terms by those of the `earlier` that have already begun.
@@ -268,7 +166,7 @@ fn carry_forward(edit begun: List<Term>, start: Fraction) -> List<Term> {
   }
 
   // The sum's own terms are made either way, so only the lower powers of each count against it.
-  sum = total.finish().terms
+  sum = total.finish()
   var extra_work = 0.0
   for term in sum {
     extra_work += F64(term.shape.power) * term.amplitude.work_to_add()
@@ -290,7 +188,7 @@ fn restarted(terms: [Term], start: Fraction) -> Signal {
     total.add_all(term.restarted(start))
   }
 
-  total.finish()
+  Signal { terms: total.finish() }
 }
 
 spec fn have_begun(terms: [Term], time: Fraction) -> Bool {
@@ -324,10 +222,10 @@ pub fn Signal.convolve(self, input: Signal) -> Signal {
       total.coefficient(curve) == convolution.of_sums(@terms, input.terms[..done], curve)
     }
 
-    total.add_response(@terms, driver)
+    add_response(edit total, @terms, driver)
   }
 
-  total.finish()
+  Signal { terms: total.finish() }
 }
 
 pub spec fn Signal.is_convolution(self, a: Signal, b: Signal) -> Bool {
@@ -336,15 +234,15 @@ pub spec fn Signal.is_convolution(self, a: Signal, b: Signal) -> Bool {
   }
 }
 
-fn Total.add_response(edit self, terms: [Term], driver: Term) {
-  claim @has_gained_response(old self, terms, driver)
+fn add_response(edit total: Total, terms: [Term], driver: Term) {
+  claim has_gained_response(total, old total, terms, driver)
 
   halves = driver.halves()
   for done, term in terms {
-    invariant @has_gained_response(old self, terms[..done], driver)
+    invariant has_gained_response(total, old total, terms[..done], driver)
 
-    @add_all(convolution.convolve_halves(term, halves))
-    proof gains_one_more_response(old self, terms, driver, done)
+    total.add_all(convolution.convolve_halves(term, halves))
+    proof gains_one_more_response(old total, terms, driver, done)
   }
 }
 
@@ -396,7 +294,7 @@ pub fn Signal.split(self) -> Split {
     total.add_all(persisting_part(alike).terms)
   }
 
-  persisting = total.finish()
+  persisting = Signal { terms: total.finish() }
   Split { fading: @sub(persisting), persisting }
 }
 
@@ -429,7 +327,7 @@ fn persisting_part(alike: [Term]) -> Signal {
     later.add_all(term.restarted(last))
   }
 
-  later.finish()
+  Signal { terms: later.finish() }
 }
 
 // Returns the exact value at that time. At a jump, it's the value just after.

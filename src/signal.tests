@@ -24,18 +24,6 @@ test "a sum has one form, however it's built" (f: Sample, g: Sample, h: Sample) 
   expect Signal(a.terms.reversed()) == a
 }
 
-test "a total knows whether it's zero after each term" (f: Sample, g: Sample) {
-  (a, b) = (signal_of(f), signal_of(f).mul(signal_of(g)))
-  terms = [a, a.neg(), b, a, b.neg(), a.neg()].flat_map(signal => signal.terms)
-  var total = Total()
-  for at, term in terms {
-    total.add(term)
-    expect total.is_zero() == (Signal(terms[..at]) == Signal([term]).neg())
-  }
-
-  expect total.is_zero()
-}
-
 test "a product's value is the product of the values" (f: Sample, g: Sample, time: Quarters) {
   (a, b) = (signal_of(f), signal_of(g))
   (exact_time, t) = (Fraction(time, 4), F64(time) / 4.0)
