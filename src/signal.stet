@@ -14,7 +14,7 @@ import ./order { is_in_order }
 import ./refusal { Refusal }
 import ./rounding { Digits }
 import ./term { Amplitude, Curve, Shape, Term, coefficient_of, is_standard }
-import ./total { Total }
+import ./total { Total, have_begun, is_restarted }
 
 // The terms are in order of rising start, then falling rate, rising frequency and falling power. A
 // function of time has only one such list, so `==` says whether two signals are the same function.
@@ -157,13 +157,9 @@ fn carry_forward(edit begun: List<Term>, start: Fraction) -> List<Term> {
   claim have_begun(begun, start) and every term in result { term.shape.start == start }
 
   var total = Total(), work = 0.0
-  for term in begun {
-    invariant every shape, _ in total.amplitudes { shape.start == start }
-
-    expansion = term.restarted(start)
+  total.add_restarted(begun, start, expansion => {
     for part in expansion { work += part.amplitude.work_to_add() }
-    total.add_all(expansion)
-  }
+  })
 
   // The sum's own terms are made either way, so only the lower powers of each count against it.
   sum = total.finish()
@@ -174,29 +170,6 @@ fn carry_forward(edit begun: List<Term>, start: Fraction) -> List<Term> {
 
   if extra_work < work { begun = sum }
   sum
-}
-
-// Returns a signal that's 0 before `start` and equals the terms from then on. None may start later.
-fn restarted(terms: [Term], start: Fraction) -> Signal {
-  proved require have_begun(terms, start)
-  claim every term in result.terms { is_restarted(terms, start, term.shape) }
-
-  var total = Total()
-  for term in terms {
-    invariant every shape, _ in total.amplitudes { is_restarted(terms, start, shape) }
-
-    total.add_all(term.restarted(start))
-  }
-
-  Signal { terms: total.finish() }
-}
-
-spec fn have_begun(terms: [Term], time: Fraction) -> Bool {
-  every term in terms { not time.value().is_below(term.shape.start.value()) }
-}
-
-spec fn is_restarted(terms: [Term], start: Fraction, shape: Shape) -> Bool {
-  shape.start == start and terms.any(term => term.shape.rate == shape.rate)
 }
 
 // Returns the same curve, that much later. A negative delay makes it earlier.
@@ -317,16 +290,13 @@ fn persisting_part(alike: [Term]) -> Signal {
   }
 
   if needed < alike.size {
-    return restarted(alike[..needed], alike[needed - 1].shape.start)
+    var early = Total()
+    early.add_restarted(alike[..needed], alike[needed - 1].shape.start)
+    return Signal { terms: early.finish() }
   }
 
   // Only the last start qualifies, and the total lacks just the terms of the first.
-  for term in alike[..opening] {
-    invariant every shape, _ in later.amplitudes { is_restarted(alike, last, shape) }
-
-    later.add_all(term.restarted(last))
-  }
-
+  later.add_restarted(alike[..opening], last)
   Signal { terms: later.finish() }
 }
 

@@ -4,6 +4,7 @@ part proofs/total
 
 import ./algebra/gaussian { Gaussian, mean }
 import ./algebra/sums { sum_of }
+import ./fraction { Fraction }
 import ./order { is_in_order }
 import ./term { AmplitudeTotal, Curve, Shape, Term, coefficient_of, is_standard }
 
@@ -82,6 +83,36 @@ internal fn Total.add_all(edit self, take terms: List<Term>) {
     proof gains_one_more(old self, old terms, done)
   }
 }
+
+internal spec fn have_begun(terms: [Term], time: Fraction) -> Bool {
+  every term in terms { not time.value().is_below(term.shape.start.value()) }
+}
+
+internal spec fn is_restarted(terms: [Term], start: Fraction, shape: Shape) -> Bool {
+  shape.start == start and terms.any(term => term.shape.rate == shape.rate)
+}
+
+// Adds what the terms are from `start` on, written from that start. `watch` is shown the terms that
+// each one becomes, which are too many to keep.
+internal fn Total.add_restarted(
+  edit self,
+  terms: [Term],
+  start: Fraction,
+  watch: fn([Term]) = ignore,
+) {
+  proved require have_begun(terms, start)
+  claim every shape, _ in @amplitudes {
+    (old @amplitudes).has(shape) or is_restarted(terms, start, shape)
+  }
+
+  for term in terms {
+    expansion = term.restarted(start)
+    watch(expansion)
+    @add_all(expansion)
+  }
+}
+
+internal fn ignore(_terms: [Term]) {}
 
 // Returns the terms of the signal that it adds up to.
 internal fn Total.finish(take self) -> List<Term> {
