@@ -303,18 +303,6 @@ internal fn Constant.to_scientific(self, digits: Precision) -> Scientific {
   approximate.sum_to_scientific(@pieces, digits)
 }
 
-// Estimates the time that adding this number to a like one takes, in no particular unit. Lowest
-// terms take time as the square of a weight's length, and any piece costs as much as 1,280 bits do.
-internal fn Constant.work_to_add(self) -> F64 {
-  var work = 0.0
-  for piece in @pieces {
-    bits = max(piece.weight.real.bit_length(), piece.weight.imaginary.bit_length())
-    work += F64(bits + 1280).powi(2)
-  }
-
-  work
-}
-
 pub fn Constant.add(take self, other: Constant) -> Constant {
   claim every z: Gaussian {
     result.coefficient(z) == @coefficient(z).add(other.coefficient(z))

@@ -11,10 +11,11 @@ import ./convolution
 import ./formula
 import ./fraction { Fraction }
 import ./order { is_in_order }
+import ./product
 import ./refusal { Refusal }
 import ./rounding { Digits }
 import ./term { Amplitude, Curve, Shape, Term, coefficient_of, is_standard }
-import ./total { Total, have_begun, is_restarted }
+import ./total { Total, is_restarted }
 
 // The terms are in order of rising start, then falling rate, rising frequency and falling power. A
 // function of time has only one such list, so `==` says whether two signals are the same function.
@@ -112,64 +113,7 @@ pub fn Signal.mul_constant(self, factor: Constant) -> Signal {
 
 // Returns the product at each time. Multiplying by a step or a pulse switches a signal on or off.
 pub fn Signal.mul(self, other: Signal) -> Signal {
-  // The product of two terms begins at the later start. Ties are counted in just one direction.
-  var total = Total()
-  add_products(edit total, self, other.terms, includes_ties: true)
-  add_products(edit total, other, @terms, includes_ties: false)
-  Signal { terms: total.finish() }
-}
-
-// Multiplies each of the `later` terms by those of the `earlier` that have already begun.
-fn add_products(edit total: Total, later: Signal, earlier: [Term], includes_ties: Bool) {
-  var begun = List<Term>(), factors = List<Term>(), next = 0
-  for at, term in later.terms {
-    invariant if at == 0 {
-      begun.size == 0
-    } else {
-      have_begun(begun, later.terms[at - 1].shape.start)
-    }
-
-    invariant every factor in factors {
-      at > 0 and factor.shape.start == later.terms[at - 1].shape.start
-    }
-
-    start = term.shape.start
-    if at == 0 or start != later.terms[at - 1].shape.start {
-      while next < earlier.size {
-        sign = earlier[next].shape.start.compare(start)
-        if sign > 0 or (sign == 0 and not includes_ties) { break }
-        begun.push(earlier[next])
-        next += 1
-      }
-
-      factors = carry_forward(edit begun, start)
-    }
-
-    for factor in factors { total.add_all(term.mul(factor)) }
-  }
-}
-
-// Returns the sum of the terms, written from `start`. That sum replaces them if it'll be less work
-// to write from the next start, so a pulse that has ended costs nothing more. But t^500 is kept as
-// it is, since each of the 501 terms that it becomes would have to be expanded in turn.
-fn carry_forward(edit begun: List<Term>, start: Fraction) -> List<Term> {
-  proved require have_begun(begun, start)
-  claim have_begun(begun, start) and every term in result { term.shape.start == start }
-
-  var total = Total(), work = 0.0
-  total.add_restarted(begun, start, expansion => {
-    for part in expansion { work += part.amplitude.work_to_add() }
-  })
-
-  // The sum's own terms are made either way, so only the lower powers of each count against it.
-  sum = total.finish()
-  var extra_work = 0.0
-  for term in sum {
-    extra_work += F64(term.shape.power) * term.amplitude.work_to_add()
-  }
-
-  if extra_work < work { begun = sum }
-  sum
+  Signal { terms: product.multiply(@terms, other.terms).finish() }
 }
 
 // Returns the same curve, that much later. A negative delay makes it earlier.

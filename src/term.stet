@@ -251,8 +251,6 @@ pub fn Amplitude.is_zero(self) -> Bool {
   @cosine.is_zero() and @sine.is_zero()
 }
 
-internal fn Amplitude.work_to_add(self) -> F64 { @cosine.work_to_add() + @sine.work_to_add() }
-
 internal fn Amplitude.scale(self, factor: Fraction) -> Amplitude {
   claim every z: Gaussian {
     result.coefficient(z) == @coefficient(z).scale(factor.value())
