@@ -4,7 +4,7 @@
 import math
 import ./constant { Constant }
 import ./fraction { Fraction }
-import ./signal { Signal }
+import ./signal { Signal, step_at }
 import ./term { Amplitude, Shape, Term }
 
 pub type Halves = Int where -4 <= it <= 4
@@ -51,6 +51,24 @@ pub fn signal_of(sample: Sample) -> Signal {
   }))
 }
 
+pub fn between(signal: Signal, start: Fraction, end: Fraction) -> Signal {
+  signal.mul(step_at(start).sub(step_at(end)))
+}
+
+// Random terms seldom return to an earlier formula, but a signal that's switched on and off does.
+pub data Switched { sample: Sample, is_off: [Bool; 4] }
+
+pub fn Switched.signal(self) -> Signal {
+  var signal = signal_of(@sample)
+  for n, is_off in @is_off {
+    if is_off {
+      signal = signal.sub(between(signal, Fraction(n, 2), Fraction(n + 1, 2)))
+    }
+  }
+
+  signal
+}
+
 // A time in quarters, so that it falls before, on, between and after the starts.
 pub type Quarters = Int where -10 <= it <= 16
 
@@ -63,6 +81,16 @@ pub fn model_at(sample: Sample, time: F64) -> F64 {
     wave = F64(term.cosine) / 2.0 * angle.cos() + F64(term.sine) / 2.0 * angle.sin()
     x.powi(term.power) * (F64(term.rate) / 2.0 * x).exp() * wave
   }))
+}
+
+// The model: a term's value as its definition gives it, with no merging and no complex numbers.
+pub fn defined_value(term: Term, time: Fraction) -> Constant {
+  Term { shape, amplitude } = term
+  x = time.sub(shape.start)
+  if x.is_negative() { return Constant.zero() }
+  angle = shape.frequency.mul(x)
+  wave = amplitude.cosine.mul(Constant.cos(angle)).add(amplitude.sine.mul(Constant.sin(angle)))
+  wave.mul(Constant.exp(shape.rate.mul(x))).scale(x.pow(shape.power))
 }
 
 // The tolerance is for the model's rounding.

@@ -14,8 +14,9 @@ import ./order { is_in_order }
 import ./product
 import ./refusal { Refusal }
 import ./rounding { Digits }
+import ./split
 import ./term { Amplitude, Curve, Shape, Term, coefficient_of, is_standard }
-import ./total { Total, is_restarted }
+import ./total { Total }
 
 // The terms are in order of rising start, then falling rate, rising frequency and falling power. A
 // function of time has only one such list, so `==` says whether two signals are the same function.
@@ -200,48 +201,8 @@ pub fn Signal.split(self) -> Split {
 
   claim every term in result.persisting.terms { not term.shape.rate.is_negative() }
 
-  var total = Total()
-  lasting = @terms.filter(term => not term.shape.rate.is_negative())
-  proof order.filter_keeps_order(@terms, term => not term.shape.rate.is_negative())
-  for _pole, alike in lasting.group_by(term => term.shape.pole()) {
-    invariant every shape, _ in total.amplitudes { not shape.rate.is_negative() }
-
-    prove identical(alike, lasting.filter(term => term.shape.pole() == _pole))
-    proof order.filter_keeps_order(lasting, term => term.shape.pole() == _pole)
-    total.add_all(persisting_part(alike).terms)
-  }
-
-  persisting = Signal { terms: total.finish() }
+  persisting = Signal { terms: split.persisting_sum(@terms).finish() }
   Split { fading: @sub(persisting), persisting }
-}
-
-// Returns what persists of terms that have one rate and frequency.
-fn persisting_part(alike: [Term]) -> Signal {
-  proved require alike.size > 0, is_in_order(alike)
-  claim every term in result.terms { alike.any(source => source.shape.rate == term.shape.rate) }
-
-  last = alike[alike.size - 1].shape.start
-  opening = alike.find_where(term => term.shape.start != alike[0].shape.start) else alike.size
-
-  // The terms so far add up to the long-run formula when all the later ones cancel. Those are
-  // summed from the back, and all written from the last start, so that one total serves throughout.
-  var later = Total(), needed = alike.size
-  for at in reverse opening..alike.size {
-    invariant every shape, _ in later.amplitudes { is_restarted(alike, last, shape) }
-
-    later.add_all(alike[at].restarted(last))
-    if later.is_zero() and alike[at - 1].shape.start != alike[at].shape.start { needed = at }
-  }
-
-  if needed < alike.size {
-    var early = Total()
-    early.add_restarted(alike[..needed], alike[needed - 1].shape.start)
-    return Signal { terms: early.finish() }
-  }
-
-  // Only the last start qualifies, and the total lacks just the terms of the first.
-  later.add_restarted(alike[..opening], last)
-  Signal { terms: later.finish() }
 }
 
 // Returns the exact value at that time. At a jump, it's the value just after.
