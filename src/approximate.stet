@@ -62,7 +62,7 @@ internal fn sum_to_scientific(pieces: [Piece], digits: Precision) -> Scientific 
     sum = estimate(pieces, bits)
     if sum.sure_bits() > 0 {
       (inner, outer) = sum.rounded_ends(digits, bits)
-      if "{inner}" == "{outer}" { return inner }
+      if inner.same_value(outer) { return inner }
       if side_of_tie(pieces, inner, outer, digits) is some(side) { return side }
     }
 
@@ -83,8 +83,8 @@ fn side_of_tie(
   proved require every piece in pieces { not piece.weight.is_zero() }
 
   fraction = (try pieces.first_where(piece => piece.exponent.is_zero())).weight.real
-  is_halfway = "{rounding.to_scientific(fraction, digits, :half_down)}" == "{inner}"
-    and "{rounding.to_scientific(fraction, digits, :half_up)}" == "{outer}"
+  is_halfway = rounding.to_scientific(fraction, digits, :half_down).same_value(inner)
+    and rounding.to_scientific(fraction, digits, :half_up).same_value(outer)
   if not is_halfway { return none }
 
   rest = settled(pieces.filter(piece => not piece.exponent.is_zero()))

@@ -50,5 +50,5 @@ fn Pair.whole_ratio(self) -> Integer {
 }
 
 fn Pair.looks_alike(self, digits: Precision) -> Bool {
-  "{rounding.to_scientific(@low, digits)}" == "{rounding.to_scientific(@high, digits)}"
+  rounding.to_scientific(@low, digits).same_value(rounding.to_scientific(@high, digits))
 }

@@ -9,7 +9,7 @@ import ./fraction { Fraction, signed_power }
 pub data Scientific { significand: Integer, exponent: Integer = Integer.from_int(0) }
 
 // A size that's at least 0.0001 and under 1,000,000 is written plainly, and any other as in 4.7e-6.
-// There are no trailing zeros after the point, so equal numbers have the same text.
+// There are no trailing zeros after the point.
 pub Scientific is Shown {
   fn text(self) -> Text {
     if @significand.is_zero() { return "0" }
@@ -35,6 +35,21 @@ fn with_point(digits: Str, before: PlainPlaces) -> Text {
 
   if before >= digits.size { return digits.pad_end(before, '0') }
   "{digits.first_bytes(before)}.{digits.last_bytes(digits.size - before)}".without_trailing_zeros()
+}
+
+// `==` won't do, since a number has many forms. To two digits, 9.99 is 100e-1, and 10.1 is 10e0.
+pub fn Scientific.same_value(self, other: Scientific) -> Bool {
+  if @exponent.compare(other.exponent) < 0 { @pads(other) } else { other.pads(self) }
+}
+
+// Whether this is the same number as `short`, written with at least as many zeros at the end.
+fn Scientific.pads(self, short: Scientific) -> Bool {
+  twos = @significand.magnitude.trailing_zeros() else return short.significand.is_zero()
+  gap = short.exponent.sub(@exponent).to_int() else return false
+  zeros = Size.of(gap) else return false
+
+  // Each zero takes a factor of 2, which rules out most pairs before a power of ten is worked out.
+  zeros <= twos and @significand == short.significand.mul(Integer.from_int(10).pow(zeros))
 }
 
 pub fn Scientific.to_fraction(self) -> Fraction {

@@ -1,6 +1,8 @@
-fn written(significand: Int, exponent: Int) -> Text {
-  "{Scientific { significand: Integer.from_int(significand), exponent: Integer.from_int(exponent) }}"
+fn decimal(significand: Int, exponent: Int) -> Scientific {
+  Scientific { significand: Integer.from_int(significand), exponent: Integer.from_int(exponent) }
 }
+
+fn written(significand: Int, exponent: Int) -> Text { "{decimal(significand, exponent)}" }
 
 test "a size from 0.0001 to under 1,000,000 is written plainly" {
   expect written(0, 9) == "0"
@@ -32,6 +34,23 @@ test "the text means the number, and equal numbers have the same text" (
 
   longer = Scientific { significand: number.significand.mul_int(10), exponent: power.sub_int(1) }
   expect "{longer}" == "{number}"
+}
+
+test "decimals have the same value just when their fractions are equal" {
+  significands = [0, 1, -1, 2, 5, 8, 10, -10, 16, 20, 100, 101, 160, 1000]
+  decimals = significands.flat_map(n => List.filled_by(5, k => decimal(n, k - 2)))
+  for a in decimals {
+    for b in decimals {
+      expect a.same_value(b) == (a.to_fraction() == b.to_fraction())
+    }
+  }
+}
+
+test "decimals can be compared however far apart their exponents are" {
+  (low, high) = (each(0, Int.min_value()), Int.max_value())
+  expect not decimal(1000, low).same_value(decimal(1, high))
+  expect not decimal(1, high).same_value(decimal(1000, low))
+  expect decimal(0, low).same_value(decimal(0, high))
 }
 
 type FewBits = Int where 8 <= it <= 200
