@@ -4,14 +4,36 @@
 //
 // Where a function takes `digits`, it writes decimals with that many, or exact numbers for none.
 
+import big { Integer, Nat }
 import ./constant { Constant, Piece }
 import ./fraction { Fraction }
 import ./rounding { Precision }
 import ./scientific { Scientific }
 import ./term { Term }
 
-// A number as it's shown. `size` has no sign, and is a whole number, a ratio or a decimal.
-type Numeral { is_negative: Bool, size: Text }
+// A number as it's shown. Its sign is kept apart, since that's written before a whole product.
+type Numeral { is_negative: Bool, size: Magnitude }
+
+// Whatever shows as 1 is `one`, since it's left out before a factor.
+type Magnitude = one | whole(Nat) | ratio(Nat, Nat) | decimal(Scientific)
+
+Magnitude is Shown {
+  fn text(self) -> Text {
+    match self {
+      :one => "1"
+      :whole(n) => "{n}"
+      :ratio(above, below) => "{above}/{below}"
+      :decimal(x) => "{x}"
+    }
+  }
+}
+
+// An expression in t. As a factor, a base or an exponent it needs parentheses, unless it's just t.
+type Operand { text: Text, is_just_t: Bool = false }
+
+fn Operand.enclosed(self) -> Text {
+  if @is_just_t { @text } else { "({@text})" }
+}
 
 // A number times some factors, which are already written out.
 type Product { number: Numeral, factors: List<Text> }
@@ -27,7 +49,7 @@ internal fn of_signal(terms: [Term], digits: Precision?) -> Text {
   var products = List<Product>()
   for run in terms.chunks_by(term => term.shape.start) {
     var product = grouped(run.flat_map(term => term_products(term, digits)))
-    product.factors.push("u({elapsed_text(run[0].shape.start, digits)})")
+    product.factors.push("u({time_since(run[0].shape.start, digits).text})")
     products.push(product)
   }
 
@@ -35,25 +57,45 @@ internal fn of_signal(terms: [Term], digits: Precision?) -> Text {
 }
 
 fn numeral_of(x: Fraction, digits: Precision?) -> Numeral {
-  if digits is some(count) { return decimal_numeral(rounding.to_scientific(x, count)) }
-  Numeral { is_negative: x.is_negative(), size: "{x.abs()}" }
+  count = digits else return exact_numeral(x)
+  decimal_numeral(rounding.to_scientific(x, count))
 }
+
+fn exact_numeral(x: Fraction) -> Numeral {
+  above = x.numerator.magnitude
+  size: Magnitude = if not x.is_whole() {
+    :ratio(above, x.denominator.magnitude)
+  } else if above.to_u64() == 1 {
+    :one
+  } else {
+    :whole(above)
+  }
+
+  Numeral { is_negative: x.is_negative(), size }
+}
+
+const decimal_one = Scientific { significand: Integer.from_int(1) }
 
 fn decimal_numeral(x: Scientific) -> Numeral {
   size = Scientific { significand: x.significand.abs(), exponent: x.exponent }
-  Numeral { is_negative: x.significand.negative, size: "{size}" }
+  Numeral {
+    is_negative: x.significand.negative,
+    size: if size.same_value(decimal_one) { :one } else { :decimal(size) },
+  }
 }
 
+// Here and in a term, cos(0) is 1 and is left out, and nothing holds a sin(0).
 fn piece_products(piece: Piece) -> List<Product> {
   claim piece.weight.is_zero() or result.size > 0
 
   Piece { weight, exponent } = piece
-  growth = call_of("e^", exponent.real, "", none)
+  growth = power_of_e(exponent.real)
   var products = List<Product>()
   for (wave, size) in [("cos", weight.real), ("sin", weight.imaginary.neg())] {
     if size.is_zero() { continue }
-    factors = growth + call_of(wave, exponent.imaginary, "", none)
-    products.push(Product { number: numeral_of(size, none), factors })
+    var factors = copy growth
+    if not exponent.imaginary.is_zero() { factors.push("{wave}({exponent.imaginary})") }
+    products.push(Product { number: exact_numeral(size), factors })
   }
 
   products
@@ -63,14 +105,21 @@ fn term_products(term: Term, digits: Precision?) -> List<Product> {
   claim term.amplitude.is_zero() or result.size > 0
 
   Term { shape, amplitude } = term
-  x = elapsed_text(shape.start, digits)
-  envelope = power_of(x, shape.power) + call_of("e^", shape.rate, x, digits)
+  x = time_since(shape.start, digits)
+  var envelope = power_of(x, shape.power)
+  if not shape.rate.is_zero() {
+    envelope.push("e^{multiple_of(x, shape.rate, digits).enclosed()}")
+  }
+
   var products = List<Product>()
   for (wave, coefficient) in [("cos", amplitude.cosine), ("sin", amplitude.sine)] {
     if coefficient.is_zero() { continue }
     var product = coefficient_product(coefficient, digits)
     product.factors.extend(envelope)
-    product.factors += call_of(wave, shape.frequency, x, digits)
+    if not shape.frequency.is_zero() {
+      product.factors.push("{wave}({multiple_of(x, shape.frequency, digits).text})")
+    }
+
     products.push(product)
   }
 
@@ -85,47 +134,45 @@ fn coefficient_product(coefficient: Constant, digits: Precision?) -> Product {
 }
 
 // Returns the time since `start`, such as "t" or "t - 2".
-fn elapsed_text(start: Fraction, digits: Precision?) -> Text {
-  if start.is_zero() { return "t" }
+fn time_since(start: Fraction, digits: Precision?) -> Operand {
+  if start.is_zero() { return Operand { text: "t", is_just_t: true } }
   Numeral { is_negative, size } = numeral_of(start, digits)
-  if is_negative { "t + {size}" } else { "t - {size}" }
-}
-
-fn enclosed(x: Str) -> Text {
-  if x.size > 1 { "({x})" } else { x }
+  Operand { text: if is_negative { "t + {size}" } else { "t - {size}" } }
 }
 
 // Returns the factors that spell x^power. There are none if that's 1.
-fn power_of(x: Str, power: Size) -> List<Text> {
+fn power_of(x: Operand, power: Size) -> List<Text> {
   match power {
     0 => []
-    1 => [enclosed(x)]
-    else => ["{enclosed(x)}^{power}"]
+    1 => [x.enclosed()]
+    else => ["{x.enclosed()}^{power}"]
   }
 }
 
-// Returns the factors that spell a function of `multiple * x`, where x is empty in a constant.
-// There are none if the multiple is 0, since e^0 and cos(0) are 1 and nothing holds a sin(0).
-fn call_of(function: Str, multiple: Fraction, x: Str, digits: Precision?) -> List<Text> {
-  if multiple.is_zero() { return [] }
-  argument = if x.is_empty() {
-    "{multiple}"
-  } else {
-    multiple_text(numeral_of(multiple, digits), x)
+// Returns the factors that spell e^power. There are none if that's 1.
+fn power_of_e(power: Fraction) -> List<Text> {
+  whole = if power.is_whole() { power.numerator.to_int() } else { none }
+  match whole {
+    some(0) => []
+    some(1) => ["e"]
+    some(2..=9) => ["e^{power}"]
+    else => ["e^({power})"]
   }
-
-  if function != "e^" { return ["{function}({argument})"] }
-  [if argument == "1" { "e" } else { "e^{enclosed(argument)}" }]
 }
 
-// Returns text such as "-t", "3t/2", "(t - 1)/2" or "0.5(t - 1)".
-fn multiple_text(multiple: Numeral, x: Str) -> Text {
-  if multiple.size == "1" and not multiple.is_negative { return x }
-  sign = if multiple.is_negative { "-" } else { "" }
-  (above, below) = multiple.size.cut('/')
-  times = if above == "1" { "" } else { above }
-  over = if below is some(denominator) { "/{denominator}" } else { "" }
-  "{sign}{times}{enclosed(x)}{over}"
+// Returns a multiple such as "-t", "3t/2", "(t - 1)/2" or "0.5(t - 1)".
+fn multiple_of(x: Operand, factor: Fraction, digits: Precision?) -> Operand {
+  Numeral { is_negative, size } = numeral_of(factor, digits)
+  sign = if is_negative { "-" } else { "" }
+  text = match size {
+    :one if not is_negative => return x
+    :one => "-{x.enclosed()}"
+    :ratio(above, below) if above.to_u64() == 1 => "{sign}{x.enclosed()}/{below}"
+    :ratio(above, below) => "{sign}{above}{x.enclosed()}/{below}"
+    :whole(_) | :decimal(_) => "{sign}{size}{x.enclosed()}"
+  }
+
+  Operand { text }
 }
 
 // Turns a sum into one product. A leading minus sign goes outside the parentheses.
@@ -138,7 +185,7 @@ fn grouped(take products: List<Product>) -> Product {
     product.number.is_negative = product.number.is_negative != is_negative
   }
 
-  Product { number: Numeral { is_negative, size: "1" }, factors: ["({sum_text(products)})"] }
+  Product { number: Numeral { is_negative, size: :one }, factors: ["({sum_text(products)})"] }
 }
 
 fn sum_text(products: [Product]) -> Text {
@@ -160,13 +207,11 @@ fn sum_text(products: [Product]) -> Text {
 
 fn Product.unsigned_text(self) -> Text {
   size = @number.size
-  if @factors.is_empty() { return size }
+  if @factors.is_empty() { return "{size}" }
   factors = @factors.join(" ")
-  if size == "1" {
-    factors
-  } else if size.has('/') {
-    "({size}) {factors}"
-  } else {
-    "{size} {factors}"
+  match size {
+    :one => factors
+    :ratio(_, _) => "({size}) {factors}"
+    :whole(_) | :decimal(_) => "{size} {factors}"
   }
 }
