@@ -6,13 +6,12 @@
 
 part responses
 
-import ./complex { Complex }
 import ./constant { Constant }
 import ./fraction { Fraction }
 import ./order { is_in_order }
 import ./polynomial { Polynomial }
 import ./refusal { Refusal }
-import ./roots { Root, find_roots }
+import ./roots { Root, find_roots, multiply_out }
 import ./rounding { Digits }
 import ./signal { Signal, step_at }
 import ./term { Amplitude, Shape, Term }
@@ -60,45 +59,61 @@ pub fn System.new(left: [Fraction], right: [Fraction], digits: Int? = none) -> S
     result.right == without_trailing_zeros(right)
   }
 
-  lowest = left.first_where(a => not a.is_zero()) else fail :left_side_is_zero
-  (given, given_right) = (without_trailing_zeros(left), without_trailing_zeros(right))
-  if given_right.size > given.size { fail :right_order_is_higher }
+  (given_left, given_right) = (without_trailing_zeros(left), without_trailing_zeros(right))
+  if given_left.is_empty() { fail :left_side_is_zero }
+  if given_right.size > given_left.size { fail :right_order_is_higher }
 
   allowed: Digits? = match digits {
     some(count) => Digits.of(count) else fail :digits_out_of_range
     none => none
   }
 
-  // If nothing was rounded, this is the side that was given, which checks the search.
-  found = find_roots(given, allowed)
-  left_side = side_with_roots(found).map(a => a.mul(lowest))
-  is_rounded = left_side != given
-  right_side = if is_rounded {
-    round_shared_factor(given_right, given, allowed)
-  } else {
-    copy given_right
+  factored(given_left, given_right, allowed)
+}
+
+// Finds the left side's roots, and returns the system that has exactly those, rounded or not.
+fn factored(left: [Fraction], right: [Fraction], digits: Digits?) -> System {
+  proved require 0 < left.size, right.size <= left.size, not left[left.size - 1].is_zero()
+  claim succeeds or (digits is none and fails Refusal.needs_rounding)
+  claim if succeeds {
+    result.left.size == left.size and result.right.size == right.size
   }
 
-  keeps_orders = left_side.size == given.size
-    and not left_side[given.size - 1].is_zero()
-    and right_side.size == given_right.size
-  if not keeps_orders or (digits is none and is_rounded) { panic("every root is found") }
+  claim if succeeds and digits is none { result.left == left }
+  claim if succeeds and result.left == left { result.right == right }
 
-  System { left: left_side, right: right_side, roots: found }
+  characteristic = Polynomial(left)
+  found = find_roots(characteristic, digits)
+  rebuilt = side_in_place_of(left, multiply_out(found))
+  if rebuilt == left { return System { left: rebuilt, right, roots: found } }
+
+  // Only rounding can have changed the side, so this checks the search.
+  if digits is none { panic("every root is found") }
+  System { left: rebuilt, right: round_shared_factor(right, characteristic, digits), roots: found }
 }
 
 // Returns the right side with rounded roots in the factor that it shares with the left. How a root
 // rounds doesn't depend on the other roots, so those are the same as the left side gets.
-fn round_shared_factor(right: [Fraction], left: [Fraction], digits: Digits?) -> List<Fraction> {
+fn round_shared_factor(right: [Fraction], left: Polynomial, digits: Digits?) -> List<Fraction> {
   claim succeeds or (digits is none and fails Refusal.needs_rounding)
 
-  lowest = right.first_where(b => not b.is_zero()) else return right
+  if right.all(b => b.is_zero()) { return right }
   whole = Polynomial(right)
-  shared = Polynomial(left).common_factor(whole)
-  factor = shared.with_lowest("1")
-  if factor.size < 2 { return right }
+  shared = left.common_factor(whole)
+  if shared.is_constant() { return right }
 
-  product(whole.without(shared).with_lowest(lowest), side_with_roots(find_roots(factor, digits)))
+  rounded = multiply_out(find_roots(shared, digits))
+  side_in_place_of(right, whole.without(shared).mul(rounded))
+}
+
+// Scales p to have the given side's lowest coefficient that isn't zero, and checks its order.
+fn side_in_place_of(given: [Fraction], p: Polynomial) -> List<Fraction> {
+  proved require given.any(a => not a.is_zero())
+  claim result.size == given.size and not result[result.size - 1].is_zero()
+
+  side = p.with_lowest(given.first_where(a => not a.is_zero()) else never)
+  if side.size != given.size or side[side.size - 1].is_zero() { panic("a side keeps its order") }
+  side
 }
 
 fn without_trailing_zeros(side: [Fraction]) -> [Fraction] {
@@ -108,36 +123,6 @@ fn without_trailing_zeros(side: [Fraction]) -> [Fraction] {
 
   last = side.find_last_where(a => not a.is_zero()) else return side[..0]
   side[..=last]
-}
-
-// Returns the side that has those roots, and whose lowest coefficient that isn't zero is 1.
-fn side_with_roots(found: [Root]) -> List<Fraction> {
-  claim result.size > 0
-
-  var side: List<Fraction> = ["1"]
-  for root in found {
-    for _ in 0..root.count { side = product(side, factor_of(root)) }
-  }
-
-  side
-}
-
-// Returns 1 - s/z for the root z, times the same for its conjugate if it has one. For 0, it's s.
-fn factor_of(root: Root) -> List<Fraction> {
-  Complex { real, imaginary } = root.pole().inverse() else return ["0", "1"]
-  if imaginary.is_zero() { return ["1", real.neg()] }
-  ["1", real.mul("-2"), real.pow(2).add(imaginary.pow(2))]
-}
-
-fn product(first: [Fraction], second: [Fraction]) -> List<Fraction> {
-  proved require second.size > 0
-
-  var total = List.filled(first.size + second.size - 1, Fraction(0))
-  for i, a in first {
-    for j, b in second { total[i + j] = total[i + j].add(a.mul(b)) }
-  }
-
-  total
 }
 
 // Returns the order of the highest derivative of y.

@@ -1,5 +1,6 @@
-// Polynomials of which only the roots matter. Each is scaled to the smallest whole numbers, whose
-// arithmetic is far faster than that of fractions.
+// All arithmetic on polynomials is done here, in whole numbers, which is far faster than in
+// fractions. A Polynomial stands for all of its multiples. So `new` drops the scale of an
+// equation's side, and `with_lowest` gives it a scale again.
 
 import big { Integer, Nat }
 import ./complex { Complex }
@@ -10,8 +11,12 @@ import ./fraction { Fraction }
 pub type Polynomial { pub readonly coefficients: List<Integer> }
 
 pub fn Polynomial.new(coefficients: [Fraction]) -> Polynomial {
+  claim if coefficients.any(a => not a.is_zero()) { not result.is_zero() }
+
   var multiple = Fraction(1)
   for coefficient in coefficients {
+    invariant not multiple.is_zero()
+
     multiple = multiple.mul(Fraction.from_integer(coefficient.mul(multiple).denominator))
   }
 
@@ -19,6 +24,8 @@ pub fn Polynomial.new(coefficients: [Fraction]) -> Polynomial {
 }
 
 fn smallest(coefficients: [Integer]) -> Polynomial {
+  claim if coefficients.any(n => not n.is_zero()) { not result.is_zero() }
+
   last = coefficients.find_last_where(n => not n.is_zero())
     else return Polynomial { coefficients: [] }
 
@@ -42,6 +49,8 @@ pub fn Polynomial.with_lowest(self, lowest: Fraction) -> List<Fraction> {
   factor = lowest.mul(first.inverse())
   whole.map(a => a.mul(factor))
 }
+
+pub fn Polynomial.is_zero(self) -> Bool { @coefficients.is_empty() }
 
 pub fn Polynomial.is_constant(self) -> Bool { @coefficients.size < 2 }
 
@@ -120,8 +129,8 @@ pub fn Polynomial.by_multiplicity(self) -> List<Polynomial> {
 // Char, Geddes and Gonnet showed that if the base is more than 1 above twice either's largest
 // coefficient, a guess that divides both is the greatest. A large enough base always gives one.
 pub fn Polynomial.common_factor(self, other: Polynomial) -> Polynomial {
-  if @coefficients.is_empty() { return other }
-  if other.coefficients.is_empty() { return self }
+  if @is_zero() { return other }
+  if other.is_zero() { return self }
 
   var bits = 32
   for n in other.coefficients { bits = max(bits, n.magnitude.bit_length() + 32) }
@@ -165,6 +174,21 @@ fn Polynomial.derivative(self) -> Polynomial {
   smallest(slopes)
 }
 
+// By Gauss's lemma, the product's coefficients have no common factor either.
+pub fn Polynomial.mul(self, other: Polynomial) -> Polynomial {
+  claim result.is_zero() == (@is_zero() or other.is_zero())
+
+  if @is_zero() { return self }
+  if other.is_zero() { return other }
+
+  var total = List.filled(@coefficients.size + other.coefficients.size - 1, Integer.from_int(0))
+  for i, a in @coefficients {
+    for j, b in other.coefficients { total[i + j] = total[i + j].add(a.mul(b)) }
+  }
+
+  Polynomial { coefficients: total }
+}
+
 // Divides by a factor that it's known to have.
 internal fn Polynomial.without(self, factor: Polynomial) -> Polynomial {
   @div(factor) else panic("a common factor leaves no remainder")
@@ -173,7 +197,7 @@ internal fn Polynomial.without(self, factor: Polynomial) -> Polynomial {
 // Returns none if there's a remainder. Otherwise, by Gauss's lemma, the quotient is in whole
 // numbers.
 fn Polynomial.div(self, divisor: Polynomial) -> Polynomial? {
-  if divisor.coefficients.is_empty() { return none }
+  if divisor.is_zero() { return none }
   degree = divisor.coefficients.size - 1
   var rest = copy @coefficients, quotient = List<Integer>()
   for top in reverse degree..@coefficients.size {

@@ -25,6 +25,12 @@ test "the sign changes at each root" (roots: Roots, x: Halves) {
   expect with_roots(roots.map(root => exact(root))).sign_at(exact(x)) == expected
 }
 
+test "a product has the roots of both" (a: Roots, b: Roots) {
+  expect spaced(a, "2/3").mul(spaced(b, "2/3")) == spaced(a + b, "2/3")
+  expect spaced(a, "1").mul(Polynomial([])).is_zero()
+  expect Polynomial([]).mul(spaced(b, "1")).is_zero()
+}
+
 test "the common factor has the roots that both have" (a: Roots, b: Roots) {
   var both = List<Halves>()
   for root in a {

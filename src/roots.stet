@@ -26,15 +26,36 @@ pub Root is Ranked {
   fn comes_before(self, other: Root) -> Bool { @pole().comes_before(other.pole()) }
 }
 
+// Returns the polynomial that has just those roots, and their conjugates.
+pub fn multiply_out(roots: [Root]) -> Polynomial {
+  claim not result.is_zero()
+
+  var product = Polynomial([Fraction(1)])
+  for root in roots {
+    factor = root.factor()
+    for _ in 0..root.count { product = product.mul(factor) }
+  }
+
+  product
+}
+
+// Returns s - rate, or (s - rate)² + frequency² for a conjugate pair.
+fn Root.factor(self) -> Polynomial {
+  claim not result.is_zero()
+
+  if @frequency.is_zero() { return Polynomial([@rate.neg(), Fraction(1)]) }
+  Polynomial([@rate.pow(2).add(@frequency.pow(2)), @rate.mul(Fraction(-2)), Fraction(1)])
+}
+
 // Returns the roots whose frequencies aren't negative. Those that match once they're rounded are
 // one repeated root.
-internal fn find_roots(coefficients: [Fraction], digits: Digits?) -> List<Root> {
-  proved require coefficients.any(a => not a.is_zero())
+internal fn find_roots(p: Polynomial, digits: Digits?) -> List<Root> {
+  proved require not p.is_zero()
   claim succeeds or (digits is none and fails Refusal.needs_rounding)
   claim if succeeds { is_in_order(result) }
 
   var poles = List<Complex>()
-  for at, factor in Polynomial(coefficients).by_multiplicity() {
+  for at, factor in p.by_multiplicity() {
     for pole in simple_roots(factor, digits) { poles.grow_by(at + 1, pole) }
   }
 
