@@ -21,9 +21,9 @@ Magnitude is Shown {
   fn text(self) -> Text {
     match self {
       :one => "1"
-      :whole(n) => "{n}"
+      :whole(n) => n.text()
       :ratio(above, below) => "{above}/{below}"
-      :decimal(x) => "{x}"
+      :decimal(x) => x.text()
     }
   }
 }
@@ -76,12 +76,10 @@ fn exact_numeral(x: Fraction) -> Numeral {
 
 const decimal_one = Scientific { significand: Integer.from_int(1) }
 
-fn decimal_numeral(x: Scientific) -> Numeral {
-  size = Scientific { significand: x.significand.abs(), exponent: x.exponent }
-  Numeral {
-    is_negative: x.significand.negative,
-    size: if size.same_value(decimal_one) { :one } else { :decimal(size) },
-  }
+fn decimal_numeral(take x: Scientific) -> Numeral {
+  is_negative = x.significand.negative
+  x.significand.negative = false
+  Numeral { is_negative, size: if x.same_value(decimal_one) { :one } else { :decimal(x) } }
 }
 
 // Here and in a term, cos(0) is 1 and is left out, and nothing holds a sin(0).

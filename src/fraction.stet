@@ -236,7 +236,11 @@ pub fn Fraction.pow(self, power: Size) -> Fraction {
 internal fn signed_power(base: Int, exponent: bits.Places) -> Fraction {
   proved require base > 0
 
-  if exponent < 0 { Fraction(1, base).pow(-exponent) } else { Fraction(base).pow(exponent) }
+  if exponent < 0 {
+    Fraction(1, base).pow(-exponent)
+  } else {
+    Fraction.from_int(base).pow(exponent)
+  }
 }
 
 // Returns the nearest float, which is an infinity if the fraction is too large for any other.

@@ -30,7 +30,7 @@ pub Root is Ranked {
 pub fn multiply_out(roots: [Root]) -> Polynomial {
   claim not result.is_zero()
 
-  var product = Polynomial([Fraction(1)])
+  var product = Polynomial([Fraction.from_int(1)])
   for root in roots {
     factor = root.factor()
     for _ in 0..root.count { product = product.mul(factor) }
@@ -43,8 +43,9 @@ pub fn multiply_out(roots: [Root]) -> Polynomial {
 fn Root.factor(self) -> Polynomial {
   claim not result.is_zero()
 
-  if @frequency.is_zero() { return Polynomial([@rate.neg(), Fraction(1)]) }
-  Polynomial([@rate.pow(2).add(@frequency.pow(2)), @rate.mul(Fraction(-2)), Fraction(1)])
+  (one, decay) = (Fraction.from_int(1), @rate.neg())
+  if @frequency.is_zero() { return Polynomial([decay, one]) }
+  Polynomial([@rate.pow(2).add(@frequency.pow(2)), decay.add(decay), one])
 }
 
 // Returns the roots whose frequencies aren't negative. Those that match once they're rounded are

@@ -39,17 +39,20 @@ fn with_point(digits: Str, before: PlainPlaces) -> Text {
 
 // `==` won't do, since a number has many forms. To two digits, 9.99 is 100e-1, and 10.1 is 10e0.
 pub fn Scientific.same_value(self, other: Scientific) -> Bool {
+  if @exponent == other.exponent { return @significand == other.significand }
   if @exponent.compare(other.exponent) < 0 { @pads(other) } else { other.pads(self) }
 }
 
-// Whether this is the same number as `short`, written with at least as many zeros at the end.
+// Whether this is the same number as `short`, written with more zeros at the end.
 fn Scientific.pads(self, short: Scientific) -> Bool {
-  twos = @significand.magnitude.trailing_zeros() else return short.significand.is_zero()
+  if short.significand.is_zero() { return @significand.is_zero() }
   gap = short.exponent.sub(@exponent).to_int() else return false
   zeros = Size.of(gap) else return false
 
-  // Each zero takes a factor of 2, which rules out most pairs before a power of ten is worked out.
-  zeros <= twos and @significand == short.significand.mul(Integer.from_int(10).pow(zeros))
+  // Each zero adds from 3.3 to 3.4 bits, which rules out most pairs without a power of ten.
+  added = bit_length(@significand) - bit_length(short.significand)
+  33 * zeros / 10 <= added <= 34 * zeros / 10 + 1
+    and @significand == short.significand.mul(Integer.from_int(10).pow(zeros))
 }
 
 pub fn Scientific.to_fraction(self) -> Fraction {

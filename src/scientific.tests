@@ -36,6 +36,13 @@ test "the text means the number, and equal numbers have the same text" (
   expect "{longer}" == "{number}"
 }
 
+test "any count of zeros leaves a decimal's value the same" (significand: i32, zeros: u8) {
+  short = decimal(significand, zeros)
+  long = short.significand.mul(Integer.from_int(10).pow(zeros))
+  expect short.same_value(Scientific { significand: long })
+  expect not short.same_value(Scientific { significand: long.add_int(each(1, -1)) })
+}
+
 test "decimals have the same value just when their fractions are equal" {
   significands = [0, 1, -1, 2, 5, 8, 10, -10, 16, 20, 100, 101, 160, 1000]
   decimals = significands.flat_map(n => List.filled_by(5, k => decimal(n, k - 2)))
