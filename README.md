@@ -1,33 +1,56 @@
 # signals
 
-A Stet package for sums of polynomials times exponentials and sinusoids, with delayed starts. They
-stay in exact closed form under sums, products, delays, derivatives, integrals and convolution. It
-also solves a system, such as a circuit or a spring, from its differential equation.
+This is a Stet package for working out how something cools, charges, rings or drains. You describe a
+system, such as a circuit or a spring, and give it an input. The package returns its response as an exact
+formula, which you can print, evaluate at any time, or split into what fades and what persists.
 
-Add it to a program with `stet add DIR local/signals`, where DIR is this folder. The first use on a
-machine is slow. Adding the package and building a small program can take 50 seconds the first time,
-and under a second the next.
+Inputs and responses are *signals*, which are sums of polynomials times exponentials and sinusoids, with
+delayed starts. They stay in exact closed form under sums, products, delays, derivatives, integrals and
+convolution.
+
+This page begins with everyday use. It then says [what's proved](#whats-proved) and
+[what's only tested](#whats-only-tested), and ends with the [fine points and limits](#fine-points-and-limits).
+
+## Getting started
+In an empty folder, make a program and add the package to it. DIR is the folder that holds this README.
+
+```sh
+stet new . tool empty
+stet add DIR local/signals
+```
+
+The first use on a machine is slow. Adding the package and building can take about two minutes on four
+cores, and later builds take a few seconds. `stet add` also warns of panics and loops, which
+[Panics](#panics) explains.
+
+Replace src/main.stet with this:
 
 ```stet
-import local/signals
+import local/signals { System }
 
 fn main() {
-  // A circuit with a time constant of 2 seconds gets 5 volts from t = 1 on.
-  circuit = signals.exponential("-1/2").scale("1/2")
-  voltage = circuit.convolve(signals.step().scale("5").delay("1"))
-  Console.print("{voltage}")                     // (5 - 5 e^(-(t - 1)/2)) u(t - 1)
-  Console.print("{voltage.exact_at("3")}")       // 5 - 5 e^(-1)
-  Console.print("{voltage.at("3")}")             // 3.1606027941427883
-  Console.print("{voltage.split().persisting}")  // 5 u(t - 1)
+  // A capacitor charges with a time constant of 2 seconds, so its voltage y obeys y + 2y' = x.
+  circuit = System(["1", "2"], ["1"])
 
-  // A swing that's pushed at its own frequency goes higher and higher.
-  swing = signals.sine("2").convolve(signals.cosine("2"))
-  Console.print("{swing}")                       // (1/2) t sin(2t) u(t)
+  // The input x is 5 volts from t = 1 on.
+  voltage = circuit.response(signals.step().scale("5").delay("1"))
+
+  Console.print("{voltage}")
+  Console.print("At t = 3, it's {voltage.exact_at("3")}, or {voltage.at("3")}")
+  Console.print("What persists is {voltage.split().persisting}")
 }
 ```
 
-In a formula, `u(t - 1)` is the step that's 0 before t = 1 and 1 from then on. demo/main.stet is a
-longer example, which `stet run demo/main.stet` builds and runs.
+Then run `stet run`, which prints:
+
+```text
+(5 - 5 e^(-(t - 1)/2)) u(t - 1)
+At t = 3, it's 5 - 5 e^(-1), or 3.1606027941427883
+What persists is 5 u(t - 1)
+```
+
+In a formula, `u(t - 1)` is the step that's 0 before t = 1 and 1 from then on. For a longer example, run
+`stet run demo/main.stet` in the package's own folder.
 
 ## Numbers
 Rates, frequencies, times and factors are `Fraction`s of any size. Write one as a literal (`"3"`,
@@ -66,59 +89,22 @@ Each of these is 0 before t = 0.
 | `f.terms`, `Signal(terms)` | The terms, and a signal made of any terms |
 | `f == g`, `f.is_zero()` | Whether they're the same function of time, or f is 0 throughout |
 
-`at` uses as many bits as it takes to get a float's last digit, even near resonance, where huge terms
-cancel. That costs about 10 µs for a small signal. Convolution takes time for each pair of terms, and
-100 ringing terms with 100 others take under a second. Each `add` takes time for both whole signals, so
-to add many, use `Signal.sum`. In either order, `mul` is about as fast as multiplying a term at a time,
-or faster, so t^500 times 10 pulses takes under 0.1 seconds.
+If you know a system's impulse response, convolve it with an input to get the response:
 
-Wherever like terms merge, that's about as fast as adding them by halves, or faster. But **very long
-exact numbers cost more than in proportion to their size,** since keeping one in lowest terms takes time
-as the square of its length. A step scaled by 1/(k² + 1), and summed for k up to 100,000, has a
-coefficient of a million digits. That takes 2.5 seconds, and twice as many terms take 9.
+```stet
+import local/signals
 
-### Formulas in decimals
-`f.in_decimals(4)` returns text to copy into a report, and leaves f exact. Each coefficient, rate,
-frequency and start is one number, rounded to the nearest, with a tie to the even digit. Any count of
-digits outside 1 to 100 is refused with `:digits_out_of_range`.
+fn main() {
+  // This is the impulse response of the circuit above.
+  circuit = signals.exponential("-1/2").scale("1/2")
+  voltage = circuit.convolve(signals.step().scale("5").delay("1"))
+  Console.print(voltage.in_decimals(4))  // (5 - 5 e^(-0.5(t - 1))) u(t - 1)
 
-    (4 + (16 + 70 e^(-1/2)) e^(-(t - 5)/5)) u(t - 5)    exactly
-    (4 + 58.46 e^(-0.2(t - 5))) u(t - 5)                to 4 digits
-
-A number is written plainly if its rounded size is at least 0.0001 and under 1,000,000, and otherwise as
-in `4.7e-6` or `5.076e-435`. Trailing zeros after the point are dropped, and a factor that shows as 1
-is left out.
-
-**Close numbers get more digits,** so starts, rates or frequencies that differ never look alike:
-
-- For every two different starts, two different rates or two different frequencies in the signal, the
-  larger size is divided by their gap.
-- If the largest such ratio is at least 10, one digit is added to the count that you asked for. From 100
-  two are, and so on. If such a pair would still look alike, one more is added.
-- The whole formula has that count, even past 100.
-
-So to 4 digits, a pulse of width 0.001 at t = 1000 is `u(t - 1000) - u(t - 1000.001)`, and e^(-1.0004t)
-convolved with e^(-1.0006t) is `(5000 e^(-1.0004t) - 5000 e^(-1.0006t)) u(t)`. The count has no limit but
-time: a formula with irrational coefficients takes about 0.4 s for 10,000 digits, and 15 s for 50,000.
-
-The rule has a limit. Each number is still rounded by itself, so **values worked out from the text can
-lose digits,** as when large terms cancel. And **a wave drifts over many cycles:** to 4 digits,
-sin(314.159265t) is `sin(314.2t) u(t)`, which is half a cycle off at about t = 77. Ask for more digits,
-or use `at` for values.
-
-### When what persists begins
-`split` takes the terms of one rate and frequency that don't decay together, whatever their powers.
-Their sum, once all have started, is their long-run formula. It persists **from the first of their
-starts at which those that have started so far add up to it**, and from then on without a break. Any
-later departure from it fades. So a step with a glitch from 100 to 101 persists as `u(t)`, and
-`u(t) + u(t - 1)` persists as `2 u(t - 1)`.
-
-- The formulas must be exactly equal. The same value at one moment isn't enough.
-- Each rate and frequency finds its own time, which is its last start if no earlier one qualifies.
-- A long-run formula of zero leaves nothing to persist, so a pulse fades.
-
-The rule has a limit. A pulse of height 1 followed by a step can't be told from a step with a dropout,
-so it persists from the pulse's start, however long the gap.
+  // A swing that's pushed at exactly its own frequency goes higher and higher.
+  swing = signals.sine("2").convolve(signals.cosine("2"))
+  Console.print("{swing}")  // (1/2) t sin(2t) u(t)
+}
+```
 
 ## Systems
 `System(left, right)` takes the two sides of an equation, lowest order first, where x is the input and
@@ -158,6 +144,10 @@ fn main() {
 }
 ```
 
+With `digits`, the answers are exact for a slightly different equation, as
+[Roots and rounding](#roots-and-rounding) explains. Before you carry a state over more than a few
+switches, read [Switching back and forth](#switching-back-and-forth).
+
 | Call | What it returns |
 |-|-|
 | `s.left`, `s.right`, `s.order()` | The two lists, and the left side's order |
@@ -177,76 +167,6 @@ A call that's refused fails with a `Refusal`, which you can print, or tell apart
 | `:needs_rounding` | A rate or a frequency isn't a fraction, and no `digits` were given |
 | `:no_impulse_response` | `impulse_response` would hold an impulse, since both sides have the same order |
 | `:wrong_number_of_values` | `response_from` needs as many values as the order |
-
-### Switching back and forth
-**Carrying an exact state through many switches soon takes minutes.** Each state holds the exponentials
-and waves of all the switches before it, so the exact answer is huge. With the circuit and its drain
-switched every 0.1 ms, 40 switches take about 10 seconds, and 80 take over 4 minutes. With uneven gaps,
-20 can take minutes and gigabytes.
-
-Pass each state through a float instead. That rounds it to about 16 digits, and 1,000 switches then take
-0.2 seconds:
-
-```stet
-import local/signals { Constant, Fraction, Signal, System }
-
-// Rounds the value to a float, which makes an exact number that stays short.
-fn through_float(value: Constant) -> Constant {
-  Constant(Fraction.from_float(value.to_float()) else panic("the state is too large for a float"))
-}
-
-fn main() {
-  circuit = System(["1", "4.7e-5", "4.7e-9"], ["1"], digits: 6)
-  drain = System(["1", "4.7e-4", "4.7e-9"], ["1"], digits: 6)
-  supply = signals.step().scale("5")
-
-  // Each response holds until the next switch.
-  var voltage = circuit.response(supply)
-  for n in 1..=1000 {
-    time = Fraction(n, 10_000)
-    state = [
-      through_float(voltage.exact_before(time)),
-      through_float(voltage.derivative().exact_before(time)),
-    ]
-
-    voltage = if n % 2 == 1 {
-      drain.response_from(time, state, Signal.zero())
-    } else {
-      circuit.response_from(time, state, supply)
-    }
-  }
-
-  Console.print("{voltage.at("0.1001")}")  // 4.176741900506538
-}
-```
-
-### Roots and rounding
-The roots of a0 + a1 s + a2 s² + ... are the system's rates and frequencies. Each that's a fraction is
-found exactly, however close or repeated, and `digits` doesn't change it. Each other becomes the
-nearest decimal with that many significant digits, and roots that then match are one repeated root.
-The left side becomes the one with those roots and the same lowest coefficient that isn't zero.
-
-Where both sides share a factor exactly, the right side gets that factor with the same rounded roots, and
-keeps its own lowest coefficient that isn't zero. Any other right side stays as given. That's now the
-system's equation, and nothing more is rounded. So from rest, a system gives exactly the same formula as
-it does with its shared factor divided out. The factor still counts in the order and the roots, so it may
-need `digits`, and starting values can set it off.
-
-Rounding never changes whether a root decays, holds or grows, or whether it rings. If all roots decay, a
-step's response settles at exactly b0/a0. But the answers are exact for the rounded equation, and not
-for yours:
-
-- **The phase drifts over many cycles.** The circuit above really rings at 13702.77 radians a second,
-  and not 13702.8. That's a whole cycle off after about 490,000 cycles, which matters if a ringing lasts
-  that long. Each further digit lasts about ten times as long.
-- **A near miss can become a resonance.** To 3 digits, y'' + 4.000001y = x has the frequency 2, so its
-  response to cos(2t) grows forever, where the true one rises and falls in slow beats.
-- **A factor that's only nearly shared isn't covered.** It's rounded on the left alone, so what's left
-  of its ringing or growth can be far larger than in your equation.
-
-Making a system of order 12, with nine-digit rates or rounded to 15 digits, takes under 10 ms. There's
-no limit on the order, but the time grows as about its fourth power. With nine-digit rates, order 30
-takes 0.2 s, and order 100 takes 20 s.
 
 ## What's proved
 These hold for all inputs, in every call that returns. "Panics", below, says which calls may not.
@@ -292,47 +212,164 @@ is that different coefficients give different values, which is the Lindemann-Wei
 proofs also take the claims of Stet's `big` and std as given.
 
 ## What's only tested
-- The values of `step`, `exponential` and the other basic signals, of `Constant.exp`, `cos` and `sin`,
-  and of `mul`, `mul_constant`, `delay`, `derivative`, `jumps`, `integral`, `exact_at` and
-  `exact_before`. They agree with a plain model in floats or with difference quotients, and obey the
-  laws of products and calculus with exact equality.
-- Convolutions agree with numerical integration, and multiply Laplace transforms exactly.
-- `fading` tends to 0, and `persisting` is zero if the signal tends to 0.
-- When what persists begins. It agrees with a model that tries each start in turn.
-- Adding a signal that tends to 0, and that starts after every part of what persists has begun, leaves
-  `persisting` exactly as it was. A delay moves both parts of a split by the same time, and splitting
-  `persisting` leaves nothing to fade.
-- Printed formulas have the right values when a separate reader works them out, in floats and exactly.
-- A formula in decimals, read back the same way, is exactly its signal with each number rounded. An
-  irrational coefficient's digits agree with Taylor series and with references of 1,500 digits, and
-  fall on the right side of a tie, even one that's missed by e^(-10^30).
-- The count of digits that's shown agrees with a model that tries every pair, and starts, rates or
-  frequencies that differ never look alike.
-- Floats agree with Taylor series of 1,600 bits, and with references of 1,500 digits in hard cases of
-  cancellation and range.
-- Reading a fraction from text or a float, and writing one as either.
-- A system's roots: that those that are fractions are found and not refused, that the others are
-  rounded to the nearest decimal, and that rounding never changes how one behaves. They're compared
-  with the known roots of generated equations, and with near misses and near ties of 10^-300.
-- A factor that both sides share gets the same roots on each, and from rest the response is the same as
-  with it divided out. A right side that shares none stays as given.
-- Responses satisfy the equation exactly, jumps and starting values included, and from rest they're the
-  input convolved with the impulse response. One that's started again from its own values goes on with
-  the same formula, and a step's settles at b0/a0. These run on generated systems up to order 8.
-- The example that switches 1,000 times. Its first 10 switches agree with exact ones to 14 digits.
-- test/large.stet runs trains of 10,000 pulses, chains of 100 lags and powers of 500. It also splits
-  signals with 100,000 glitches, and rounds a sum of 100,000 waves that nearly cancel. Its systems
-  have 40 close rates, one rate 500 times, 100 digits, and coefficients from 10^-1000 to 10^1000.
-  It shows decimals for a fraction of a million digits, and for e^(-10^2000).
-  test/growth.stet gives each operation 10 seconds of CPU on five kinds of signal with 10,000 parts.
-- Speed. test/pace.stet times seven calls that merge like terms against adding by halves, and
-  products against multiplying a term at a time.
+These promises rest on tests, which compare the package with plain models and known answers, on chosen
+and generated inputs.
 
-Generated signals are of two kinds. One has up to four terms, with numbers that are halves. The other
-has up to ten, with powers up to 7, thirds, misses as near as 10^-40, arbitrary fractions, and numbers
-from practice such as a rate of -10000/47 and a frequency of 314.159265.
+- **The basic signals and the other operations have the right values.** That covers `step`,
+  `exponential` and the like, `Constant.exp`, `cos` and `sin`, and a signal's `mul`, `mul_constant`,
+  `delay`, `derivative`, `jumps`, `integral`, `exact_at` and `exact_before`.
+- **A convolution has the values of the convolution integral.**
+- **What fades tends to 0,** and nothing persists of a signal that tends to 0. What persists begins
+  when the rule below says, and splitting it leaves nothing to fade. A delay moves both parts by the same
+  time. Adding a signal that tends to 0, and that starts after every part of what persists has begun,
+  leaves what persists exactly as it was.
+- **A float is right to its last digit or so,** even where huge terms cancel. Fractions are read from
+  text and floats correctly, and written as either.
+- **A printed formula means its signal.** In decimals, it has the count of digits that the rule below
+  gives, and each number is correctly rounded, however near a tie it is. Starts, rates or frequencies
+  that differ never look alike.
+- **A system has the right roots.** Those that are fractions are found and not refused, the others are
+  rounded to the nearest decimal, and rounding never changes how one behaves.
+- **A factor that both sides share still cancels once it's rounded,** so from rest the response is the
+  same as with it divided out. A right side that shares none stays as given.
+- **A response satisfies its equation exactly,** jumps and starting values included. From rest, it's the
+  input convolved with the impulse response. Started again from its own values, it goes on with the same
+  formula. If all roots decay, a step's response settles at b0/a0.
+- **Large signals stay fast,** as [Speed](#speed) describes, and passing states through a float keeps
+  switching fast and accurate.
 
-## Panics
+To check the proofs and run the tests, run `stet prove --thorough` and then
+`stet test --thorough --scripts` in the package's folder.
+
+## Fine points and limits
+
+### Formulas in decimals
+`f.in_decimals(4)` returns text to copy into a report, and leaves f exact. Each coefficient, rate,
+frequency and start is one number, rounded to the nearest, with a tie to the even digit. Any count of
+digits outside 1 to 100 is refused with `:digits_out_of_range`.
+
+    (4 + (16 + 70 e^(-1/2)) e^(-(t - 5)/5)) u(t - 5)    exactly
+    (4 + 58.46 e^(-0.2(t - 5))) u(t - 5)                to 4 digits
+
+A number is written plainly if its rounded size is at least 0.0001 and under 1,000,000, and otherwise as
+in `4.7e-6` or `5.076e-435`. Trailing zeros after the point are dropped, and a factor that shows as 1
+is left out.
+
+**Close numbers get more digits,** so starts, rates or frequencies that differ never look alike:
+
+- For every two different starts, two different rates or two different frequencies in the signal, the
+  larger size is divided by their gap.
+- If the largest such ratio is at least 10, one digit is added to the count that you asked for. From 100
+  two are, and so on. If such a pair would still look alike, one more is added.
+- The whole formula has that count, even past 100.
+
+So to 4 digits, a pulse of width 0.001 at t = 1000 is `u(t - 1000) - u(t - 1000.001)`, and e^(-1.0004t)
+convolved with e^(-1.0006t) is `(5000 e^(-1.0004t) - 5000 e^(-1.0006t)) u(t)`.
+
+The rule has a limit. Each number is still rounded by itself, so **values worked out from the text can
+lose digits,** as when large terms cancel. And **a wave drifts over many cycles:** to 4 digits,
+sin(314.159265t) is `sin(314.2t) u(t)`, which is half a cycle off at about t = 77. Ask for more digits,
+or use `at` for values.
+
+### When what persists begins
+`split` takes the terms of one rate and frequency that don't decay together, whatever their powers.
+Their sum, once all have started, is their long-run formula. It persists **from the first of their
+starts at which those that have started so far add up to it**, and from then on without a break. Any
+later departure from it fades. So a step with a glitch from 100 to 101 persists as `u(t)`, and
+`u(t) + u(t - 1)` persists as `2 u(t - 1)`.
+
+- The formulas must be exactly equal. The same value at one moment isn't enough.
+- Each rate and frequency finds its own time, which is its last start if no earlier one qualifies.
+- A long-run formula of zero leaves nothing to persist, so a pulse fades.
+
+The rule has a limit. A pulse of height 1 followed by a step can't be told from a step with a dropout,
+so it persists from the pulse's start, however long the gap.
+
+### Roots and rounding
+The roots of a0 + a1 s + a2 s² + ... are the system's rates and frequencies. Each that's a fraction is
+found exactly, however close or repeated, and `digits` doesn't change it. Each other becomes the
+nearest decimal with that many significant digits, and roots that then match are one repeated root.
+The left side becomes the one with those roots and the same lowest coefficient that isn't zero.
+
+Where both sides share a factor exactly, the right side gets that factor with the same rounded roots, and
+keeps its own lowest coefficient that isn't zero. Any other right side stays as given. That's now the
+system's equation, and nothing more is rounded. So from rest, a system gives exactly the same formula as
+it does with its shared factor divided out. The factor still counts in the order and the roots, so it may
+need `digits`, and starting values can set it off.
+
+Rounding never changes whether a root decays, holds or grows, or whether it rings. If all roots decay, a
+step's response settles at exactly b0/a0. But the answers are exact for the rounded equation, and not
+for yours:
+
+- **The phase drifts over many cycles.** The circuit above really rings at 13702.77 radians a second,
+  and not 13702.8. That's a whole cycle off after about 490,000 cycles, which matters if a ringing lasts
+  that long. Each further digit lasts about ten times as long.
+- **A near miss can become a resonance.** To 3 digits, y'' + 4.000001y = x has the frequency 2, so its
+  response to cos(2t) grows forever, where the true one rises and falls in slow beats.
+- **A factor that's only nearly shared isn't covered.** It's rounded on the left alone, so what's left
+  of its ringing or growth can be far larger than in your equation.
+
+### Switching back and forth
+**Carrying an exact state through many switches soon takes minutes.** Each state holds the exponentials
+and waves of all the switches before it, so the exact answer is huge. If the circuit and the drain under
+[Systems](#systems) are switched every 0.1 ms, 40 switches take about 10 seconds, and 80 take over
+4 minutes. With uneven gaps, 20 can take minutes and gigabytes.
+
+Pass each state through a float instead. That rounds it to about 16 digits, and 1,000 switches then take
+0.2 seconds:
+
+```stet
+import local/signals { Constant, Fraction, Signal, System }
+
+// Rounds the value to a float, which makes an exact number that stays short.
+fn through_float(value: Constant) -> Constant {
+  Constant(Fraction.from_float(value.to_float()) else panic("the state is too large for a float"))
+}
+
+fn main() {
+  circuit = System(["1", "4.7e-5", "4.7e-9"], ["1"], digits: 6)
+  drain = System(["1", "4.7e-4", "4.7e-9"], ["1"], digits: 6)
+  supply = signals.step().scale("5")
+
+  // Each response holds until the next switch.
+  var voltage = circuit.response(supply)
+  for n in 1..=1000 {
+    time = Fraction(n, 10_000)
+    state = [
+      through_float(voltage.exact_before(time)),
+      through_float(voltage.derivative().exact_before(time)),
+    ]
+
+    voltage = if n % 2 == 1 {
+      drain.response_from(time, state, Signal.zero())
+    } else {
+      circuit.response_from(time, state, supply)
+    }
+  }
+
+  Console.print("{voltage.at("0.1001")}")  // 4.176741900506538
+}
+```
+
+### Speed
+- `at` uses as many bits as it takes to get a float's last digit, even near resonance, where huge terms
+  cancel. That costs about 10 µs for a small signal.
+- Each `add` takes time for both whole signals, so to add many, use `Signal.sum`. Wherever like terms
+  merge, that's about as fast as adding them by halves, or faster.
+- **Very long exact numbers cost more than in proportion to their size,** since keeping one in lowest
+  terms takes time as the square of its length. A step scaled by 1/(k² + 1), and summed for k up to
+  100,000, has a coefficient of a million digits. That takes 2.5 seconds, and twice as many terms take 9.
+- In either order, `mul` is about as fast as multiplying a term at a time, or faster, so t^500 times 10
+  pulses takes under 0.1 seconds.
+- Convolution takes time for each pair of terms, and 100 ringing terms with 100 others take under a
+  second.
+- The digits that close numbers add to a formula have no limit but time. With irrational coefficients,
+  10,000 digits take about 0.4 seconds, and 50,000 take 15.
+- Making a system of order 12, with nine-digit rates or rounded to 15 digits, takes under 10 ms. There's
+  no limit on the order, but the time grows as about its fourth power. With nine-digit rates, order 30
+  takes 0.2 seconds, and order 100 takes 20.
+
+### Panics
 You can cause a panic in three ways:
 - By passing a denominator of 0 to `Fraction(n, d)`, or a power that's negative or above 2^56. Your own
   program checks those at the call. `div` and `parse` return none for a divisor of 0.
@@ -340,7 +377,7 @@ You can cause a panic in three ways:
 - By running out of memory. Exact numbers have no limit on their size, so `power(1 << 56).at("2")` runs
   until time or memory is gone. Limit the powers and the digits that you take from outside.
 
-`stet add` warns of 10 calls of `panic` and 3 loops that may not terminate. Every other index, sum and
+`stet add` warns of 11 calls of `panic` and 3 loops that may not terminate. Every other index, sum and
 conversion in the package is proved to be in range.
 
 | The warning | Can you reach it? |
@@ -351,7 +388,7 @@ conversion in the package is proved to be in range.
 | "the literal was checked when the program was built" | No. A literal that isn't a fraction stops the build |
 | "a divisor of the last coefficient isn't 0", "a common factor leaves no remainder" | No. Each divides by a common factor that was just found |
 | "a common factor is found before memory runs out", "roots settle before memory runs out", "memory runs out before a number has 2^56 binary places" | No. The searches for factors and roots double their bits until the answer is sure, and memory would run out first. It would for a fraction with that many places, too |
-| "every root is found" | No. It's the check on a system's sides, and each root has already been isolated in exact arithmetic |
+| "every root is found", "a side keeps its order" | No. They're the two checks on a system's sides, and each root has already been isolated in exact arithmetic |
 | The loop that finds a common divisor, and the two that round to significant digits | They're proved to end, by claims that `stet add` doesn't try |
 
 Those that say "No" are reasoned, and not proved.
