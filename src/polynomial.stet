@@ -1,5 +1,5 @@
-// All arithmetic on polynomials is done here, in whole numbers, which is far faster than in
-// fractions. A Polynomial stands for all of its multiples. So `new` drops the scale of an
+// Exact arithmetic on polynomials. Each is scaled to the smallest whole numbers, which are far
+// faster than fractions, and so stands for all of its multiples. `new` drops the scale of an
 // equation's side, and `with_lowest` gives it a scale again.
 
 import big { Integer, Nat }
